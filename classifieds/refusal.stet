@@ -1,0 +1,16 @@
+// The reasons why an ad can't be quoted, in words for the advertiser.
+
+pub type Refusal = | no_width(Char)
+
+pub Refusal is Shown {
+  fn text(self) -> Text {
+    match self {
+      :no_width(char) => "the sheet can't print {describe(char)}"
+    }
+  }
+}
+
+fn describe(char: Char) -> Text {
+  code = "U+{Int(char).hex(4).upper_ascii()}"
+  if char.is_unsafe_to_print() { code } else { "{char} ({code})" }
+}
