@@ -1,11 +1,12 @@
 // The reasons why an ad can't be quoted, in words for the advertiser.
 
-pub type Refusal = | no_width(Char)
+pub type Refusal = no_width(Char) | too_wide(Char)
 
 pub Refusal is Shown {
   fn text(self) -> Text {
     match self {
       :no_width(char) => "the sheet can't print {describe(char)}"
+      :too_wide(char) => "{describe(char)} is wider than the column"
     }
   }
 }

@@ -14,7 +14,7 @@ pub table Joint | has_space: Bool | looseness: Int {
   accent        | false           | 0  // inside what a reader sees as one character
 }
 
-// A character of the text other than whitespace, which is kept only as joints.
+// A character that shows on paper. Whitespace is kept only as joints.
 pub data Mark { char: Char, joint: Joint }
 
 pub data Wording {
@@ -22,8 +22,10 @@ pub data Wording {
   word_starts: List<Size>,  // the first mark of each chargeable word
 }
 
-// Every character of `chars` but the whitespace.
-pub spec fn ink(chars: [Char]) -> [Char] { chars.filter(char => not char.is_space()) }
+// All of `chars` but whitespace and invisible format characters, such as a zero-width space.
+pub spec fn ink(chars: [Char]) -> [Char] {
+  chars.filter(char => not char.is_space() and unicode.category(char) != :format)
+}
 
 pub fn Wording.of(text: Str) -> Wording {
   claim result.marks.map(mark => mark.char) == ink(text.char_list())
@@ -32,7 +34,7 @@ pub fn Wording.of(text: Str) -> Wording {
   joints = find_joints(text, chars)
   var marks = List<Mark>()
   for at, char in chars {
-    if not char.is_space() { marks.push(Mark { char, joint: joints[at] }) }
+    if is_visible(char) { marks.push(Mark { char, joint: joints[at] }) }
   }
 
   Wording { word_starts: chargeable_words(marks), marks }
@@ -45,13 +47,13 @@ pub fn Wording.marks_in_first(self, words: Size) -> Size {
   if words == 0 { 0 } else if words < @word_count() { @word_starts[words] } else { @marks.size }
 }
 
-// Returns a joint for each of `chars`, which are those of `text`. Whitespace's own mean nothing.
+// Returns a joint for each of `chars`, which are those of `text`. Only visible ones' are used.
 fn find_joints(text: Str, chars: [Char]) -> List<Joint> {
   var joints = List<Joint>(), gap: Joint? = :paragraph
   for grapheme in unicode.graphemes(text) {
     var inner = Joint.letter
     for char in grapheme.chars {
-      joints.push(if char.is_space() { inner } else { gap.take() else inner })
+      joints.push(if is_visible(char) { gap.take() else inner } else { inner })
       inner = :accent
       if is_line_break(char) { gap = :paragraph }
       if char.is_space() and gap is none { gap = :space }
@@ -92,5 +94,7 @@ fn chargeable_words(marks: [Mark]) -> List<Size> {
 }
 
 fn Joint.starts_word(self) -> Bool { self is :paragraph | :space | :next_number }
+
+fn is_visible(char: Char) -> Bool { not char.is_space() and unicode.category(char) != :format }
 
 fn is_line_break(char: Char) -> Bool { char is '\n'..='\r' | '\u{85}' | '\u{2028}' | '\u{2029}' }

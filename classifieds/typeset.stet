@@ -1,0 +1,135 @@
+// Wraps an ad's wording into the lines of a printed column.
+
+import json { Json }
+import ./fonts { Font, Ruler }
+import ./refusal { Refusal }
+import ./wording { Joint, Wording, ink }
+
+pub data Fonts { regular: Font, bold: Font }
+
+pub data Line {
+  text: Text,
+  bold_chars: Size,  // how many characters (code points) at the start of `text` are bold
+  width: Size,
+  ends_paragraph: Bool,
+}
+
+pub Fonts is Json
+pub Line is Json
+
+// A mark in its font. `space` is the width of the space before it, which a line break replaces.
+data Glyph { char: Char, joint: Joint, is_bold: Bool, width: Size, space: Size }
+
+// Fills each line with as many whole words as fit. Only a word that's wider than the column is
+// broken, and it gets no hyphen, which would change an address or a number.
+pub fn wrap(words: Wording, bold_words: Size, faces: Fonts, column_width: Size) -> List<Line> {
+  claim if succeeds { printed(result) == ink(words.marks.map(mark => mark.char)) }
+  claim if succeeds {
+    every line in result { line.width <= column_width }
+  }
+
+  glyphs = measure(words, bold_words, faces)
+  var lines = List<Line>(), done = 0
+  while done < glyphs.size {
+    invariant 0 <= done <= glyphs.size
+    invariant printed(lines) == ink(glyphs[..done].map(glyph => glyph.char))
+    decreases glyphs.size - done
+
+    end = done + first_line_size(glyphs[done..], column_width)
+    ends_paragraph = end == glyphs.size or glyphs[end].joint is :paragraph
+    lines.push(set_line(glyphs[done..end], ends_paragraph))
+    done = end
+  }
+
+  lines
+}
+
+// What shows on paper when `lines` are printed.
+pub spec fn printed(lines: [Line]) -> [Char] { lines.flat_map(line => ink(line.text.char_list())) }
+
+spec fn line_width(glyphs: [Glyph]) -> Int {
+  if glyphs.size == 0 {
+    0
+  } else {
+    glyphs.sum(glyph => glyph.space + glyph.width) - glyphs[0].space
+  }
+}
+
+fn measure(words: Wording, bold_words: Size, faces: Fonts) -> List<Glyph> {
+  claim if succeeds {
+    result.map(glyph => glyph.char) == words.marks.map(mark => mark.char)
+  }
+
+  regular = Ruler.of(faces.regular)
+  bold = Ruler.of(faces.bold)
+  bold_marks = words.marks_in_first(bold_words)
+  var glyphs = List<Glyph>()
+  for at, mark in words.marks {
+    is_bold = at < bold_marks
+    ruler = if is_bold { bold } else { regular }
+    glyphs.push(Glyph {
+      char: mark.char,
+      joint: mark.joint,
+      is_bold,
+      width: ruler.width(mark.char),
+      space: if mark.joint.has_space { ruler.space } else { 0 },
+    })
+  }
+
+  glyphs
+}
+
+// Returns how many of `glyphs` go on the first line.
+fn first_line_size(glyphs: [Glyph], column_width: Size) -> Size {
+  require glyphs.size > 0
+
+  claim if succeeds {
+    1 <= result <= glyphs.size and line_width(glyphs[..result]) <= column_width
+  }
+
+  var width = 0, best_break = 0, loosest = Joint.letter.looseness
+  for at, glyph in glyphs {
+    invariant width == line_width(glyphs[..at]) and 0 <= width <= column_width
+    invariant 0 <= best_break <= at and line_width(glyphs[..best_break]) <= column_width
+
+    if at > 0 {
+      if glyph.joint is :paragraph { return at }
+      if glyph.joint.looseness >= loosest {
+        best_break = at
+        loosest = glyph.joint.looseness
+      }
+
+      width += glyph.space
+    }
+
+    width += glyph.width
+    if width > column_width {
+      if best_break == 0 { fail Refusal.too_wide(glyphs[0].char) }
+      return best_break
+    }
+  }
+
+  glyphs.size
+}
+
+fn set_line(glyphs: [Glyph], ends_paragraph: Bool) -> Line {
+  claim ink(result.text.char_list()) == ink(glyphs.map(glyph => glyph.char))
+  claim result.width == line_width(glyphs)
+
+  var chars = List<Char>(), width = 0, bold_chars = 0
+  for at, glyph in glyphs {
+    invariant ink(chars) == ink(glyphs[..at].map(done => done.char))
+    invariant width == line_width(glyphs[..at])
+
+    if at > 0 {
+      if glyph.joint.has_space { chars.push(' ') }
+      width += glyph.space
+    }
+
+    chars.push(glyph.char)
+    width += glyph.width
+    if glyph.is_bold { bold_chars = chars.size }
+  }
+
+  Line { text: Text.from_chars(chars), bold_chars, width, ends_paragraph }
+}
