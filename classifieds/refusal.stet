@@ -1,6 +1,15 @@
 // The reasons why an ad can't be quoted, in words for the advertiser.
 
-pub type Refusal = no_width(Char) | too_wide(Char) | no_regions | unknown_region(Text)
+import time { Date }
+
+pub type Refusal =
+  | no_width(Char)
+  | too_wide(Char)
+  | no_regions
+  | unknown_region(Text)
+  | no_dates
+  | no_issue(date: Date, issue_day: Text)
+  | still_online(first: Date, second: Date)
 
 pub Refusal is Shown {
   fn text(self) -> Text {
@@ -9,6 +18,9 @@ pub Refusal is Shown {
       :too_wide(char) => "{describe(char)} is wider than the column"
       :no_regions => "choose at least one region"
       :unknown_region(name) => "the rate card has no region or area named \"{name}\""
+      :no_dates => "a booking needs at least one date"
+      :no_issue(date, issue_day) => "there's no sheet on {date}: it comes out every {issue_day}"
+      :still_online(first, second) => "the online run from {first} is still showing on {second}"
     }
   }
 }
