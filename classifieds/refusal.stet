@@ -10,6 +10,7 @@ pub type Refusal =
   | no_dates
   | no_issue(date: Date, issue_day: Text)
   | still_online(first: Date, second: Date)
+  | too_large
 
 pub Refusal is Shown {
   fn text(self) -> Text {
@@ -21,6 +22,7 @@ pub Refusal is Shown {
       :no_dates => "a booking needs at least one date"
       :no_issue(date, issue_day) => "there's no sheet on {date}: it comes out every {issue_day}"
       :still_online(first, second) => "the online run from {first} is still showing on {second}"
+      :too_large => "the price is too large to work out"
     }
   }
 }

@@ -1,0 +1,89 @@
+// Adds up the price of an ad on the site or in the sheet: first for one run, and then for them all.
+
+import json { Json }
+import time { Date }
+import ./money { Percent, Price }
+
+// What an advertiser can add to an ad. The bold words are the first ones.
+pub data Extras { bold_words: Size = 0, photos: Size = 0, featured: Bool = false }
+pub data ExtraRates { bold_word: Price, photo: Price, featured: Price }
+
+// Takes `percent` off the run numbered `from_run`, counting from 1, and off each later one.
+pub data Discount { from_run: RunNumber, percent: Percent }
+pub type RunNumber = Int where it >= 1
+
+pub data Charge { quantity: Size, rate: Price, amount: Price }
+pub data AreaFee { area: Text, amount: Price }
+
+// The charges for one run. `text` is for words on the site, and for lines in the sheet.
+pub data Charges {
+  text: Charge,
+  bold: Charge,
+  photos: Charge,
+  featured: Charge,
+  areas: List<AreaFee>,
+}
+
+pub data Run { date: Date, percent_off: Percent, price: Price }
+pub data Bill { charges: Charges, run_price: Price, runs: List<Run>, total: Price }
+
+pub Extras is Json
+pub ExtraRates is Json
+pub Discount is Json
+pub Bill is Json
+
+pub fn Charge.of(quantity: Size, rate: Price) -> Charge {
+  Charge { quantity, rate, amount: money.times(rate, quantity) }
+}
+
+pub fn Charges.of(
+  text: Charge,
+  word_count: Size,
+  extras: Extras,
+  rates: ExtraRates,
+  take areas: List<AreaFee>,
+) -> Charges {
+  Charges {
+    text,
+    bold: Charge.of(min(extras.bold_words, word_count), rates.bold_word),
+    photos: Charge.of(extras.photos, rates.photo),
+    featured: Charge.of(if extras.featured { 1 } else { 0 }, rates.featured),
+    areas,
+  }
+}
+
+// One run costs the sum of its charges, less the discount that's shown, which never makes it dearer
+// or negative. The total is the sum of the runs.
+pub spec fn Bill.adds_up(self) -> Bool {
+  Charges { text, bold, photos, featured, areas } = @charges
+  extras = bold.amount.units + photos.amount.units + featured.amount.units
+  @run_price.units == text.amount.units + extras + areas.sum(fee => fee.amount.units)
+    and (every run in @runs {
+      run.price.units == @run_price.units * (100 - run.percent_off) / 100
+    })
+    and (every run in @runs { 0 <= run.price <= @run_price })
+    and @total.units == @runs.sum(run => run.price.units)
+}
+
+// `dates` has one date for each run, in order.
+pub fn Bill.of(charges: Charges, dates: [Date], discounts: [Discount]) -> Bill {
+  claim if succeeds { result.charges == charges and result.adds_up() }
+  claim if succeeds { result.runs.map(run => run.date) == dates }
+
+  Charges { text, bold, photos, featured, areas } = charges
+  area_fees = money.add_up(areas.map(fee => fee.amount))
+  run_price = money.add_up([text.amount, bold.amount, photos.amount, featured.amount, area_fees])
+  var runs = List<Run>()
+  for at, date in dates {
+    percent_off = best_discount(discounts, at + 1)
+    runs.push(Run { date, percent_off, price: money.reduced(run_price, percent_off) })
+  }
+
+  Bill { charges, run_price, total: money.add_up(runs.map(run => run.price)), runs }
+}
+
+// Discounts don't stack. A run gets the largest that it qualifies for.
+fn best_discount(discounts: [Discount], run: RunNumber) -> Percent {
+  discounts.filter(discount => discount.from_run <= run).map(discount => discount.percent).max()
+    else 0
+}
