@@ -32,11 +32,11 @@ pub ExtraRates is Json
 pub Discount is Json
 pub Bill is Json
 
-pub fn Charge.of(quantity: Size, rate: Price) -> Charge {
+internal fn Charge.of(quantity: Size, rate: Price) -> Charge {
   Charge { quantity, rate, amount: money.times(rate, quantity) }
 }
 
-pub fn Charges.of(
+internal fn Charges.of(
   text: Charge,
   word_count: Size,
   extras: Extras,
@@ -66,7 +66,7 @@ pub spec fn Bill.adds_up(self) -> Bool {
 }
 
 // `dates` has one date for each run, in order.
-pub fn Bill.of(charges: Charges, dates: [Date], discounts: [Discount]) -> Bill {
+internal fn Bill.of(charges: Charges, dates: [Date], discounts: [Discount]) -> Bill {
   claim if succeeds { result.charges == charges and result.adds_up() }
   claim if succeeds { result.runs.map(run => run.date) == dates }
 

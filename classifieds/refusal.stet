@@ -3,6 +3,9 @@
 import time { Date }
 
 pub type Refusal =
+  | nothing_booked
+  | no_words
+  | unknown_column(Text)
   | no_width(Char)
   | too_wide(Char)
   | no_regions
@@ -15,6 +18,9 @@ pub type Refusal =
 pub Refusal is Shown {
   fn text(self) -> Text {
     match self {
+      :nothing_booked => "book the ad online, in print or both"
+      :no_words => "the ad has no words"
+      :unknown_column(name) => "the rate card has no column named \"{name}\""
       :no_width(char) => "the sheet can't print {describe(char)}"
       :too_wide(char) => "{describe(char)} is wider than the column"
       :no_regions => "choose at least one region"

@@ -23,7 +23,7 @@ pub spec fn Coverage.reaches(self, names: [Text], area: Text) -> Bool {
 }
 
 // Returns the areas that these regions and areas cover, in the rate card's order.
-pub fn Coverage.areas_in(self, names: [Text]) -> List<Text> {
+internal fn Coverage.areas_in(self, names: [Text]) -> List<Text> {
   claim succeeds == (names.size > 0 and names.all(name => @areas.has(name) or @regions.has(name)))
   claim if succeeds {
     every area: Text {

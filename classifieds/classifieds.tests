@@ -1,0 +1,102 @@
+import time { Date }
+
+// Every character is 1 wide, or 2 in bold, so a line holds 20.
+fn card() -> RateCard {
+  letters = "abcdefghijklmnopqrstuvwxyz0123456789"
+  RateCard {
+    coverage: Coverage {
+      areas: Map.of_pairs([
+        ("Lagos", Fees { online: 0.01, print: 0.10 }),
+        ("Ondo", Fees { online: 0.02, print: 0.20 }),
+        ("Rivers", Fees { online: 0.04, print: 0.40 }),
+      ]),
+      regions: Map.of_pairs([("West", ["Lagos", "Ondo"]), ("Delta", ["Ondo", "Rivers"])]),
+    },
+    online: OnlineRates {
+      run_days: 7,
+      per_word: 10,
+      minimum_words: 3,
+      extras: ExtraRates { bold_word: 1, photo: 100, featured: 1000 },
+      discounts: [Discount { from_run: 2, percent: 50 }],
+    },
+    print: PrintRates {
+      issue_day: :friday,
+      columns: Map.of_pairs([("single", Column { width: 20, per_line: 200, minimum_lines: 2 })]),
+      fonts: Fonts {
+        regular: Font { space: 1, widths: Map.of_pairs([(letters, 1), ("é", 3)]) },
+        bold: Font { space: 2, widths: Map.of_pairs([(letters, 2)]) },
+      },
+      extras: ExtraRates { bold_word: 5, photo: 3000, featured: 40_000 },
+      discounts: [Discount { from_run: 2, percent: 10 }],
+    },
+  }
+}
+
+fn fridays(count: Size) -> List<Date> {
+  first = Date { year: 2027, month: 1, day: 8 }
+  List.filled_by(count, week => first.plus_days(7 * week) else panic("too many weeks"))
+}
+
+fn ad(text: Str, runs: Size = 1, extras: Extras = Extras {}) -> Ad {
+  Ad {
+    text,
+    regions: ["Lagos"],
+    online: OnlineBooking { dates: fridays(runs), extras },
+    print: PrintBooking { column: "single", dates: fridays(runs), extras },
+  }
+}
+
+fn on_site(booked: Ad) -> OnlineQuote { quote(card(), booked).online else panic("it's booked") }
+fn in_sheet(booked: Ad) -> PrintQuote { quote(card(), booked).print else panic("it's booked") }
+
+test "an ad with everything, worked out by hand" {
+  extras = Extras { bold_words: 2, photos: 2, featured: true }
+  flat = ad("big flat to let in yaba call 0803 123 4567", runs: 2, extras)
+
+  // 8 words, 2 of them bold, 2 photos, featured and Lagos. The second run is half price.
+  expect on_site(flat).bill.runs.map(run => run.price) == [1282.01, 641]
+
+  // 3 lines, and the same extras. The second run has 10% off.
+  expect in_sheet(flat).preview.map(line => line.text)
+    == ["big flat to", "let in yaba call", "0803 123 4567"]
+  expect in_sheet(flat).bill.runs.map(run => run.price) == [46_610.10, 41_949.09]
+  expect quote(card(), flat).total == 90_482.20
+}
+
+test "a short ad pays each minimum, and its preview isn't padded" {
+  expect on_site(ad("goat")).bill.total == 30.01
+  expect in_sheet(ad("goat")).bill.total == 400.10
+  expect in_sheet(ad("goat")).preview.size == 1
+}
+
+test "overlapping regions cost the same as their areas" {
+  overlapping = Ad { ..ad("goat"), regions: ["West", "Delta", "Ondo", "West"] }
+  expect quote(card(), overlapping).total == 430.77
+}
+
+test "only what's booked is quoted, and the site takes characters that the sheet can't print" {
+  expect quote(card(), Ad { ..ad("goat"), online: none }).total == 400.10
+  expect quote(card(), Ad { ..ad("goat 🐐"), print: none }).total == 30.01
+  expect quote(card(), ad("goat 🐐")) fails :no_width('🐐')
+}
+
+test "an accent costs the same however it's typed" {
+  expect quote(card(), ad("cafe\u{301}")) == quote(card(), ad("caf\u{e9}"))
+}
+
+test "an incomplete ad is refused" {
+  expect quote(card(), Ad { text: "goat", regions: ["Lagos"] }) fails :nothing_booked
+  expect quote(card(), ad(each("", " \n", "- !"))) fails :no_words
+
+  print = PrintBooking { column: "triple", dates: fridays(1) }
+  expect quote(card(), Ad { ..ad("goat"), print }) fails :unknown_column("triple")
+}
+
+test "any text is quoted, unless it has no words or can't be printed" (
+  text: Text,
+  bold_words: Size,
+) {
+  _ = quote(card(), ad(text, extras: Extras { bold_words })) catch refused {
+    expect refused is :no_words | :no_width(_)
+  }
+}
