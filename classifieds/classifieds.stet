@@ -88,6 +88,7 @@ pub type Extras = bills.Extras
 pub type OnlineQuote = site.Quote
 pub type PrintQuote = sheet.Quote
 pub type Line = typeset.Line
+pub type ShortLine = sheet.ShortLine
 pub type Bill = bills.Bill
 pub type Charges = bills.Charges
 pub type Charge = bills.Charge

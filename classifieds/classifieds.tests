@@ -100,3 +100,32 @@ test "any text is quoted, unless it has no words or can't be printed" (
     expect refused is :no_words | :no_width(_)
   }
 }
+
+const full_line = "fills the whole line"
+
+fn flagged(text: Str) -> List<Size> { in_sheet(ad(text)).short_lines.map(short => short.line) }
+
+test "a final line is flagged if it fills at most a quarter of the column" {
+  expect flagged("{full_line} {full_line} cheap") == [3]
+  expect flagged("{full_line} {full_line} urgent") == []
+}
+
+test "each paragraph has a final line, and other short lines aren't flagged" {
+  expect flagged("sale\n{full_line} now\n{full_line}") == [1, 3]
+  expect flagged("a {"x".repeat(20)} {full_line}") == []
+}
+
+test "a line that costs nothing isn't flagged" {
+  expect flagged("{full_line} now") == []  // The minimum is two lines.
+
+  var free = card()
+  free.print.discounts = [Discount { from_run: 1, percent: 100 }]
+  expect quote(free, ad("{full_line} {full_line} now")).print?.short_lines.size == 0
+}
+
+test "cutting a flagged line saves just what the flag says" (extra_runs: u8, photos: u8) {
+  runs = Int(extra_runs) + 1
+  long = in_sheet(ad("{full_line} {full_line} now", runs, Extras { photos }))
+  cut = in_sheet(ad("{full_line} {full_line}", runs, Extras { photos }))
+  expect long.short_lines == [ShortLine { line: 3, saving: long.bill.total - cut.bill.total }]
+}

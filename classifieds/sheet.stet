@@ -3,7 +3,7 @@
 import json { Json }
 import time { Date }
 import ./bills { AreaFee, Bill, Charge, Charges, Discount, ExtraRates, Extras }
-import ./money { Price }
+import ./money { Percent, Price }
 import ./refusal { Refusal }
 import ./schedule
 import ./typeset { Fonts, Line }
@@ -16,6 +16,7 @@ pub data Rates {
   issue_day: schedule.Weekday,
   columns: Map<Text, Column>,
   fonts: Fonts,
+  short_line_percent: Percent = 25,  // a line is short if it fills no more of its column than this
   extras: ExtraRates,
   discounts: List<Discount> = [],
 }
@@ -23,7 +24,11 @@ pub data Rates {
 // Each date is that of an issue.
 pub data Booking { column: Text, dates: List<Date>, extras: Extras = Extras {} }
 
-pub data Quote { column: Column, preview: List<Line>, bill: Bill }
+// A paragraph's last line that's short but costs a full line. `line` counts from 1, and `saving` is
+// what one line fewer would take off the total, over all the runs.
+pub data ShortLine { line: Size, saving: Price }
+
+pub data Quote { column: Column, preview: List<Line>, short_lines: List<ShortLine>, bill: Bill }
 
 pub Rates is Json
 pub Booking is Json
@@ -36,5 +41,31 @@ pub fn quote(rates: Rates, booking: Booking, words: Wording, areas: List<AreaFee
   text = Charge.of(max(preview.size, column.minimum_lines), column.per_line)
   charges = Charges.of(text, words.word_count(), booking.extras, rates.extras, areas)
   bill = Bill.of(charges, dates, rates.discounts)
-  Quote { column, preview, bill }
+
+  var short_lines = List<ShortLine>()
+  if preview.size > column.minimum_lines {
+    one_fewer = Charges { ..charges, text: Charge.of(preview.size - 1, column.per_line) }
+    saving = bill.total - Bill.of(one_fewer, dates, rates.discounts).total
+    if saving > 0 {
+      short_lines = flag_short_lines(preview, column, rates.short_line_percent, saving)
+    }
+  }
+
+  Quote { column, preview, short_lines, bill }
+}
+
+fn flag_short_lines(
+  preview: [Line],
+  column: Column,
+  percent: Percent,
+  saving: Price,
+) -> List<ShortLine> {
+  var flags = List<ShortLine>()
+  for at, line in preview {
+    if line.ends_paragraph and line.width * 100 <= column.width * percent {
+      flags.push(ShortLine { line: at + 1, saving })
+    }
+  }
+
+  flags
 }
