@@ -35,6 +35,13 @@ pub Booking is Json
 pub Quote is Json
 
 pub fn quote(rates: Rates, booking: Booking, words: Wording, areas: List<AreaFee>) -> Quote {
+  claim if succeeds {
+    every flag in result.short_lines {
+      is_short_and_final(result.preview, flag.line, result.column, rates.short_line_percent)
+        and result.preview.size > result.column.minimum_lines
+    }
+  }
+
   column = rates.columns.get(booking.column) else fail Refusal.unknown_column(booking.column)
   dates = schedule.print_runs(booking.dates, rates.issue_day)
   preview = typeset.wrap(words, booking.extras.bold_words, rates.fonts, column.width)
@@ -54,12 +61,20 @@ pub fn quote(rates: Rates, booking: Booking, words: Wording, areas: List<AreaFee
   Quote { column, preview, short_lines, bill }
 }
 
+pub spec fn is_short_and_final(preview: [Line], number: Int, column: Column, percent: Int) -> Bool {
+  preview.get(number - 1) is some(line)
+    and line.ends_paragraph
+    and line.width * 100 <= column.width * percent
+}
+
 fn flag_short_lines(
   preview: [Line],
   column: Column,
   percent: Percent,
   saving: Price,
 ) -> List<ShortLine> {
+  claim every flag in result { is_short_and_final(preview, flag.line, column, percent) }
+
   var flags = List<ShortLine>()
   for at, line in preview {
     if line.ends_paragraph and line.width * 100 <= column.width * percent {

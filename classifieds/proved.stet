@@ -1,0 +1,75 @@
+// The rules in NOTES.md, proved of the quote that a caller gets.
+
+import unicode
+import ./classifieds { Ad, Bill, RateCard, quote }
+import ./sheet { is_short_and_final }
+import ./typeset { printed }
+import ./wording { ink }
+
+pub proof fn billed_lines_are_the_previewed_ones(card: RateCard, ad: Ad) {
+  claim if quote(card, ad) returns quoted {
+    if quoted.print is some(print) {
+      ad.print is some(booking)
+        and card.print.columns.get(booking.column) == print.column
+        and print.bill.charges.text.quantity == max(print.preview.size, print.column.minimum_lines)
+        and print.bill.charges.text.amount.units
+          == print.column.per_line.units * print.bill.charges.text.quantity
+    }
+  }
+}
+
+pub proof fn no_text_is_dropped(card: RateCard, ad: Ad) {
+  claim if quote(card, ad) returns quoted {
+    if quoted.print is some(print) {
+      printed(print.preview) == ink(unicode.nfc(ad.text).char_list())
+    }
+  }
+}
+
+pub proof fn every_line_fits(card: RateCard, ad: Ad) {
+  claim if quote(card, ad) returns quoted {
+    if quoted.print is some(print) {
+      every line in print.preview { line.width <= print.column.width }
+    }
+  }
+}
+
+spec fn charges_each_area_once(bill: Bill, card: RateCard, ad: Ad) -> Bool {
+  every area: Text {
+    bill.charges.areas.count(fee => fee.area == area)
+      == if card.coverage.reaches(ad.regions, area) { 1 } else { 0 }
+  }
+}
+
+pub proof fn no_area_is_charged_twice(card: RateCard, ad: Ad) {
+  claim if quote(card, ad) returns quoted {
+    (if quoted.online is some(online) { charges_each_area_once(online.bill, card, ad) })
+      and (if quoted.print is some(print) { charges_each_area_once(print.bill, card, ad) })
+  }
+}
+
+pub proof fn the_total_is_what_is_shown(card: RateCard, ad: Ad) {
+  claim if quote(card, ad) returns quoted {
+    (if quoted.online is some(online) { online.bill.adds_up() })
+      and (if quoted.print is some(print) { print.bill.adds_up() })
+      and quoted.total.units
+        == (quoted.online?.bill.total.units else 0) + (quoted.print?.bill.total.units else 0)
+  }
+}
+
+pub proof fn just_what_is_booked_is_quoted(card: RateCard, ad: Ad) {
+  claim if quote(card, ad) returns quoted {
+    (quoted.online is none) == (ad.online is none) and (quoted.print is none) == (ad.print is none)
+  }
+}
+
+pub proof fn flagged_lines_are_short_final_and_billed(card: RateCard, ad: Ad) {
+  claim if quote(card, ad) returns quoted {
+    if quoted.print is some(print) {
+      every flag in print.short_lines {
+        is_short_and_final(print.preview, flag.line, print.column, card.print.short_line_percent)
+          and print.preview.size > print.column.minimum_lines
+      }
+    }
+  }
+}
