@@ -30,6 +30,7 @@
       "single": {"width": 15000, "per_line": 450, "minimum_lines": 3},
       "double": {"width": 31000, "per_line": 850, "minimum_lines": 2}
     },
+    "short_line_percent": 30,
     "extras": {"bold_word": 50, "photo": 2500, "featured": 3000},
     "discounts": [{"from_run": 2, "percent": 10}, {"from_run": 4, "percent": 25}],
     "fonts": {

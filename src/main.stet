@@ -1,4 +1,4 @@
-// adquote CARD [AD]
+// adquote CARD [AD] [--json]
 //
 // Drives the classifieds library. It exits with 1 if the ad is refused, with 2 if an input can't be
 // read, and with 3 if output was lost.
@@ -7,14 +7,16 @@ import cli
 import io
 import json { Json }
 import system
+import ./report
 
 // Quotes a classified ad.
 data Options {
   card: cli.File,  // the rate card, as JSON
   ad: cli.File?,   // the ad, as JSON, or else it's read from standard input
+  as_json: Bool,   // print the quote as JSON
 }
 
-Options is cli.Cli { card as "CARD", ad as "AD" }
+Options is cli.Cli { card as "CARD", ad as "AD", as_json as "--json" }
 
 data Failure { exit_code: u8, message: Text }
 
@@ -35,7 +37,7 @@ fn run(options: Options) {
   card = load<RateCard>("the rate card", options.card)
   ad = load<Ad>("the ad", options.ad)
   quote = classifieds.quote(card, ad) catch e { fail Failure { exit_code: 1, message: "{e}" } }
-  output = "{json.pretty(json.encode(quote))}\n"
+  output = if options.as_json { "{json.pretty(json.encode(quote))}\n" } else { report.text(quote) }
   io.with_stdout(add => add(output)) catch e {
     fail Failure { exit_code: 3, message: "the output is incomplete: {e}" }
   }

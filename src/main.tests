@@ -3,6 +3,7 @@ import server/scenarios { CommandResult, run_command }
 
 const card_json: Str = embed "../demo/card.json"
 const ad_json: Str = embed "../demo/ad.json"
+const demo_quote: Str = embed "../demo/quote.txt"
 
 fn with_tool(scene: fn()) {
   scenarios.run(main, autostart: false, files: [("card", card_json), ("ad", ad_json)], scene)
@@ -15,7 +16,7 @@ fn quote_with(before: Str, after: Str) -> CommandResult {
 
 test "an ad is quoted from a file or from standard input" with scenarios {
   with_tool(() => {
-    quote = json.decode_strict<classifieds.Quote>(run_command("card ad").stdout)
+    quote = json.decode_strict<classifieds.Quote>(run_command("card ad --json").stdout)
     expect quote.words == 25
     expect run_command("card", input: ad_json) == run_command("card ad")
   })
@@ -55,4 +56,19 @@ test "a damaged card or ad is quoted or refused, with no panic" (position: u16, 
   card = json.decode_strict<RateCard>(bytes[..card_json.size]) catch _ { return }
   ad = json.decode_strict<Ad>(bytes[card_json.size..]) catch _ { return }
   _ = classifieds.quote(card, ad) catch _ { return }
+}
+
+test "the demo's quote is laid out in full" with scenarios {
+  with_tool(() => {
+    expect run_command("card ad") == CommandResult { stdout: demo_quote }
+  })
+}
+
+test "a minimum is stated beside the lines that it's billed in place of" with scenarios {
+  ad =
+    `{"text": "Ẹran", "regions": ["Oyo"], "print": {"column": "single", "dates": ["2027-01-08"]}}`
+  with_tool(() => {
+    shown = run_command("card", input: ad).stdout
+    expect shown.starts_with("PRINT: 1 line (minimum 3)\n\n1 | Ẹran\n\nLines       3 × ₦450.00")
+  })
 }

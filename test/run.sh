@@ -26,11 +26,11 @@ expect_total() {
     printf '"}'
   } > ad.json
   "$PROGRAM" card.json ad.json > out
-  tail -n 2 out | grep -qF "\"total\": $2" || { echo "expected $2: $(tail -n 2 out)"; exit 1; }
+  [ "$(tail -n 1 out)" = "TOTAL $2" ] || { echo "expected $2: $(tail -n 1 out)"; exit 1; }
 }
 
-expect_total 1 12.00
-expect_total 100000 1200000.00
+expect_total 1 ₦12.00
+expect_total 100000 ₦1,200,000.00
 
 code=0
 echo '{"text": "goat", "regions": ["Lagos"]}' | "$PROGRAM" card.json 2> err || code=$?
