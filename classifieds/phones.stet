@@ -103,9 +103,13 @@ fn is_phone_number(digits: Str, has_plus: Bool) -> Bool {
   digits.strip_prefix("0") is some(rest) and is_nigerian(rest)
 }
 
-// `digits` begins with a country code. Only Nigeria's numbers are known in any detail.
+// `digits` begins with a country code. Where a country's length isn't known, a short figure after
+// the number may be taken as part of it, which errs on the advertiser's side.
 fn is_international(digits: Str) -> Bool {
   if digits.strip_prefix("234") is some(rest) { return is_nigerian(rest.trim_prefix("0")) }
+  if digits.strip_prefix("233") is some(rest) { return rest.trim_prefix("0").size == 9 }
+  if digits.strip_prefix("44") is some(rest) { return rest.trim_prefix("0").size is 9 | 10 }
+  if digits.strip_prefix("1") is some(rest) { return rest.size == 10 }
   8 <= digits.size <= 15 and not digits.starts_with("0")
 }
 

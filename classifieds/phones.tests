@@ -56,3 +56,12 @@ test "a figure beside a number isn't taken into it" {
 test "a stray plus sign doesn't hide a local number" {
   expect found("WhatsApp + 0803 123 4567") == ["0803 123 4567"]
 }
+
+test "a number from Ghana, Britain or North America ends where it should" {
+  number = each("+233 24 123 4567", "+44 (0) 7911 123456", "+1 202 555 0143")
+  expect found("{number}\n3 bedrooms") == ["{number}"]
+}
+
+test "a number from any other country is found by its plus sign" {
+  expect found("Dubai: +971 50 123 4567") == ["+971 50 123 4567"]
+}
