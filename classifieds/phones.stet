@@ -57,6 +57,8 @@ fn digit_groups(chars: [Char]) -> List<Group> {
 fn best_reading(chars: [Char], groups: [Group], first: Size, later: [Reading]) -> Reading {
   plus = plus_before(chars, groups[first].start)
   var best = Reading { ..later[first + 1], phone: none, next_group: first + 1 }
+  if ends_round_figure(chars[..groups[first].end]) { return best }
+
   var digits = "", spaces = 0
   for last in first..groups.size {
     group = groups[last]
@@ -81,6 +83,11 @@ fn best_reading(chars: [Char], groups: [Group], first: Size, later: [Reading]) -
   }
 
   best
+}
+
+// The 00 of "₦2,000.00" or "18:00" doesn't dial abroad.
+fn ends_round_figure(chars: [Char]) -> Bool {
+  chars.last_items(4) is [digit, '.' | ':', '0', '0'] and digit.is_digit()
 }
 
 // No country code begins with 0, so the sign in "WhatsApp + 0803 123 4567" isn't the number's.

@@ -65,3 +65,9 @@ test "a number from Ghana, Britain or North America ends where it should" {
 test "a number from any other country is found by its plus sign" {
   expect found("Dubai: +971 50 123 4567") == ["+971 50 123 4567"]
 }
+
+test "the zeros that end a price or a time don't begin a number" {
+  figure = each("₦2,000.00", "18:00")
+  expect found("{figure} 2015 2016").is_empty()
+  expect found("{figure} 234 810 845 1818") == ["234 810 845 1818"]
+}
