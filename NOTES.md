@@ -4,6 +4,7 @@
 - **Is a region priced as a bundle?** The spec doesn't say. Here each area, such as a state, has a fee, and a region costs the sum of its areas. Two bundle prices couldn't be added without charging for their overlap twice.
 - **Does a repeat discount reach back to the first run?** Here it doesn't: "20% from run 4" leaves runs 1 to 3 alone. Otherwise four runs could cost less than three.
 - **Is `fridge,freezer,cooker` one word?** Here it is, as are `₦1,500,000`, `A/C` and a web address. An advertiser can save money by leaving out spaces.
+- **Which figures are a phone number?** Digits beside a number can sometimes be read as part of one, as in `Plot 234 0803 123 4567`. The reading that saves the most words is taken, so such an ad may be counted short, and its spacing can then matter.
 - **Is there VAT?** None is added, so the rates have to include it.
 
 ## Rules that always hold
@@ -14,3 +15,19 @@
 5. I pay once for each area that I reach, however my regions overlap, and for no other.
 6. My total is the sum of the charges that I'm shown, and a discount never makes a run dearer or its price negative.
 7. A line is flagged only if it's short, ends a paragraph and is really billed.
+
+## Other rules
+- A word is chargeable if it has a letter or a digit. An ad with no such word is refused.
+- A phone number is a Nigerian mobile, landline (old or new) or 0700/0800 number that begins with 0 or 234, or any number that begins with + or 00. `803 123 4567` isn't one, or `80000 - 90000` would be too.
+- Its digits may be parted by any whitespace, dashes, dots and round brackets. A line break inside one is printed as a space.
+- A number shares a word with text that it touches, as in `Tel:0803 123 4567`, but two numbers are always two words.
+- In print, a run of spaces is one space. Blank lines and invisible format characters are neither printed nor billed.
+- A word or a phone number is broken only if it's wider than the column. It then starts on a new line, breaks at its own spaces if it has any, and gets no hyphen.
+- An accented letter that the font doesn't list is as wide as its plain letter. Any other unlisted character, or one that's wider than the column, is refused for print but allowed on the site.
+- Asking for more bold words than the ad has makes it all bold, and only its real words are charged.
+- A photo has a flat price, and takes none of the billed lines.
+- Names of regions, areas and columns have to match the rate card exactly.
+- A date that's given twice is one run. A print date with no issue is refused, and so are online runs that overlap. Past dates aren't refused.
+- The site and the sheet count their runs apart. Runs needn't be consecutive to earn a discount.
+- A run gets the largest discount that it has reached, on all of its charges. Its price is rounded down to the kobo.
+- No line is flagged if one line fewer would save nothing. Each flag gives the saving for one line, so they don't add up past the minimum.
