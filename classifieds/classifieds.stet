@@ -19,14 +19,6 @@ import ./site
 import ./typeset
 import ./wording { Wording }
 
-pub type Days = schedule.Days
-
-pub type MinimumLines = sheet.MinimumLines
-
-pub type Percent = money.Percent
-
-pub type RunNumber = bills.RunNumber
-
 // What the business supplies.
 pub data RateCard { coverage: Coverage, online: OnlineRates, print: PrintRates }
 
@@ -95,6 +87,10 @@ pub type Charge = bills.Charge
 pub type AreaFee = bills.AreaFee
 pub type Run = bills.Run
 
+pub type Days = schedule.Days
+pub type MinimumLines = sheet.MinimumLines
+pub type RunNumber = bills.RunNumber
+pub type Percent = money.Percent
 pub type Naira = money.Naira
 pub type Price = money.Price
 pub type Refusal = refusal.Refusal
