@@ -1,10 +1,10 @@
 # Notes
 
 ## Open questions
+- **Which figures are a phone number?** Digits that only spaces, dashes, dots or brackets part from a number can sometimes be read as part of one, as in `Plot 234 0803 123 4567`. The reading that joins the most words is taken, so the number's spacing can then matter. Such an ad may be counted short, or, very rarely, long, if it also reads as two numbers that touch. It can lose a line break too: a number of no fixed length (0700, 0800 or most foreign ones) takes in a figure that starts the next line, and prints as `+971 50 123 4567 3 bedrooms`. A comma after the number prevents all this. Should a line break end a number that's already complete? A number that was typed across two lines could then be two words.
 - **Is a region priced as a bundle?** The spec doesn't say. Here each area, such as a state, has a fee, and a region costs the sum of its areas. Two bundle prices couldn't be added without charging for their overlap twice.
 - **Does a repeat discount reach back to the first run?** Here it doesn't: "20% from run 4" leaves runs 1 to 3 alone. Otherwise four runs could cost less than three.
 - **Is `fridge,freezer,cooker` one word?** Here it is, as are `₦1,500,000`, `A/C` and a web address. An advertiser can save money by leaving out spaces.
-- **Which figures are a phone number?** Digits beside a number can sometimes be read as part of one, as in `Plot 234 0803 123 4567`. The reading that saves the most words is taken, so such an ad may be counted short, and its spacing can then matter.
 - **Is there VAT?** None is added, so the rates have to include it.
 
 ## Rules that always hold
@@ -22,7 +22,7 @@
 - Its digits may be parted by any whitespace, dashes, dots and round brackets. A line break inside one is printed as a space.
 - A number shares a word with text that it touches, as in `Tel:0803 123 4567`, but two numbers are always two words.
 - In print, a run of spaces is one space. Blank lines and invisible format characters are neither printed nor billed.
-- A word or a phone number is broken only if it's wider than the column. It then starts on a new line, breaks at its own spaces if it has any, and gets no hyphen.
+- A word or a phone number is broken only if it's wider than the column. It then starts on a new line, breaks at its own spaces if it has any, and gets no hyphen. A word that holds a number, such as `Tel:0803 123 4567`, breaks beside the number first. An opening bracket that touches a number stays with it.
 - An accented letter that the font doesn't list is as wide as its plain letter. Any other unlisted character, or one that's wider than the column, is refused for print but allowed on the site.
 - Asking for more bold words than the ad has makes it all bold, and only its real words are charged.
 - A photo has a flat price, and takes none of the billed lines.

@@ -5,7 +5,8 @@ import unicode
 // No phone number is longer, by the international standard E.164, but "00" may be dialled first.
 const max_digits = 15 + 2
 
-// The characters of one number, from its first digit or its plus sign to its last digit.
+// The characters of one number, from its first digit or its plus sign to its last digit. An opening
+// bracket that touches it is part of it too.
 pub data Phone { start: Size, end: Size }
 
 // An unbroken run of digits. A number is made of whole groups, so that none is found inside a
@@ -73,7 +74,7 @@ fn best_reading(chars: [Char], groups: [Group], first: Size, later: [Reading]) -
     if not is_phone_number(digits, has_plus: plus is not none) { continue }
 
     reading = Reading {
-      phone: Phone { start: plus else groups[first].start, end: group.end },
+      phone: Phone { start: with_bracket(chars, plus else groups[first].start), end: group.end },
       next_group: last + 1,
       spaces: spaces + later[last + 1].spaces,
       digits: digits.size + later[last + 1].digits,
@@ -95,6 +96,10 @@ fn plus_before(chars: [Char], digit: Size) -> Size? {
   if chars[digit] == '0' { return none }
   at = try chars[..digit].find_last_where(char => not is_separator(char))
   if chars[at] == '+' { at } else { none }
+}
+
+fn with_bracket(chars: [Char], start: Size) -> Size {
+  if start > 0 and chars[start - 1] == '(' { start - 1 } else { start }
 }
 
 // Format characters are here because a number pasted from a phone's contacts often has them.

@@ -6,9 +6,10 @@ import ./phones
 // What stands between a character and the one before it. A line breaks at the loosest joint that
 // it can.
 pub table Joint | has_space: Bool | looseness: Int {
-  paragraph     | false           | 3  // a line break, or the start of the text
-  space         | true            | 3
-  next_number   | false           | 3  // before the second number in "08031234567/08021234567"
+  paragraph     | false           | 4  // a line break, or the start of the text
+  space         | true            | 4
+  next_number   | false           | 4  // before the second number in "08031234567/08021234567"
+  number_edge   | false           | 3  // on each side of the number in "Tel:08031234567/Ade"
   phone_space   | true            | 2
   letter        | false           | 1
   accent        | false           | 0  // inside what a reader sees as one character
@@ -64,7 +65,8 @@ fn find_joints(text: Str, chars: [Char]) -> List<Joint> {
   joints
 }
 
-// Makes each phone number part of one word, and gives no word two numbers.
+// Makes each phone number part of one word, and gives no word two numbers. A word that's too wide
+// for its column can break at a number's edges.
 fn bind_phones(chars: [Char], edit joints: List<Joint>) {
   var previous_end: Size? = none
   for phone in phones.find(chars) {
@@ -75,6 +77,12 @@ fn bind_phones(chars: [Char], edit joints: List<Joint>) {
     if previous_end is some(end)
         and not joints[end..=phone.start].any(joint => joint.starts_word()) {
       joints[phone.start] = :next_number
+    }
+
+    if joints[phone.start] is :letter { joints[phone.start] = :number_edge }
+    if chars[phone.end..].find_where(is_visible) is some(skipped)
+        and joints[phone.end + skipped] is :letter {
+      joints[phone.end + skipped] = :number_edge
     }
 
     previous_end = phone.end

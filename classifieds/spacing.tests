@@ -1,0 +1,157 @@
+// Puts phone numbers, spaced in any way, among the things that stand beside them in ads, and checks
+// both how they're counted and how they're printed.
+
+import ./fonts { Font }
+import ./typeset { Fonts }
+import ./wording { Wording }
+
+table Spacing | typed: Str     | printed: Str {
+  nothing     | ""             | ""
+  space       | " "            | " "
+  spaces      | "   "          | " "
+  tab         | "\t"           | " "
+  line_break  | "\r\n"         | " "
+  blank_line  | " \n\u{2029} " | " "
+  no_break    | "\u{a0}"       | " "
+  zero_width  | "\u{200b}"     | ""
+  hyphen      | "-"            | "-"
+  spaced_dash | " – "          | " – "
+  dot         | ". "           | ". "
+  bracket     | ") "           | ") "
+  brackets    | ")\n("         | ") ("
+}
+
+table Prefix    | text: Str {
+  mobile        | "0803"
+  newer_mobile  | "0912"
+  international | "+234703"
+  no_plus       | "234813"
+  with_zero     | "+2340803"
+  dialled       | "00234902"
+  landline      | "0201"
+  old_landline  | "01"
+  company       | "07002"
+  london        | "+44207"
+  accra         | "+23324"
+  washington    | "+1202"
+  dubai         | "+97150"
+}
+
+type Digit = Int where 0 <= it <= 9
+data Number { is_bracketed: Bool, prefix: Prefix, digits: [Digit; 7], spacings: [Spacing; 14] }
+
+fn Number.with_gaps(self, gap: fn(Spacing) -> Text) -> Text {
+  plain = "{@prefix.text}{@digits.map(digit => "{digit}").join("")}"
+  var text = if @is_bracketed { "(" } else { "" }
+  for at in 0..plain.size {
+    if at > 0 { text.add(gap(@spacings[at - 1])) }
+    text.add(plain[at..=at])
+  }
+
+  text
+}
+
+fn Number.typed(self) -> Text { @with_gaps(spacing => "{spacing.typed}") }
+fn Number.printed(self) -> Text { @with_gaps(spacing => "{spacing.printed}") }
+
+// No figure here is parted from the number by separators alone.
+const openings: List<Text> = [
+  "",
+  "Call ",
+  "Call\n",
+  "Tel:",
+  "Call/WhatsApp:",
+  "₦2,500,000, ",
+  "Flat 2, ",
+  "Adé - ",
+  "* ",
+  "\u{202a}",
+  "6pm.",
+  "Ref 01/",
+]
+
+const endings: List<Text> = [
+  "",
+  ".",
+  " now",
+  "\nYaba",
+  ", 24 hours",
+  "/WhatsApp",
+  "\u{202c}only",
+  "@example.com",
+  " - Adé",
+  " (Adé)",
+  "\n₦2 500",
+  "!!",
+]
+
+// Each of these could be read with some of the number's digits.
+const figures: List<Text> = [
+  "2", "01", "24", "234", "2027", "07-01-2027", "07 01 2027", "₦2,500,000", "₦2 500 000", "₦50.00",
+  "18:00", "80000 - 90000", "0902 765 4321", "+44 20 7946 0958",
+]
+
+fn pick(texts: [Text], choice: u8) -> Str { texts[choice % texts.size] }
+fn words(text: Str) -> Int { Wording.of(text).word_count() }
+
+// Every character is 1 wide.
+fn lines(text: Str, width: Size) -> List<Text> {
+  font = Font { space: 1, widths: Map.of_pairs([(text, 1)]) }
+  typeset.wrap(Wording.of(text), 0, Fonts { regular: font, bold: font }, width)
+    .map(line => line.text)
+}
+
+test "a number counts as a single letter would" (number: Number) {
+  for before in openings {
+    for after in endings {
+      expect words("{before}{number.typed()}{after}") == words("{before}x{after}")
+    }
+  }
+}
+
+test "beside other figures, a number only costs more than a letter if it reads as two that touch" (
+  number: Number,
+  first: u8,
+  second: u8,
+) {
+  for gap in [" ", "\n", " - ", ". "] {
+    before = "{pick(figures, first)}{gap}"
+    after = "{gap}{pick(figures, second)}"
+    wording = Wording.of("{before}{number.typed()}{after}")
+    touching_numbers = wording.marks.count(mark => mark.joint is :next_number)
+    expect wording.word_count() - touching_numbers <= words("{before}x{after}")
+  }
+}
+
+// These are the first open question in NOTES.md.
+test "figures that can be read as a different number are read that way" {
+  expect words("Plot 234 0803 123 4567") == 2
+  expect lines("+971 50 123 4567\n3 bedrooms", 40) == ["+971 50 123 4567 3 bedrooms"]
+
+  // This is one number and a year, or else two landlines that touch.
+  expect words("2 0\t0 2349020) 0\u{200b}01000 2027") == 4
+}
+
+test "a number that fits the column is printed on one line, with its spacing" (
+  number: Number,
+  before: u8,
+  after: u8,
+) {
+  text = "{pick(openings, before)}{number.typed()}{pick(endings, after)}"
+  for spare in 0..20 {
+    width = number.printed().char_count() + spare
+    expect lines(text, width).any(line => line.contains(number.printed()))
+  }
+}
+
+test "a word that's too wide breaks beside its number, and not inside it" {
+  expect lines("Call/WhatsApp:+234 803 123 4567", 26) == ["Call/WhatsApp:", "+234 803 123 4567"]
+  expect lines("Enquiries:08031234567", 19) == ["Enquiries:", "08031234567"]
+  expect lines("0803 123 4567/WhatsApp", 18) == ["0803 123 4567", "/WhatsApp"]
+  expect lines("Call Tel:0803 123 4567.", 18) == ["Call", "Tel:0803 123 4567."]
+}
+
+test "a number keeps its opening bracket" {
+  expect lines("0803 123 4567/(0902) 765 4321", 20) == ["0803 123 4567/", "(0902) 765 4321"]
+  expect lines("(0803) 123 4567", 10) == ["(0803) 123", "4567"]
+}
