@@ -42,4 +42,7 @@ fn listed(group: Str) -> List<Char> {
 
 fn takes_no_room(char: Char) -> Bool { unicode.category(char) is :nonspacing_mark | :format }
 
-fn without_accents(char: Char) -> Char { unicode.nfd("{char}").char_list()[0] }
+// Unicode takes some signs apart too, such as ≠ into = and a stroke, but those are left whole.
+fn without_accents(char: Char) -> Char {
+  if unicode.is_letter(char) { unicode.nfd("{char}").char_list()[0] } else { char }
+}

@@ -1,5 +1,5 @@
 fn ruler() -> Ruler {
-  Ruler.of(json.decode<Font>(`{"space": 3, "widths": {"il": 2, "eo₦": 5, "í": 3}}`))
+  Ruler.of(json.decode<Font>(`{"space": 3, "widths": {"il": 2, "eo₦=": 5, "í": 3}}`))
 }
 
 test "a character has the width of its group" {
@@ -19,6 +19,7 @@ test "tone marks and invisible characters take no room" {
 
 test "any other character is refused" {
   expect ruler().width('🔥') fails :no_width('🔥')
+  expect ruler().width('≠') fails :no_width('≠')
   expect "{Refusal.no_width('🔥')}" == "the sheet can't print 🔥 (U+1F525)"
   expect "{Refusal.no_width('\u{1b}')}" == "the sheet can't print U+001B"
 }
