@@ -65,10 +65,42 @@ pub spec fn Bill.adds_up(self) -> Bool {
     and @total.units == @runs.sum(run => run.price.units)
 }
 
+pub spec fn Charge.is_for(self, quantity: Int, rate: Price) -> Bool {
+  @quantity == quantity and @rate == rate and @amount.units == quantity * rate.units
+}
+
+// Whether these are the charges for `extras`, in an ad of `words` words.
+pub spec fn Charges.are_for(self, extras: Extras, words: Int, rates: ExtraRates) -> Bool {
+  @bold.is_for(min(extras.bold_words, words), rates.bold_word)
+    and @photos.is_for(extras.photos, rates.photo)
+    and @featured.is_for(if extras.featured { 1 } else { 0 }, rates.featured)
+}
+
+// The largest discount that the run numbered `run` has reached.
+pub spec fn discount_earned(discounts: [Discount], run: Int) -> Int {
+  claim 0 <= result <= 100
+  claim every discount in discounts {
+    if discount.from_run <= run { discount.percent <= result }
+  }
+
+  claim result == 0
+    or any discount in discounts { discount.from_run <= run and discount.percent == result }
+
+  last = discounts.last() else return 0
+  others = discount_earned(discounts[..discounts.size - 1], run)
+  if last.from_run <= run { max(others, last.percent) } else { others }
+}
+
+pub spec fn Bill.gives(self, discounts: [Discount]) -> Bool {
+  every at, run in @runs { run.percent_off == discount_earned(discounts, at + 1) }
+}
+
 // `dates` has one date for each run, in order.
 internal fn Bill.of(charges: Charges, dates: [Date], discounts: [Discount]) -> Bill {
   claim if succeeds { result.charges == charges and result.adds_up() }
-  claim if succeeds { result.runs.map(run => run.date) == dates }
+  claim if succeeds {
+    result.runs.map(run => run.date) == dates and result.gives(discounts)
+  }
 
   Charges { text, bold, photos, featured, areas } = charges
   area_fees = money.add_up(areas.map(fee => fee.amount))
@@ -84,6 +116,8 @@ internal fn Bill.of(charges: Charges, dates: [Date], discounts: [Discount]) -> B
 
 // Discounts don't stack. A run gets the largest that it qualifies for.
 fn best_discount(discounts: [Discount], run: RunNumber) -> Percent {
+  claim result == discount_earned(discounts, run)
+
   discounts.filter(discount => discount.from_run <= run).map(discount => discount.percent).max()
     else 0
 }

@@ -2,6 +2,7 @@
 
 import unicode
 import ./classifieds { Ad, Bill, RateCard, quote }
+import ./schedule { are_runs_for, falls_on, overlap }
 import ./sheet { is_short_and_final }
 import ./typeset { printed }
 import ./wording { ink }
@@ -45,6 +46,78 @@ pub proof fn no_area_is_charged_twice(card: RateCard, ad: Ad) {
   claim if quote(card, ad) returns quoted {
     (if quoted.online is some(online) { charges_each_area_once(online.bill, card, ad) })
       and (if quoted.print is some(print) { charges_each_area_once(print.bill, card, ad) })
+  }
+}
+
+pub proof fn each_fee_is_the_cards(card: RateCard, ad: Ad) {
+  claim if quote(card, ad) returns quoted and quoted.online is some(online) {
+    every fee in online.bill.charges.areas {
+      card.coverage.areas.get(fee.area)?.online == fee.amount
+    }
+  }
+
+  claim if quote(card, ad) returns quoted and quoted.print is some(print) {
+    every fee in print.bill.charges.areas { card.coverage.areas.get(fee.area)?.print == fee.amount }
+  }
+}
+
+pub proof fn the_site_charges_its_rates(card: RateCard, ad: Ad) {
+  claim if quote(card, ad) returns quoted and quoted.online is some(online) {
+    ad.online is some(booking)
+      and online.minimum_words == card.online.minimum_words
+      and online.run_days == card.online.run_days
+      and online.bill.charges.text.is_for(
+        max(quoted.words, online.minimum_words),
+        card.online.per_word,
+      )
+      and online.bill.charges.are_for(booking.extras, quoted.words, card.online.extras)
+      and online.bill.gives(card.online.discounts)
+  }
+}
+
+pub proof fn the_sheet_charges_its_rates(card: RateCard, ad: Ad) {
+  claim if quote(card, ad) returns quoted and quoted.print is some(print) {
+    ad.print is some(booking)
+      and print.bill.charges.text.rate == print.column.per_line
+      and print.bill.charges.are_for(booking.extras, quoted.words, card.print.extras)
+      and print.bill.gives(card.print.discounts)
+  }
+}
+
+pub proof fn each_date_is_billed_once(card: RateCard, ad: Ad) {
+  claim if quote(card, ad) returns quoted and quoted.online is some(online) {
+    ad.online is some(booking)
+      and are_runs_for(online.bill.runs.map(run => run.date), booking.dates)
+  }
+
+  claim if quote(card, ad) returns quoted and quoted.print is some(print) {
+    ad.print is some(booking) and are_runs_for(print.bill.runs.map(run => run.date), booking.dates)
+  }
+}
+
+// I never pay for a sheet that doesn't come out, or twice for one day on the site.
+pub proof fn every_run_is_worth_having(card: RateCard, ad: Ad) {
+  claim if quote(card, ad) returns quoted and quoted.print is some(print) {
+    every run in print.bill.runs { falls_on(run.date, card.print.issue_day) }
+  }
+
+  claim if quote(card, ad) returns quoted and quoted.online is some(online) {
+    every first in online.bill.runs {
+      every second in online.bill.runs {
+        not overlap(first.date, second.date, card.online.run_days)
+      }
+    }
+  }
+}
+
+spec fn never_gets_dearer(bill: Bill) -> Bool {
+  every at in 1..bill.runs.size { bill.runs[at].price <= bill.runs[at - 1].price }
+}
+
+pub proof fn a_repeat_never_costs_more(card: RateCard, ad: Ad) {
+  claim if quote(card, ad) returns quoted {
+    (if quoted.online is some(online) { never_gets_dearer(online.bill) })
+      and (if quoted.print is some(print) { never_gets_dearer(print.bill) })
   }
 }
 
