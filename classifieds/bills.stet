@@ -95,6 +95,17 @@ pub spec fn Bill.gives(self, discounts: [Discount]) -> Bool {
   every at, run in @runs { run.percent_off == discount_earned(discounts, at + 1) }
 }
 
+// What these runs would come to, if each cost `run_price` before its discount.
+pub spec fn Bill.total_at(self, run_price: Int) -> Int {
+  @runs.sum(run => run_price * (100 - run.percent_off) / 100)
+}
+
+pub proof fn differ_by_run_price(bill: Bill, other: Bill, discounts: [Discount]) {
+  require other.adds_up(), bill.runs.size == other.runs.size
+  require bill.gives(discounts), other.gives(discounts)
+  claim other.total.units == bill.total_at(other.run_price.units)
+}
+
 // `dates` has one date for each run, in order.
 internal fn Bill.of(charges: Charges, dates: [Date], discounts: [Discount]) -> Bill {
   claim if succeeds { result.charges == charges and result.adds_up() }

@@ -146,3 +146,9 @@ pub proof fn flagged_lines_are_short_final_and_billed(card: RateCard, ad: Ad) {
     }
   }
 }
+
+pub proof fn every_costly_short_line_is_flagged(card: RateCard, ad: Ad) {
+  claim if quote(card, ad) returns quoted and quoted.print is some(print) {
+    print.flags_each_costly_line(card.print.short_line_percent)
+  }
+}

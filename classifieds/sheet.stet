@@ -42,6 +42,8 @@ pub fn quote(rates: Rates, booking: Booking, words: Wording, areas: List<AreaFee
     }
   }
 
+  claim if succeeds { result.flags_each_costly_line(rates.short_line_percent) }
+
   column = rates.columns.get(booking.column) else fail Refusal.unknown_column(booking.column)
   dates = schedule.print_runs(booking.dates, rates.issue_day)
   preview = typeset.wrap(words, booking.extras.bold_words, rates.fonts, column.width)
@@ -52,7 +54,10 @@ pub fn quote(rates: Rates, booking: Booking, words: Wording, areas: List<AreaFee
   var short_lines = List<ShortLine>()
   if preview.size > column.minimum_lines {
     one_fewer = Charges { ..charges, text: Charge.of(preview.size - 1, column.per_line) }
-    saving = bill.total - Bill.of(one_fewer, dates, rates.discounts).total
+    shorter_bill = Bill.of(one_fewer, dates, rates.discounts)
+    proof bills.differ_by_run_price(bill, shorter_bill, rates.discounts)
+    prove shorter_bill.run_price.units == bill.run_price.units - column.per_line.units
+    saving = bill.total - shorter_bill.total
     if saving > 0 {
       short_lines = flag_short_lines(preview, column, rates.short_line_percent, saving)
     }
@@ -67,13 +72,32 @@ pub spec fn is_short_and_final(preview: [Line], number: Int, column: Column, per
     and line.width * 100 <= column.width * percent
 }
 
+// What the total would fall by if the preview were one line shorter.
+pub spec fn Quote.line_saving(self) -> Int {
+  if @preview.size <= @column.minimum_lines { return 0 }
+  @bill.total.units - @bill.total_at(@bill.run_price.units - @column.per_line.units)
+}
+
+// Each short final line is flagged once, in order and with its saving, unless that's nothing.
+pub spec fn Quote.flags_each_costly_line(self, percent: Int) -> Bool {
+  short = range_list(1, @preview.size + 1)
+    .filter(number => is_short_and_final(@preview, number, @column, percent))
+  @short_lines.map(flag => flag.line) == (if @line_saving() > 0 { short } else { [] })
+    and every flag in @short_lines { flag.saving.units == @line_saving() }
+}
+
 fn flag_short_lines(
   preview: [Line],
   column: Column,
   percent: Percent,
   saving: Price,
 ) -> List<ShortLine> {
-  claim every flag in result { is_short_and_final(preview, flag.line, column, percent) }
+  claim every flag in result {
+    is_short_and_final(preview, flag.line, column, percent) and flag.saving == saving
+  }
+
+  claim result.map(flag => flag.line) == range_list(1, preview.size + 1)
+    .filter(number => is_short_and_final(preview, number, column, percent))
 
   var flags = List<ShortLine>()
   for at, line in preview {
