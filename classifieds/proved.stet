@@ -30,7 +30,9 @@ pub proof fn no_text_is_dropped(card: RateCard, ad: Ad) {
 pub proof fn every_line_fits(card: RateCard, ad: Ad) {
   claim if quote(card, ad) returns quoted {
     if quoted.print is some(print) {
-      every line in print.preview { line.width <= print.column.width }
+      every line in print.preview {
+        line.width <= print.column.width and line.is_measured_in(card.print.fonts)
+      }
     }
   }
 }

@@ -3,7 +3,7 @@
 import json { Json }
 import ./fonts { Font, Ruler }
 import ./refusal { Refusal }
-import ./wording { Joint, Wording, ink }
+import ./wording { Joint, Wording, ink, is_ink }
 
 pub data Fonts { regular: Font, bold: Font }
 
@@ -25,7 +25,7 @@ data Glyph { char: Char, joint: Joint, is_bold: Bool, width: Size, space: Size }
 pub fn wrap(words: Wording, bold_words: Size, faces: Fonts, column_width: Size) -> List<Line> {
   claim if succeeds { printed(result) == ink(words.marks.map(mark => mark.char)) }
   claim if succeeds {
-    every line in result { line.width <= column_width }
+    every line in result { line.width <= column_width and line.is_measured_in(faces) }
   }
 
   glyphs = measure(words, bold_words, faces)
@@ -38,6 +38,7 @@ pub fn wrap(words: Wording, bold_words: Size, faces: Fonts, column_width: Size) 
     end = done + first_line_size(glyphs[done..], column_width)
     ends_paragraph = end == glyphs.size or glyphs[end].joint is :paragraph
     lines.push(set_line(glyphs[done..end], ends_paragraph))
+    prove lines[lines.size - 1].is_measured_in(faces)
     done = end
   }
 
@@ -46,6 +47,40 @@ pub fn wrap(words: Wording, bold_words: Size, faces: Fonts, column_width: Size) 
 
 // What shows on paper when `lines` are printed.
 pub spec fn printed(lines: [Line]) -> [Char] { lines.flat_map(line => ink(line.text.char_list())) }
+
+// Whether the line's width is that of its text, with its opening in bold.
+pub spec fn Line.is_measured_in(self, faces: Fonts) -> Bool {
+  chars = @text.char_list()
+  @bold_chars <= chars.size and text_width(chars, @bold_chars, faces) == @width
+}
+
+// This is none if a character has no width.
+spec fn text_width(chars: [Char], bold_chars: Int, faces: Fonts) -> Int? {
+  last = chars.last() else return 0
+  font = if chars.size <= bold_chars { faces.bold } else { faces.regular }
+  width = if last == ' ' { font.space } else { try font.width_of(last) }
+  before = try text_width(chars[..chars.size - 1], bold_chars, faces)
+  before + width
+}
+
+spec fn Glyph.is_from(self, faces: Fonts) -> Bool {
+  font = if @is_bold { faces.bold } else { faces.regular }
+  is_ink(@char)
+    and font.width_of(@char) == @width
+    and @space == if @joint.has_space { font.space } else { 0 }
+}
+
+spec fn are_set_in(glyphs: [Glyph], faces: Fonts) -> Bool {
+  (every glyph in glyphs { glyph.is_from(faces) })
+    and every at in 1..glyphs.size { glyphs[at - 1].is_bold or not glyphs[at].is_bold }
+}
+
+proof fn bold_past_the_end(chars: [Char], bold_chars: Int, faces: Fonts) {
+  require chars.size <= bold_chars
+  claim every more in 0..=2 {
+    text_width(chars, bold_chars + more, faces) == text_width(chars, bold_chars, faces)
+  }
+}
 
 spec fn line_width(glyphs: [Glyph]) -> Int {
   if glyphs.size == 0 {
@@ -60,11 +95,18 @@ fn measure(words: Wording, bold_words: Size, faces: Fonts) -> List<Glyph> {
     result.map(glyph => glyph.char) == words.marks.map(mark => mark.char)
   }
 
+  claim if succeeds { are_set_in(result, faces) }
+
   regular = Ruler.of(faces.regular)
   bold = Ruler.of(faces.bold)
   bold_marks = words.marks_in_first(bold_words)
   var glyphs = List<Glyph>()
   for at, mark in words.marks {
+    invariant glyphs.size == at
+    invariant every done, glyph in glyphs {
+      glyph.is_from(faces) and glyph.is_bold == (done < bold_marks)
+    }
+
     is_bold = at < bold_marks
     ruler = if is_bold { bold } else { regular }
     glyphs.push(Glyph {
@@ -115,11 +157,28 @@ fn first_line_size(glyphs: [Glyph], column_width: Size) -> Size {
 fn set_line(glyphs: [Glyph], ends_paragraph: Bool) -> Line {
   claim ink(result.text.char_list()) == ink(glyphs.map(glyph => glyph.char))
   claim result.width == line_width(glyphs)
+  claim every faces: Fonts {
+    if are_set_in(glyphs, faces) { result.is_measured_in(faces) }
+  }
 
   var chars = List<Char>(), width = 0, bold_chars = 0
   for at, glyph in glyphs {
     invariant ink(chars) == ink(glyphs[..at].map(done => done.char))
     invariant width == line_width(glyphs[..at])
+    invariant 0 <= bold_chars <= chars.size
+    invariant if at == 0 or glyphs[at - 1].is_bold { bold_chars == chars.size }
+    invariant every faces: Fonts {
+      if are_set_in(glyphs, faces) { text_width(chars, bold_chars, faces) == width }
+    }
+
+    prove every faces: Fonts {
+      if bold_chars == chars.size {
+        text_width(chars, bold_chars + 1, faces) == text_width(chars, bold_chars, faces)
+          and text_width(chars, bold_chars + 2, faces) == text_width(chars, bold_chars, faces)
+      }
+    } by {
+      bold_past_the_end(chars, bold_chars, faces)
+    }
 
     if at > 0 {
       if glyph.joint.has_space { chars.push(' ') }

@@ -18,15 +18,15 @@ pub table Joint | has_space: Bool | looseness: Int {
 // A character that shows on paper. Whitespace is kept only as joints.
 pub data Mark { char: Char, joint: Joint }
 
-pub data Wording {
-  marks: List<Mark>,
+pub type Wording {
+  pub readonly marks: List<Mark>,
   word_starts: List<Size>,  // the first mark of each chargeable word
 }
+  claim every mark in @marks { is_ink(mark.char) }
 
 // All of `chars` but whitespace and invisible format characters, such as a zero-width space.
-pub spec fn ink(chars: [Char]) -> [Char] {
-  chars.filter(char => not char.is_space() and unicode.category(char) != :format)
-}
+pub spec fn ink(chars: [Char]) -> [Char] { chars.filter(char => is_ink(char)) }
+pub spec fn is_ink(char: Char) -> Bool { not char.is_space() and unicode.category(char) != :format }
 
 pub fn Wording.of(text: Str) -> Wording {
   claim result.marks.map(mark => mark.char) == ink(text.char_list())
