@@ -1,6 +1,11 @@
 // Finds phone numbers in text, however their digits are spaced.
 
+part proofs/phones
+
 import unicode
+import ./phone_rules {
+  digits_in, holds_number, is_dialable, is_number, neighbor_before, number_start, separates,
+}
 
 // No phone number is longer, by the international standard E.164, but "00" may be dialled first.
 const max_digits = 15 + 2
@@ -21,18 +26,37 @@ data Reading {
   digits: Int = 0,       // how many digits its numbers have
 }
 
+// Whether each of `phones` is a phone number, and comes after the one before it.
+pub spec fn are_numbers_in(chars: [Char], phones: [Phone]) -> Bool {
+  (every phone in phones { holds_number(chars, phone.start, phone.end) })
+    and every later in 0..phones.size {
+      every at in 0..later { phones[at].end <= phones[later].start }
+    }
+}
+
 // Returns the phone numbers in `chars`, in order.
 //
 // The digits of "07-01-2027 080 3123 4567" can be read in two ways, and taking the first match
 // would join the date to the "080". So this works back from the end, and picks the reading that
 // saves the most words.
 pub fn find(chars: [Char]) -> List<Phone> {
+  claim are_numbers_in(chars, result)
+
   groups = digit_groups(chars)
   var best = List.filled(groups.size + 1, Reading { next_group: groups.size })
-  for first in reverse 0..groups.size { best[first] = best_reading(chars, groups, first, best) }
+  for first in reverse 0..groups.size {
+    invariant best.size == groups.size + 1
+    invariant every done in first..groups.size { best[done].starts_at(chars, groups, done) }
+
+    best[first] = best_reading(chars, groups, first, best)
+  }
 
   var phones = List<Phone>(), at = 0
   while at < groups.size {
+    invariant 0 <= at <= groups.size and are_numbers_in(chars, phones)
+    invariant every phone in phones { at > 0 and phone.end <= groups[at - 1].end }
+
+    prove best[at].starts_at(chars, groups, at)
     if best[at].phone is some(phone) { phones.push(phone) }
     at = best[at].next_group
   }
@@ -41,8 +65,12 @@ pub fn find(chars: [Char]) -> List<Phone> {
 }
 
 fn digit_groups(chars: [Char]) -> List<Group> {
+  claim are_groups(chars, result, chars.size)
+
   var groups = List<Group>()
   for at, char in chars {
+    invariant are_groups(chars, groups, at)
+
     if not char.is_digit() { continue }
     if at > 0 and chars[at - 1].is_digit() {
       groups[groups.size - 1].end = at + 1
@@ -56,12 +84,24 @@ fn digit_groups(chars: [Char]) -> List<Group> {
 
 // Returns the best reading from the group `first`, given the best one from each later group.
 fn best_reading(chars: [Char], groups: [Group], first: Size, later: [Reading]) -> Reading {
+  proved require are_groups(chars, groups, chars.size), first < groups.size
+  claim result.starts_at(chars, groups, first)
+
   plus = plus_before(chars, groups[first].start)
   var best = Reading { ..later[first + 1], phone: none, next_group: first + 1 }
   if ends_round_figure(chars[..groups[first].end]) { return best }
 
   var digits = "", spaces = 0
   for last in first..groups.size {
+    invariant best.starts_at(chars, groups, first)
+
+    spec read = max(groups[first].start, end_before(groups, last))
+
+    invariant digits == digits_in(chars[groups[first].start..read])
+    invariant every at in groups[first].start..end_before(groups, last) {
+      chars[at].is_digit() or separates(chars[at])
+    }
+
     group = groups[last]
     if digits.size + (group.end - group.start) > max_digits { break }
     if last > first {
@@ -70,7 +110,10 @@ fn best_reading(chars: [Char], groups: [Group], first: Size, later: [Reading]) -
       if gap.any(char => char.is_space()) { spaces += 1 }
     }
 
-    digits.add(Text.from_chars(chars[group.start..group.end]))
+    proof digits_join(chars, groups[first].start, read, group.start)
+    proof digits_join(chars, groups[first].start, group.start, group.end)
+    add_digits(edit digits, chars[group.start..group.end])
+    prove digits == digits_in(chars[groups[first].start..group.end])
     if not is_phone_number(digits, has_plus: plus is not none) { continue }
 
     reading = Reading {
@@ -86,6 +129,13 @@ fn best_reading(chars: [Char], groups: [Group], first: Size, later: [Reading]) -
   best
 }
 
+fn add_digits(edit digits: Text, group: [Char]) {
+  proved require every char in group { char.is_digit() }
+  claim digits == old digits + digits_in(group)
+
+  for char in group { digits.push_char(char) }
+}
+
 // The 00 of "₦2,000.00" or "18:00" doesn't dial abroad.
 fn ends_round_figure(chars: [Char]) -> Bool {
   chars.last_items(4) is [digit, '.' | ':', '0', '0'] and digit.is_digit()
@@ -93,6 +143,12 @@ fn ends_round_figure(chars: [Char]) -> Bool {
 
 // No country code begins with 0, so the sign in "WhatsApp + 0803 123 4567" isn't the number's.
 fn plus_before(chars: [Char], digit: Size) -> Size? {
+  proved require digit < chars.size
+  claim (result is not none) == (chars[digit] != '0' and neighbor_before(chars, digit) == '+')
+  claim if result is some(plus) {
+    plus < digit and chars[plus] == '+' and every at in plus + 1..digit { separates(chars[at]) }
+  }
+
   if chars[digit] == '0' { return none }
   at = try chars[..digit].find_last_where(char => not is_separator(char))
   if chars[at] == '+' { at } else { none }
@@ -110,6 +166,10 @@ fn is_separator(char: Char) -> Bool {
 }
 
 fn is_phone_number(digits: Str, has_plus: Bool) -> Bool {
+  claim if digits.size <= 17 and not (has_plus and digits.starts_with("0")) {
+    result == is_dialable(digits, has_plus)
+  }
+
   if has_plus or digits.starts_with("234") { return is_international(digits) }
   if digits.strip_prefix("00") is some(rest) { return is_international(rest) }
   digits.strip_prefix("0") is some(rest) and is_nigerian(rest)

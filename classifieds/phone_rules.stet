@@ -1,0 +1,71 @@
+// Says what a phone number is, for claims. None of this calls the code that finds them.
+
+import unicode
+
+// Whether `chars[first..end]` is a phone number, from its first digit to its last. Only its digits
+// and its plus sign decide that, and not how many separators it has or where they are.
+pub spec fn is_number(chars: [Char], first: Int, end: Int) -> Bool {
+  0 <= first < end <= chars.size
+    and chars[first].is_digit()
+    and chars[end - 1].is_digit()
+    and (every at in first..end { chars[at].is_digit() or separates(chars[at]) })
+    and is_dialable(digits_in(chars[first..end]), neighbor_before(chars, first) == '+')
+}
+
+// Where the number whose first digit is at `first` starts, with its plus sign and opening bracket.
+pub spec fn number_start(chars: [Char], first: Int) -> Int {
+  require 0 <= first < chars.size
+
+  sign = chars[..first].find_last_where(char => not separates(char))
+  start = if sign is some(at) and chars[at] == '+' and chars[first] != '0' { at } else { first }
+  if start > 0 and chars[start - 1] == '(' { start - 1 } else { start }
+}
+
+pub spec fn holds_number(chars: [Char], start: Int, end: Int) -> Bool {
+  0 <= start < end <= chars.size and any first in start..end {
+    is_number(chars, first, end) and start == number_start(chars, first)
+  }
+}
+
+pub spec fn separates(char: Char) -> Bool {
+  char.is_space()
+    or char is '.' | '(' | ')'
+    or unicode.category(char) == :dash_punctuation
+    or unicode.category(char) == :format
+}
+
+pub spec fn neighbor_before(chars: [Char], at: Int) -> Char? {
+  chars[..at.clamp(0, chars.size)].last_where(char => not separates(char))
+}
+
+pub spec fn digits_in(chars: [Char]) -> [u8] {
+  last = chars.last() else return []
+  digits_in(chars[..chars.size - 1]) + if last.is_digit() { [u8(Int(last))] } else { [] }
+}
+
+pub spec fn is_dialable(digits: [u8], has_plus: Bool) -> Bool {
+  if digits.size > 17 { return false }
+  if digits.starts_with("00") { return has_country_code(digits[2..]) }
+  if digits.starts_with("0") { return is_national(digits[1..]) }
+  (has_plus or digits.starts_with("234")) and has_country_code(digits)
+}
+
+spec fn has_country_code(digits: [u8]) -> Bool {
+  if digits.starts_with("234") { return is_national(without_zero(digits[3..])) }
+  if digits.starts_with("233") { return without_zero(digits[3..]).size == 9 }
+  if digits.starts_with("44") { return 9 <= without_zero(digits[2..]).size <= 10 }
+  if digits.starts_with("1") { return digits.size == 11 }
+  8 <= digits.size <= 15 and digits[0] != '0'
+}
+
+spec fn is_national(digits: [u8]) -> Bool {
+  is_old_landline = digits.size == 8 and digits[0] != '0'
+  is_landline = digits.size == 10 and digits.starts_with("20")
+  is_mobile = digits.size == 10 and '7' <= digits[0] <= '9' and '0' <= digits[1] <= '1'
+  is_company = 11 <= digits.size <= 13 and (digits.starts_with("700") or digits.starts_with("800"))
+  is_old_landline or is_landline or is_mobile or is_company
+}
+
+spec fn without_zero(digits: [u8]) -> [u8] {
+  if digits.starts_with("0") { digits[1..] } else { digits }
+}
