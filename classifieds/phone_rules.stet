@@ -27,6 +27,21 @@ pub spec fn holds_number(chars: [Char], start: Int, end: Int) -> Bool {
   }
 }
 
+// Whether no other figure could be read with `chars[first..end]`: separators alone don't lead to
+// another digit on either side, and it doesn't begin with the zeros of a time such as 18:00.
+pub spec fn stands_apart(chars: [Char], first: Int, end: Int) -> Bool {
+  0 <= first < end <= chars.size
+    and not (neighbor_before(chars, first) is some(before) and before.is_digit())
+    and not (chars[end..].first_where(char => not separates(char)) is some(after)
+      and after.is_digit())
+    and not (first >= 2
+      and first + 1 < end
+      and chars[first - 2].is_digit()
+      and chars[first - 1] == ':'
+      and chars[first] == '0'
+      and chars[first + 1] == '0')
+}
+
 pub spec fn separates(char: Char) -> Bool {
   char.is_space()
     or char is '.' | '(' | ')'

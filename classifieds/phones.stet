@@ -5,6 +5,7 @@ part proofs/phones
 import unicode
 import ./phone_rules {
   digits_in, holds_number, is_dialable, is_number, neighbor_before, number_start, separates,
+  stands_apart,
 }
 
 // No phone number is longer, by the international standard E.164, but "00" may be dialled first.
@@ -41,24 +42,69 @@ pub spec fn are_numbers_in(chars: [Char], phones: [Phone]) -> Bool {
 // saves the most words.
 pub fn find(chars: [Char]) -> List<Phone> {
   claim are_numbers_in(chars, result)
+  claim every first in 0..chars.size {
+    every end in first..=chars.size {
+      if is_number(chars, first, end) and stands_apart(chars, first, end) {
+        any phone in result {
+          phone.start == number_start(chars, first) and phone.end == end
+        }
+      }
+    }
+  }
 
   groups = digit_groups(chars)
   var best = List.filled(groups.size + 1, Reading { next_group: groups.size })
   for first in reverse 0..groups.size {
     invariant best.size == groups.size + 1
     invariant every done in first..groups.size { best[done].starts_at(chars, groups, done) }
+    invariant every done in first..groups.size { best[done].is_best(chars, groups, done, best) }
 
     best[first] = best_reading(chars, groups, first, best)
+  }
+
+  prove every first in 0..groups.size {
+    every last in first..groups.size {
+      if is_lone_number(chars, groups, first, last) {
+        best[first].phone is not none and best[first].next_group == last + 1
+      }
+    }
+  } by {
+    lone_number_wins(chars, groups, best, first, last)
   }
 
   var phones = List<Phone>(), at = 0
   while at < groups.size {
     invariant 0 <= at <= groups.size and are_numbers_in(chars, phones)
     invariant every phone in phones { at > 0 and phone.end <= groups[at - 1].end }
+    invariant every first in 0..at {
+      every last in first..groups.size {
+        if is_lone_number(chars, groups, first, last) {
+          any phone in phones { phone == best[first].phone }
+        }
+      }
+    }
+
+    prove every first in at + 1..best[at].next_group {
+      every last in first..groups.size { not is_lone_number(chars, groups, first, last) }
+    } by {
+      number_joins_its_groups(chars, groups, at, best[at].next_group - 1, first)
+    }
 
     prove best[at].starts_at(chars, groups, at)
     if best[at].phone is some(phone) { phones.push(phone) }
     at = best[at].next_group
+  }
+
+  prove every first in 0..chars.size {
+    every end in first..=chars.size {
+      if is_number(chars, first, end) and stands_apart(chars, first, end) {
+        any phone in phones {
+          phone.start == number_start(chars, first) and phone.end == end
+        }
+      }
+    }
+  } by {
+    lone_number_is_whole_groups(chars, groups, first, end)
   }
 
   phones
@@ -85,7 +131,8 @@ fn digit_groups(chars: [Char]) -> List<Group> {
 // Returns the best reading from the group `first`, given the best one from each later group.
 fn best_reading(chars: [Char], groups: [Group], first: Size, later: [Reading]) -> Reading {
   proved require are_groups(chars, groups, chars.size), first < groups.size
-  claim result.starts_at(chars, groups, first)
+  proved require later.size == groups.size + 1
+  claim result.starts_at(chars, groups, first) and result.is_best(chars, groups, first, later)
 
   plus = plus_before(chars, groups[first].start)
   var best = Reading { ..later[first + 1], phone: none, next_group: first + 1 }
@@ -95,6 +142,12 @@ fn best_reading(chars: [Char], groups: [Group], first: Size, later: [Reading]) -
   for last in first..groups.size {
     invariant best.starts_at(chars, groups, first)
 
+    invariant best.is_scored(chars, groups, first, later)
+    invariant every tried in first..last { best.beats(chars, groups, first, tried, later) }
+    invariant spaces
+      == spaces_until(chars, groups, max(first, last - 1)) - spaces_until(chars, groups, first)
+    invariant digits.size == digits_until(groups, last) - digits_until(groups, first)
+
     spec read = max(groups[first].start, end_before(groups, last))
 
     invariant digits == digits_in(chars[groups[first].start..read])
@@ -103,7 +156,14 @@ fn best_reading(chars: [Char], groups: [Group], first: Size, later: [Reading]) -
     }
 
     group = groups[last]
-    if digits.size + (group.end - group.start) > max_digits { break }
+    if digits.size + (group.end - group.start) > max_digits {
+      prove every rest in last..groups.size { not spans_number(chars, groups, first, rest) } by {
+        span_size(chars, groups, first, rest)
+      }
+
+      break
+    }
+
     if last > first {
       gap = chars[groups[last - 1].end..group.start]
       if not gap.all(is_separator) { break }
