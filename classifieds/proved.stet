@@ -2,10 +2,11 @@
 
 import unicode
 import ./classifieds { Ad, Bill, RateCard, quote }
+import ./phones
 import ./schedule { are_runs_for, falls_on, overlap }
 import ./sheet { is_short_and_final }
-import ./typeset { printed }
-import ./wording { ink }
+import ./text_rules { ink, letters }
+import ./typeset { lays_out, printed }
 
 pub proof fn billed_lines_are_the_previewed_ones(card: RateCard, ad: Ad) {
   claim if quote(card, ad) returns quoted {
@@ -24,6 +25,14 @@ pub proof fn no_text_is_dropped(card: RateCard, ad: Ad) {
     if quoted.print is some(print) {
       printed(print.preview) == ink(unicode.nfc(ad.text).char_list())
     }
+  }
+}
+
+pub proof fn spaces_and_line_breaks_are_kept(card: RateCard, ad: Ad) {
+  claim if quote(card, ad) returns quoted and quoted.print is some(print) {
+    chars = unicode.nfc(ad.text).char_list()
+    wanted = letters(chars, phones.find(chars), chars.size)
+    lays_out(print.preview, wanted, wanted.size)
   }
 }
 

@@ -3,7 +3,8 @@
 import json { Json }
 import ./fonts { Font, Ruler }
 import ./refusal { Refusal }
-import ./wording { Joint, Wording, ink, is_ink }
+import ./text_rules { Letter, ink, is_ink, spelled }
+import ./wording { Joint, Wording, letters_of }
 
 pub data Fonts { regular: Font, bold: Font }
 
@@ -24,6 +25,7 @@ data Glyph { char: Char, joint: Joint, is_bold: Bool, width: Size, space: Size }
 // broken, and it gets no hyphen, which would change an address or a number.
 pub fn wrap(words: Wording, bold_words: Size, faces: Fonts, column_width: Size) -> List<Line> {
   claim if succeeds { printed(result) == ink(words.marks.map(mark => mark.char)) }
+  claim if succeeds { lays_out(result, letters_of(words.marks), words.marks.size) }
   claim if succeeds {
     every line in result { line.width <= column_width and line.is_measured_in(faces) }
   }
@@ -33,10 +35,13 @@ pub fn wrap(words: Wording, bold_words: Size, faces: Fonts, column_width: Size) 
   while done < glyphs.size {
     invariant 0 <= done <= glyphs.size
     invariant printed(lines) == ink(glyphs[..done].map(glyph => glyph.char))
+    invariant lays_out(lines, glyph_letters(glyphs), done)
     decreases glyphs.size - done
 
     end = done + first_line_size(glyphs[done..], column_width)
     ends_paragraph = end == glyphs.size or glyphs[end].joint is :paragraph
+    prove glyph_letters(glyphs[done..end]) == glyph_letters(glyphs)[done..end]
+    prove ink(glyphs[done..end].map(glyph => glyph.char)).size == end - done
     lines.push(set_line(glyphs[done..end], ends_paragraph))
     prove lines[lines.size - 1].is_measured_in(faces)
     done = end
@@ -47,6 +52,22 @@ pub fn wrap(words: Wording, bold_words: Size, faces: Fonts, column_width: Size) 
 
 // What shows on paper when `lines` are printed.
 pub spec fn printed(lines: [Line]) -> [Char] { lines.flat_map(line => ink(line.text.char_list())) }
+
+// Whether `lines` are `letters[..end]` cut into pieces, none of them empty. Within a line every
+// space is kept and none is added, and every line break ends a line and its paragraph.
+pub spec fn lays_out(lines: [Line], letters: [Letter], end: Int) -> Bool {
+  last = lines.last() else return end == 0
+  start = end - ink(last.text.char_list()).size
+  0 <= start < end <= letters.size
+    and last.text.char_list() == spelled(letters[start..end])
+    and (every at in start + 1..end { letters[at].gap != :line_break })
+    and last.ends_paragraph == (end == letters.size or letters[end].gap == :line_break)
+    and lays_out(lines[..lines.size - 1], letters, start)
+}
+
+spec fn glyph_letters(glyphs: [Glyph]) -> [Letter] {
+  glyphs.map(glyph => Letter { char: glyph.char, gap: glyph.joint.gap() })
+}
 
 // Whether the line's width is that of its text, with its opening in bold.
 pub spec fn Line.is_measured_in(self, faces: Fonts) -> Bool {
@@ -95,14 +116,16 @@ fn measure(words: Wording, bold_words: Size, faces: Fonts) -> List<Glyph> {
     result.map(glyph => glyph.char) == words.marks.map(mark => mark.char)
   }
 
-  claim if succeeds { are_set_in(result, faces) }
+  claim if succeeds {
+    are_set_in(result, faces) and glyph_letters(result) == letters_of(words.marks)
+  }
 
   regular = Ruler.of(faces.regular)
   bold = Ruler.of(faces.bold)
   bold_marks = words.marks_in_first(bold_words)
   var glyphs = List<Glyph>()
   for at, mark in words.marks {
-    invariant glyphs.size == at
+    invariant glyphs.size == at and glyph_letters(glyphs) == letters_of(words.marks[..at])
     invariant every done, glyph in glyphs {
       glyph.is_from(faces) and glyph.is_bold == (done < bold_marks)
     }
@@ -129,9 +152,14 @@ fn first_line_size(glyphs: [Glyph], column_width: Size) -> Size {
     1 <= result <= glyphs.size and line_width(glyphs[..result]) <= column_width
   }
 
+  claim if succeeds {
+    every at in 1..result { glyphs[at].joint != :paragraph }
+  }
+
   var width = 0, best_break = 0, loosest = Joint.letter.looseness
   for at, glyph in glyphs {
     invariant width == line_width(glyphs[..at]) and 0 <= width <= column_width
+    invariant every inner in 1..at { glyphs[inner].joint != :paragraph }
     invariant 0 <= best_break <= at and line_width(glyphs[..best_break]) <= column_width
 
     if at > 0 {
@@ -156,6 +184,8 @@ fn first_line_size(glyphs: [Glyph], column_width: Size) -> Size {
 
 fn set_line(glyphs: [Glyph], ends_paragraph: Bool) -> Line {
   claim ink(result.text.char_list()) == ink(glyphs.map(glyph => glyph.char))
+  claim result.text.char_list() == spelled(glyph_letters(glyphs))
+    and result.ends_paragraph == ends_paragraph
   claim result.width == line_width(glyphs)
   claim every faces: Fonts {
     if are_set_in(glyphs, faces) { result.is_measured_in(faces) }
@@ -165,6 +195,7 @@ fn set_line(glyphs: [Glyph], ends_paragraph: Bool) -> Line {
   for at, glyph in glyphs {
     invariant ink(chars) == ink(glyphs[..at].map(done => done.char))
     invariant width == line_width(glyphs[..at])
+    invariant chars == spelled(glyph_letters(glyphs[..at]))
     invariant 0 <= bold_chars <= chars.size
     invariant if at == 0 or glyphs[at - 1].is_bold { bold_chars == chars.size }
     invariant every faces: Fonts {

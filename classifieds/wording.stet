@@ -1,7 +1,8 @@
 // Reads an ad's text as words. The site's count and the sheet's lines both start from this.
 
 import unicode
-import ./phones
+import ./phones { Phone, are_numbers_in }
+import ./text_rules { Gap, Letter, ink, is_ink, is_inside, letters, printed_gap, typed_gap }
 
 // What stands between a character and the one before it. A line breaks at the loosest joint that
 // it can.
@@ -24,17 +25,28 @@ pub type Wording {
 }
   claim every mark in @marks { is_ink(mark.char) }
 
-// All of `chars` but whitespace and invisible format characters, such as a zero-width space.
-pub spec fn ink(chars: [Char]) -> [Char] { chars.filter(char => is_ink(char)) }
-pub spec fn is_ink(char: Char) -> Bool { not char.is_space() and unicode.category(char) != :format }
+pub spec fn Joint.gap(self) -> Gap {
+  if self is :paragraph { :line_break } else if @has_space { :space } else { :touching }
+}
+
+pub spec fn letters_of(marks: [Mark]) -> [Letter] {
+  marks.map(mark => Letter { char: mark.char, gap: mark.joint.gap() })
+}
 
 pub fn Wording.of(text: Str) -> Wording {
-  claim result.marks.map(mark => mark.char) == ink(text.char_list())
+  spec typed = text.char_list()
+  claim result.marks.map(mark => mark.char) == ink(typed)
+  claim letters_of(result.marks) == letters(typed, phones.find(typed), typed.size)
 
   chars = text.char_list()
-  joints = find_joints(text, chars)
+  numbers = phones.find(chars)
+  var joints = find_joints(text, chars)
+  bind_phones(chars, numbers, edit joints)
+
   var marks = List<Mark>()
   for at, char in chars {
+    invariant letters_of(marks) == letters(chars, numbers, at)
+
     if is_visible(char) { marks.push(Mark { char, joint: joints[at] }) }
   }
 
@@ -50,32 +62,89 @@ pub fn Wording.marks_in_first(self, words: Size) -> Size {
 
 // Returns a joint for each of `chars`, which are those of `text`. Only visible ones' are used.
 fn find_joints(text: Str, chars: [Char]) -> List<Joint> {
-  var joints = List<Joint>(), gap: Joint? = :paragraph
-  for grapheme in unicode.graphemes(text) {
-    var inner = Joint.letter
-    for char in grapheme.chars {
-      joints.push(if is_visible(char) { gap.take() else inner } else { inner })
-      inner = :accent
-      if is_line_break(char) { gap = :paragraph }
-      if char.is_space() and gap is none { gap = :space }
+  claim result.size == chars.size
+  claim every at, joint in result { is_typed(joint, chars, at) }
+
+  var joints = grapheme_joints(text, chars.size), gap: Joint? = :paragraph
+  for at, char in chars {
+    invariant joints.size == chars.size
+    invariant every done in 0..at { is_typed(joints[done], chars, done) }
+    invariant every later in at..chars.size { joints[later] is :letter | :accent }
+    invariant match typed_gap(chars, at) {
+      :touching => gap is none
+      :space => gap == :space
+      :line_break => gap == :paragraph
     }
+
+    if is_visible(char) and gap.take() is some(joint) { joints[at] = joint }
+    if is_line_break(char) { gap = :paragraph }
+    if char.is_space() and gap is none { gap = :space }
   }
 
-  bind_phones(chars, edit joints)
   joints
+}
+
+spec fn is_typed(joint: Joint, chars: [Char], at: Int) -> Bool {
+  joint is not :next_number | :phone_space
+    and joint.gap()
+      == if chars.get(at) is some(char) and is_ink(char) { typed_gap(chars, at) } else { :touching }
+}
+
+fn grapheme_joints(text: Str, char_count: Size) -> List<Joint> {
+  claim result.size == char_count and every joint in result { joint is :letter | :accent }
+
+  var joints = List.filled(char_count, Joint.accent), at = 0
+  for grapheme in unicode.graphemes(text) {
+    joints[at] = :letter
+    at += grapheme.char_count()
+  }
+
+  joints
+}
+
+spec fn is_bound(joint: Joint, chars: [Char], numbers: [Phone], at: Int) -> Bool {
+  joint.gap()
+    == if chars.get(at) is some(char) and is_ink(char) {
+      printed_gap(chars, numbers, at)
+    } else {
+      :touching
+    }
 }
 
 // Makes each phone number part of one word, and gives no word two numbers. A word that's too wide
 // for its column can break at a number's edges.
-fn bind_phones(chars: [Char], edit joints: List<Joint>) {
-  var previous_end: Size? = none
-  for phone in phones.find(chars) {
+fn bind_phones(chars: [Char], numbers: [Phone], edit joints: List<Joint>) {
+  proved require joints.size == chars.size, are_numbers_in(chars, numbers)
+  proved require every at, joint in joints { is_typed(joint, chars, at) }
+  claim joints.size == chars.size
+    and every at, joint in joints { is_bound(joint, chars, numbers, at) }
+
+  for index, phone in numbers {
+    spec bound = if index == 0 { 0 } else { numbers[index - 1].end }
+
+    invariant joints.size == chars.size and bound <= chars.size
+    invariant every at in 0..bound { is_bound(joints[at], chars, numbers, at) }
+    invariant every at in bound..chars.size { is_typed(joints[at], chars, at) }
+
+    prove bound <= phone.start < phone.end <= chars.size
+    prove every at in bound..phone.end { is_inside(numbers, at) == (at > phone.start) }
+    spec before = joints
     for at in phone.start + 1..phone.end {
+      invariant joints.size == chars.size
+      invariant every other, joint in joints {
+        joint
+          == if phone.start < other < at and before[other].starts_word() {
+            :phone_space
+          } else {
+            before[other]
+          }
+      }
+
       if joints[at].starts_word() { joints[at] = :phone_space }
     }
 
-    if previous_end is some(end)
-        and not joints[end..=phone.start].any(joint => joint.starts_word()) {
+    if index > 0
+        and not joints[numbers[index - 1].end..=phone.start].any(joint => joint.starts_word()) {
       joints[phone.start] = :next_number
     }
 
@@ -84,8 +153,6 @@ fn bind_phones(chars: [Char], edit joints: List<Joint>) {
         and joints[phone.end + skipped] is :letter {
       joints[phone.end + skipped] = :number_edge
     }
-
-    previous_end = phone.end
   }
 }
 
