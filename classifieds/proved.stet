@@ -2,11 +2,13 @@
 
 import unicode
 import ./classifieds { Ad, Bill, RateCard, quote }
-import ./phones
+import ./phone_rules { is_number, number_start, stands_apart }
+import ./phones { are_numbers_in }
 import ./schedule { are_runs_for, falls_on, overlap }
 import ./sheet { is_short_and_final }
-import ./text_rules { ink, letters }
+import ./text_rules { ink, letters, typed_gap, words_until }
 import ./typeset { lays_out, printed }
+import ./wording
 
 pub proof fn billed_lines_are_the_previewed_ones(card: RateCard, ad: Ad) {
   claim if quote(card, ad) returns quoted {
@@ -43,6 +45,42 @@ pub proof fn every_line_fits(card: RateCard, ad: Ad) {
         line.width <= print.column.width and line.is_measured_in(card.print.fonts)
       }
     }
+  }
+}
+
+pub proof fn the_words_counted_are_the_ads(card: RateCard, ad: Ad) {
+  claim if quote(card, ad) returns quoted {
+    chars = unicode.nfc(ad.text).char_list()
+    quoted.words == words_until(chars, phones.find(chars), chars.size)
+      and are_numbers_in(chars, phones.find(chars))
+  }
+}
+
+// However a number is spaced, it adds one word to that count. It may add none if it touches the
+// text before it, as in "Tel:0803 123 4567".
+pub proof fn a_phone_number_is_one_word(chars: List<Char>, first: Size, end: Size) {
+  require is_number(chars, first, end), stands_apart(chars, first, end)
+
+  spec start = number_start(chars, first)
+  spec numbers = phones.find(chars)
+  spec added = words_until(chars, numbers, end) - words_until(chars, numbers, start)
+  claim added == 1 or (added == 0 and typed_gap(chars, start) is :touching)
+
+  prove any number in numbers { number.start == start and number.end == end }
+  if numbers.find_where(number => number.start == start and number.end == end) is some(index) {
+    wording.number_is_one_word(chars, numbers, index)
+    wording.number_starts_with_ink(chars, numbers[index])
+    prove not text_rules.is_inside(numbers, start)
+  }
+}
+
+pub proof fn two_numbers_are_two_words(chars: List<Char>) {
+  spec numbers = phones.find(chars)
+  claim every index in 1..numbers.size {
+    words_until(chars, numbers, numbers[index - 1].end)
+      < words_until(chars, numbers, numbers[index].end)
+  } by {
+    wording.next_number_is_another_word(chars, numbers, index)
   }
 }
 

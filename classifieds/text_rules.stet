@@ -52,3 +52,36 @@ pub spec fn spelled(held: [Letter]) -> [Char] {
   space = if held.size > 1 and last.gap is :space { [' '] } else { [] }
   spelled(held[..held.size - 1]) + space + [last.char]
 }
+
+// A word starts after whitespace, but never inside a phone number, and no word has two numbers.
+pub spec fn starts_word(chars: [Char], numbers: [Phone], at: Int) -> Bool {
+  (follows_whitespace(chars, at) and not is_inside(numbers, at)) or any index in 1..numbers.size {
+    numbers[index].start == at
+      and every between in numbers[index - 1].end..=at { not follows_whitespace(chars, between) }
+  }
+}
+
+pub spec fn follows_whitespace(chars: [Char], at: Int) -> Bool {
+  chars.get(at) is some(char) and is_ink(char) and typed_gap(chars, at) != :touching
+}
+
+// Whether `chars[..end]` stops in a word that has had no letter or digit yet.
+pub spec fn is_unpaid(chars: [Char], numbers: [Phone], end: Int) -> Bool {
+  if end <= 0 or end > chars.size or is_chargeable(chars[end - 1]) { return false }
+  starts_word(chars, numbers, end - 1) or is_unpaid(chars, numbers, end - 1)
+}
+
+// How many words are charged in `chars[..end]`. Each is counted at its first letter or digit.
+pub spec fn words_until(chars: [Char], numbers: [Phone], end: Int) -> Int {
+  claim 0 <= result <= max(end, 0)
+
+  if end <= 0 or end > chars.size { return 0 }
+  at = end - 1
+  is_counted =
+    is_chargeable(chars[at]) and (starts_word(chars, numbers, at) or is_unpaid(chars, numbers, at))
+  words_until(chars, numbers, at) + if is_counted { 1 } else { 0 }
+}
+
+pub spec fn is_chargeable(char: Char) -> Bool {
+  is_ink(char) and (unicode.is_letter(char) or unicode.is_digit(char))
+}

@@ -1,8 +1,14 @@
 // Reads an ad's text as words. The site's count and the sheet's lines both start from this.
 
+part proofs/wording
+
 import unicode
+import ./phone_rules
 import ./phones { Phone, are_numbers_in }
-import ./text_rules { Gap, Letter, ink, is_ink, is_inside, letters, printed_gap, typed_gap }
+import ./text_rules {
+  Gap, Letter, follows_whitespace, ink, is_chargeable, is_ink, is_inside, is_unpaid, letters,
+  printed_gap, starts_word, typed_gap, words_until,
+}
 
 // What stands between a character and the one before it. A line breaks at the loosest joint that
 // it can.
@@ -37,6 +43,7 @@ pub fn Wording.of(text: Str) -> Wording {
   spec typed = text.char_list()
   claim result.marks.map(mark => mark.char) == ink(typed)
   claim letters_of(result.marks) == letters(typed, phones.find(typed), typed.size)
+  claim result.word_count() == words_until(typed, phones.find(typed), typed.size)
 
   chars = text.char_list()
   numbers = phones.find(chars)
@@ -46,6 +53,9 @@ pub fn Wording.of(text: Str) -> Wording {
   var marks = List<Mark>()
   for at, char in chars {
     invariant letters_of(marks) == letters(chars, numbers, at)
+    invariant words_in(marks) == words_until(chars, numbers, at)
+    invariant ends_unpaid(marks) == is_unpaid(chars, numbers, at)
+    invariant every mark in marks { is_ink(mark.char) }
 
     if is_visible(char) { marks.push(Mark { char, joint: joints[at] }) }
   }
@@ -84,12 +94,6 @@ fn find_joints(text: Str, chars: [Char]) -> List<Joint> {
   joints
 }
 
-spec fn is_typed(joint: Joint, chars: [Char], at: Int) -> Bool {
-  joint is not :next_number | :phone_space
-    and joint.gap()
-      == if chars.get(at) is some(char) and is_ink(char) { typed_gap(chars, at) } else { :touching }
-}
-
 fn grapheme_joints(text: Str, char_count: Size) -> List<Joint> {
   claim result.size == char_count and every joint in result { joint is :letter | :accent }
 
@@ -100,15 +104,6 @@ fn grapheme_joints(text: Str, char_count: Size) -> List<Joint> {
   }
 
   joints
-}
-
-spec fn is_bound(joint: Joint, chars: [Char], numbers: [Phone], at: Int) -> Bool {
-  joint.gap()
-    == if chars.get(at) is some(char) and is_ink(char) {
-      printed_gap(chars, numbers, at)
-    } else {
-      :touching
-    }
 }
 
 // Makes each phone number part of one word, and gives no word two numbers. A word that's too wide
@@ -128,6 +123,16 @@ fn bind_phones(chars: [Char], numbers: [Phone], edit joints: List<Joint>) {
 
     prove bound <= phone.start < phone.end <= chars.size
     prove every at in bound..phone.end { is_inside(numbers, at) == (at > phone.start) }
+    proof number_starts_with_ink(chars, phone)
+    prove every at in bound..phone.end {
+      at == phone.start or every other in numbers { other.start != at }
+    }
+
+    prove every other in 0..numbers.size { other == index or numbers[other].start != phone.start }
+    prove every at in bound..=phone.start {
+      joints[at].starts_word() == follows_whitespace(chars, at)
+    }
+
     spec before = joints
     for at in phone.start + 1..phone.end {
       invariant joints.size == chars.size
@@ -158,11 +163,17 @@ fn bind_phones(chars: [Char], numbers: [Phone], edit joints: List<Joint>) {
 
 // A word is chargeable if it has a letter or a digit, so a dash or an ampersand alone is free.
 fn chargeable_words(marks: [Mark]) -> List<Size> {
+  proved require every mark in marks { is_ink(mark.char) }
+  claim result.size == words_in(marks)
+
   var starts = List<Size>(), uncounted: Size? = none
   for at, mark in marks {
+    invariant starts.size == words_in(marks[..at])
+      and (uncounted is not none) == ends_unpaid(marks[..at])
+
     if mark.joint.starts_word() { uncounted = at }
-    is_chargeable = unicode.is_letter(mark.char) or unicode.is_digit(mark.char)
-    if is_chargeable and uncounted.take() is some(start) { starts.push(start) }
+    is_alphanumeric = unicode.is_letter(mark.char) or unicode.is_digit(mark.char)
+    if is_alphanumeric and uncounted.take() is some(start) { starts.push(start) }
   }
 
   starts
