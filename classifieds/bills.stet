@@ -43,6 +43,15 @@ internal fn Charges.of(
   rates: ExtraRates,
   take areas: List<AreaFee>,
 ) -> Charges {
+  claim if fails {
+    fails :too_large and rates.price(extras, word_count) > Int.max_value()
+  }
+
+  claim if succeeds {
+    result.sum()
+      == text.amount.units + rates.price(extras, word_count) + areas.sum(fee => fee.amount.units)
+  }
+
   Charges {
     text,
     bold: Charge.of(min(extras.bold_words, word_count), rates.bold_word),
@@ -65,12 +74,12 @@ pub spec fn Bill.adds_up(self) -> Bool {
     and @total.units == @runs.sum(run => run.price.units)
 }
 
-pub spec fn Charge.is_for(self, quantity: Int, rate: Price) -> Bool {
+internal spec fn Charge.is_for(self, quantity: Int, rate: Price) -> Bool {
   @quantity == quantity and @rate == rate and @amount.units == quantity * rate.units
 }
 
 // Whether these are the charges for `extras`, in an ad of `words` words.
-pub spec fn Charges.are_for(self, extras: Extras, words: Int, rates: ExtraRates) -> Bool {
+internal spec fn Charges.are_for(self, extras: Extras, words: Int, rates: ExtraRates) -> Bool {
   @bold.is_for(min(extras.bold_words, words), rates.bold_word)
     and @photos.is_for(extras.photos, rates.photo)
     and @featured.is_for(if extras.featured { 1 } else { 0 }, rates.featured)
@@ -91,12 +100,16 @@ pub spec fn discount_earned(discounts: [Discount], run: Int) -> Int {
   if last.from_run <= run { max(others, last.percent) } else { others }
 }
 
-pub spec fn Bill.gives(self, discounts: [Discount]) -> Bool {
+internal spec fn Bill.gives(self, discounts: [Discount]) -> Bool {
   every at, run in @runs { run.percent_off == discount_earned(discounts, at + 1) }
 }
 
+internal spec fn Bill.never_gets_dearer(self) -> Bool {
+  every at in 1..@runs.size { @runs[at].price <= @runs[at - 1].price }
+}
+
 // What these runs would come to, if each cost `run_price` before its discount.
-pub spec fn Bill.total_at(self, run_price: Int) -> Int {
+internal spec fn Bill.total_at(self, run_price: Int) -> Int {
   @runs.sum(run => run_price * (100 - run.percent_off) / 100)
 }
 
@@ -106,6 +119,21 @@ pub proof fn differ_by_run_price(bill: Bill, other: Bill, discounts: [Discount])
   claim other.total.units == bill.total_at(other.run_price.units)
 }
 
+// The price of one run, in kobo and before any discount.
+internal spec fn Charges.sum(self) -> Int {
+  @text.amount.units
+    + @bold.amount.units
+    + @photos.amount.units
+    + @featured.amount.units
+    + @areas.sum(fee => fee.amount.units)
+}
+
+internal spec fn ExtraRates.price(self, extras: Extras, words: Int) -> Int {
+  min(extras.bold_words, words) * @bold_word.units
+    + extras.photos * @photo.units
+    + if extras.featured { @featured.units } else { 0 }
+}
+
 // `dates` has one date for each run, in order.
 internal fn Bill.of(charges: Charges, dates: [Date], discounts: [Discount]) -> Bill {
   claim if succeeds { result.charges == charges and result.adds_up() }
@@ -113,11 +141,19 @@ internal fn Bill.of(charges: Charges, dates: [Date], discounts: [Discount]) -> B
     result.runs.map(run => run.date) == dates and result.gives(discounts)
   }
 
+  claim if succeeds { result.never_gets_dearer() }
+  claim if succeeds { result.total.units <= charges.sum() * dates.size }
+  claim if fails {
+    fails :too_large and charges.sum() * max(dates.size, 1) > Int.max_value()
+  }
+
   Charges { text, bold, photos, featured, areas } = charges
   area_fees = money.add_up(areas.map(fee => fee.amount))
   run_price = money.add_up([text.amount, bold.amount, photos.amount, featured.amount, area_fees])
   var runs = List<Run>()
   for at, date in dates {
+    invariant runs.sum(run => run.price.units) <= run_price.units * at
+
     percent_off = best_discount(discounts, at + 1)
     runs.push(Run { date, percent_off, price: money.reduced(run_price, percent_off) })
   }

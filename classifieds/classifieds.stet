@@ -9,6 +9,7 @@ pub module
 import json { Json }
 import unicode
 import ./bills
+import ./faults
 import ./fonts
 import ./money
 import ./refusal
@@ -37,6 +38,19 @@ pub Ad is Json
 pub Quote is Json
 
 pub fn quote(card: RateCard, ad: Ad) -> Quote fails Refusal {
+  // proved.stet has the rest of the claims.
+  claim if fails refused {
+    faults.has_fault(card, ad, Wording.of(unicode.nfc(ad.text)), refused)
+  }
+
+  claim if succeeds and result.online is some(quoted) {
+    quoted.bill.charges.areas.map(fee => fee.area) == card.coverage.reached(ad.regions)
+  }
+
+  claim if succeeds and result.print is some(quoted) {
+    quoted.bill.charges.areas.map(fee => fee.area) == card.coverage.reached(ad.regions)
+  }
+
   if ad.online is none and ad.print is none { fail :nothing_booked }
 
   // An accented letter costs the same whether it was typed as one character or two.
@@ -47,11 +61,13 @@ pub fn quote(card: RateCard, ad: Ad) -> Quote fails Refusal {
   var online: OnlineQuote? = none, print: PrintQuote? = none
   if ad.online is some(booking) {
     fees = areas.map(area => AreaFee { area, amount: card.coverage.areas[area].online })
+    prove fees.sum(fee => fee.amount.units) == faults.online_fees(card, ad)
     online = site.quote(card.online, booking, words, fees)
   }
 
   if ad.print is some(booking) {
     fees = areas.map(area => AreaFee { area, amount: card.coverage.areas[area].print })
+    prove fees.sum(fee => fee.amount.units) == faults.print_fees(card, ad)
     print = sheet.quote(card.print, booking, words, fees)
   }
 

@@ -11,7 +11,7 @@ pub data Font { space: Size, widths: Map<Text, Size> }
 pub Font is Json
 
 // The width that the font gives a character other than a space, or none if it can't print it.
-pub spec fn Font.width_of(self, char: Char) -> Int? {
+internal spec fn Font.width_of(self, char: Char) -> Int? {
   if is_zero_width(char) { return 0 }
   listed_width(@widths.entry_list(), char)
     else listed_width(@widths.entry_list(), try plain_letter(char))

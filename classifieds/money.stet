@@ -13,6 +13,9 @@ pub fn times(rate: Price, quantity: Size) -> Price {
 
 pub fn add_up(prices: [Price]) -> Price {
   claim if succeeds { result.units == prices.sum(price => price.units) }
+  claim if fails {
+    fails :too_large and prices.sum(price => price.units) > Int.max_value()
+  }
 
   var total: Price = 0
   for price in prices { total = total.checked_add(price) else fail Refusal.too_large }

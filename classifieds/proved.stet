@@ -2,13 +2,14 @@
 
 import unicode
 import ./classifieds { Ad, Bill, RateCard, quote }
+import ./faults { has_fault }
 import ./phone_rules { is_number, number_start, stands_apart }
 import ./phones { are_numbers_in }
 import ./schedule { are_runs_for, falls_on, overlap }
 import ./sheet { is_short_and_final }
 import ./text_rules { ink, letters, typed_gap, words_until }
 import ./typeset { lays_out, printed }
-import ./wording
+import ./wording { Wording }
 
 pub proof fn billed_lines_are_the_previewed_ones(card: RateCard, ad: Ad) {
   claim if quote(card, ad) returns quoted {
@@ -91,10 +92,25 @@ spec fn charges_each_area_once(bill: Bill, card: RateCard, ad: Ad) -> Bool {
   }
 }
 
+proof fn reached_areas_are_charged_once(bill: Bill, card: RateCard, ad: Ad) {
+  require bill.charges.areas.map(fee => fee.area) == card.coverage.reached(ad.regions)
+  claim charges_each_area_once(bill, card, ad)
+
+  prove every area: Text {
+    bill.charges.areas.count(fee => fee.area == area)
+      == bill.charges.areas.map(fee => fee.area).count_of(area)
+  }
+}
+
 pub proof fn no_area_is_charged_twice(card: RateCard, ad: Ad) {
   claim if quote(card, ad) returns quoted {
     (if quoted.online is some(online) { charges_each_area_once(online.bill, card, ad) })
       and (if quoted.print is some(print) { charges_each_area_once(print.bill, card, ad) })
+  }
+
+  if quote(card, ad) returns quoted {
+    if quoted.online is some(online) { reached_areas_are_charged_once(online.bill, card, ad) }
+    if quoted.print is some(print) { reached_areas_are_charged_once(print.bill, card, ad) }
   }
 }
 
@@ -159,14 +175,10 @@ pub proof fn every_run_is_worth_having(card: RateCard, ad: Ad) {
   }
 }
 
-spec fn never_gets_dearer(bill: Bill) -> Bool {
-  every at in 1..bill.runs.size { bill.runs[at].price <= bill.runs[at - 1].price }
-}
-
 pub proof fn a_repeat_never_costs_more(card: RateCard, ad: Ad) {
   claim if quote(card, ad) returns quoted {
-    (if quoted.online is some(online) { never_gets_dearer(online.bill) })
-      and (if quoted.print is some(print) { never_gets_dearer(print.bill) })
+    (if quoted.online is some(online) { online.bill.never_gets_dearer() })
+      and (if quoted.print is some(print) { print.bill.never_gets_dearer() })
   }
 }
 
@@ -199,5 +211,26 @@ pub proof fn flagged_lines_are_short_final_and_billed(card: RateCard, ad: Ad) {
 pub proof fn every_costly_short_line_is_flagged(card: RateCard, ad: Ad) {
   claim if quote(card, ad) returns quoted and quoted.print is some(print) {
     print.flags_each_costly_line(card.print.short_line_percent)
+  }
+}
+
+// An ad is only refused for a fault that it has, so one that has none is never refused.
+pub proof fn every_refusal_is_true(card: RateCard, ad: Ad) {
+  claim if quote(card, ad) fails refusal {
+    has_fault(card, ad, Wording.of(unicode.nfc(ad.text)), refusal)
+  }
+}
+
+// The other faults are ruled out by the claims above.
+pub proof fn an_incomplete_ad_is_refused(card: RateCard, ad: Ad) {
+  claim if quote(card, ad) returns quoted {
+    quoted.words > 0
+      and (ad.online is not none or ad.print is not none)
+      and ad.online?.dates.size != 0
+      and ad.print?.dates.size != 0
+      and not ad.regions.is_empty()
+      and every name in ad.regions {
+        card.coverage.areas.has(name) or card.coverage.regions.has(name)
+      }
   }
 }

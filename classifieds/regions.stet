@@ -22,6 +22,14 @@ pub spec fn Coverage.reaches(self, names: [Text], area: Text) -> Bool {
   }
 }
 
+internal spec fn Coverage.reached(self, names: [Text]) -> [Text] {
+  claim every area: Text {
+    result.count_of(area) == if @reaches(names, area) { 1 } else { 0 }
+  }
+
+  @areas.keys().filter(area => @reaches(names, area))
+}
+
 // Returns the areas that these regions and areas cover, in the rate card's order.
 internal fn Coverage.areas_in(self, names: [Text]) -> List<Text> {
   claim succeeds == (names.size > 0 and names.all(name => @areas.has(name) or @regions.has(name)))
@@ -30,6 +38,8 @@ internal fn Coverage.areas_in(self, names: [Text]) -> List<Text> {
       result.count_of(area) == if @reaches(names, area) { 1 } else { 0 }
     }
   }
+
+  claim if succeeds { result == @reached(names) }
 
   if names.is_empty() { fail Refusal.no_regions }
   if names.first_where(name => not @areas.has(name) and not @regions.has(name)) is some(unknown) {

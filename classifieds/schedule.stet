@@ -49,6 +49,11 @@ pub fn print_runs(dates: [Date], issue_day: Weekday) -> List<Date> {
     every date in dates { falls_on(date, issue_day) }
   }
 
+  claim if succeeds { 1 <= result.size <= dates.size }
+  claim if fails { fails :no_dates | :no_issue(_, _) }
+  claim if fails :no_dates { dates.is_empty() }
+  claim if fails :no_issue(date, _) { dates.has(date) and not falls_on(date, issue_day) }
+
   runs = distinct_dates(dates)
   if runs.first_where(date => Weekday.all[date.weekday() - 1] != issue_day) is some(date) {
     fail Refusal.no_issue(date, issue_day.title)
@@ -64,6 +69,13 @@ pub fn online_runs(dates: [Date], run_days: Days) -> List<Date> {
     every first in dates {
       every second in dates { not overlap(first, second, run_days) }
     }
+  }
+
+  claim if succeeds { 1 <= result.size <= dates.size }
+  claim if fails { fails :no_dates | :still_online(_, _) }
+  claim if fails :no_dates { dates.is_empty() }
+  claim if fails :still_online(first, second) {
+    dates.has(first) and dates.has(second) and overlap(first, second, run_days)
   }
 
   runs = distinct_dates(dates)

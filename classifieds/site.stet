@@ -4,6 +4,7 @@ import json { Json }
 import time { Date }
 import ./bills { AreaFee, Bill, Charge, Charges, Discount, ExtraRates, Extras }
 import ./money { Price }
+import ./refusal { Refusal }
 import ./schedule
 import ./wording { Wording }
 
@@ -24,7 +25,40 @@ pub Rates is Json
 pub Booking is Json
 pub Quote is Json
 
+// What a booking would cost, in kobo, with no discount and a run for every date that it lists.
+internal spec fn Rates.ceiling(self, booking: Booking, words: Int, fees: Int) -> Int {
+  claim if words >= 0 and fees >= 0 { result >= 0 }
+
+  run_price =
+    max(words, @minimum_words) * @per_word.units + @extras.price(booking.extras, words) + fees
+  run_price * booking.dates.size
+}
+
+internal spec fn Rates.finds_fault(self, booking: Booking, refusal: Refusal) -> Bool {
+  match refusal {
+    :no_dates => booking.dates.is_empty()
+    :still_online(first, second) => booking.dates.has(first)
+      and booking.dates.has(second)
+      and schedule.overlap(first, second, @run_days)
+    else => false
+  }
+}
+
 pub fn quote(rates: Rates, booking: Booking, words: Wording, areas: List<AreaFee>) -> Quote {
+  spec ceiling = rates.ceiling(booking, words.word_count(), areas.sum(fee => fee.amount.units))
+  claim if succeeds { result.bill.total.units <= ceiling }
+  claim if succeeds {
+    result.bill.charges.areas == areas and result.bill.never_gets_dearer()
+  }
+
+  claim if fails refusal {
+    if refusal is :too_large {
+      ceiling > Int.max_value()
+    } else {
+      rates.finds_fault(booking, refusal)
+    }
+  }
+
   dates = schedule.online_runs(booking.dates, rates.run_days)
   text = Charge.of(max(words.word_count(), rates.minimum_words), rates.per_word)
   charges = Charges.of(text, words.word_count(), booking.extras, rates.extras, areas)

@@ -30,13 +30,26 @@ pub fn wrap(words: Wording, bold_words: Size, faces: Fonts, column_width: Size) 
     every line in result { line.width <= column_width and line.is_measured_in(faces) }
   }
 
+  claim if succeeds { result.size <= words.marks.size }
+  claim if fails { fails :no_width(_) | :too_wide(_) }
+  claim if fails :no_width(char) { lacks_width(words, bold_words, faces, char) }
+  claim if fails :too_wide(char) { is_too_wide(words, bold_words, faces, column_width, char) }
+
   glyphs = measure(words, bold_words, faces)
   var lines = List<Line>(), done = 0
   while done < glyphs.size {
-    invariant 0 <= done <= glyphs.size
+    invariant lines.size <= done <= glyphs.size
     invariant printed(lines) == ink(glyphs[..done].map(glyph => glyph.char))
     invariant lays_out(lines, glyph_letters(glyphs), done)
     decreases glyphs.size - done
+
+    prove every size in 1..=glyphs.size - done {
+      if overflows(glyphs[done..], size, column_width) {
+        is_too_wide(words, bold_words, faces, column_width, glyphs[done].char)
+      }
+    } by {
+      accents_add_up(glyphs, words, bold_words, faces, done, done + size)
+    }
 
     end = done + first_line_size(glyphs[done..], column_width)
     ends_paragraph = end == glyphs.size or glyphs[end].joint is :paragraph
@@ -65,12 +78,85 @@ pub spec fn lays_out(lines: [Line], letters: [Letter], end: Int) -> Bool {
     and lays_out(lines[..lines.size - 1], letters, start)
 }
 
+// The width of the mark at `at` in the font that it's set in, if that has one.
+pub spec fn mark_width(words: Wording, bold_words: Size, faces: Fonts, at: Int) -> Int? {
+  mark = try words.marks.get(at)
+  font = if at < words.marks_in_first(bold_words) { faces.bold } else { faces.regular }
+  font.width_of(mark.char)
+}
+
+pub spec fn lacks_width(words: Wording, bold_words: Size, faces: Fonts, char: Char) -> Bool {
+  any at, mark in words.marks {
+    mark.char == char and mark_width(words, bold_words, faces, at) is none
+  }
+}
+
+// Whether `char`, with the accents that can't be parted from it, is wider than the column.
+pub spec fn is_too_wide(
+  words: Wording,
+  bold_words: Size,
+  faces: Fonts,
+  column_width: Int,
+  char: Char,
+) -> Bool {
+  any start, mark in words.marks {
+    any end in start + 1..=words.marks.size {
+      mark.char == char
+        and (every at in start + 1..end { words.marks[at].joint is :accent })
+        and marks_width(words, bold_words, faces, start, end) > column_width
+    }
+  }
+}
+
+spec fn marks_width(words: Wording, bold_words: Size, faces: Fonts, start: Int, end: Int) -> Int {
+  decreases end - start
+
+  if end <= start { return 0 }
+  marks_width(words, bold_words, faces, start, end - 1)
+    + (mark_width(words, bold_words, faces, end - 1) else 0)
+}
+
+spec fn are_glyphs_of(glyphs: [Glyph], words: Wording, bold_words: Size, faces: Fonts) -> Bool {
+  glyphs.size <= words.marks.size and every at, glyph in glyphs {
+    glyph.char == words.marks[at].char
+      and glyph.joint == words.marks[at].joint
+      and mark_width(words, bold_words, faces, at) == glyph.width
+  }
+}
+
+// Whether the first `end` glyphs are one character that's wider than the column.
+spec fn overflows(glyphs: [Glyph], end: Int, column_width: Int) -> Bool {
+  1 <= end <= glyphs.size
+    and (every at in 1..end { glyphs[at].joint is :accent })
+    and line_width(glyphs[..end]) > column_width
+}
+
+proof fn accents_add_up(
+  glyphs: [Glyph],
+  words: Wording,
+  bold_words: Size,
+  faces: Fonts,
+  start: Int,
+  end: Int,
+) {
+  require are_glyphs_of(glyphs, words, bold_words, faces),
+    are_set_in(glyphs, faces),
+    0 <= start < end <= glyphs.size
+  require every at in start + 1..end { glyphs[at].joint is :accent }
+  decreases end - start
+  claim line_width(glyphs[start..end]) == marks_width(words, bold_words, faces, start, end)
+
+  if end > start + 1 {
+    accents_add_up(glyphs, words, bold_words, faces, start, end - 1)
+  }
+}
+
 spec fn glyph_letters(glyphs: [Glyph]) -> [Letter] {
   glyphs.map(glyph => Letter { char: glyph.char, gap: glyph.joint.gap() })
 }
 
 // Whether the line's width is that of its text, with its opening in bold.
-pub spec fn Line.is_measured_in(self, faces: Fonts) -> Bool {
+internal spec fn Line.is_measured_in(self, faces: Fonts) -> Bool {
   chars = @text.char_list()
   @bold_chars <= chars.size and text_width(chars, @bold_chars, faces) == @width
 }
@@ -120,11 +206,16 @@ fn measure(words: Wording, bold_words: Size, faces: Fonts) -> List<Glyph> {
     are_set_in(result, faces) and glyph_letters(result) == letters_of(words.marks)
   }
 
+  claim if succeeds { are_glyphs_of(result, words, bold_words, faces) }
+  claim if fails { fails :no_width(_) }
+  claim if fails :no_width(char) { lacks_width(words, bold_words, faces, char) }
+
   regular = Ruler.of(faces.regular)
   bold = Ruler.of(faces.bold)
   bold_marks = words.marks_in_first(bold_words)
   var glyphs = List<Glyph>()
   for at, mark in words.marks {
+    invariant are_glyphs_of(glyphs, words, bold_words, faces)
     invariant glyphs.size == at and glyph_letters(glyphs) == letters_of(words.marks[..at])
     invariant every done, glyph in glyphs {
       glyph.is_from(faces) and glyph.is_bold == (done < bold_marks)
@@ -156,10 +247,19 @@ fn first_line_size(glyphs: [Glyph], column_width: Size) -> Size {
     every at in 1..result { glyphs[at].joint != :paragraph }
   }
 
+  claim if fails { fails :too_wide(_) }
+  claim if fails :too_wide(char) {
+    char == glyphs[0].char and any end in 1..=glyphs.size { overflows(glyphs, end, column_width) }
+  }
+
   var width = 0, best_break = 0, loosest = Joint.letter.looseness
   for at, glyph in glyphs {
     invariant width == line_width(glyphs[..at]) and 0 <= width <= column_width
     invariant every inner in 1..at { glyphs[inner].joint != :paragraph }
+    invariant if best_break == 0 {
+      loosest == 1 and every inner in 1..at { glyphs[inner].joint is :accent }
+    }
+
     invariant 0 <= best_break <= at and line_width(glyphs[..best_break]) <= column_width
 
     if at > 0 {
@@ -174,6 +274,7 @@ fn first_line_size(glyphs: [Glyph], column_width: Size) -> Size {
 
     width += glyph.width
     if width > column_width {
+      prove if best_break == 0 { overflows(glyphs, at + 1, column_width) }
       if best_break == 0 { fail Refusal.too_wide(glyphs[0].char) }
       return best_break
     }

@@ -43,6 +43,10 @@ pub fn Wording.of(text: Str) -> Wording {
   spec typed = text.char_list()
   claim result.marks.map(mark => mark.char) == ink(typed)
   claim letters_of(result.marks) == letters(typed, phones.find(typed), typed.size)
+  claim if result.word_count() == 0 {
+    every mark in result.marks { not is_chargeable(mark.char) }
+  }
+
   claim result.word_count() == words_until(typed, phones.find(typed), typed.size)
 
   chars = text.char_list()
@@ -55,11 +59,12 @@ pub fn Wording.of(text: Str) -> Wording {
     invariant letters_of(marks) == letters(chars, numbers, at)
     invariant words_in(marks) == words_until(chars, numbers, at)
     invariant ends_unpaid(marks) == is_unpaid(chars, numbers, at)
-    invariant every mark in marks { is_ink(mark.char) }
+    invariant every mark in marks { is_ink(mark.char) and chars[..at].has(mark.char) }
 
     if is_visible(char) { marks.push(Mark { char, joint: joints[at] }) }
   }
 
+  proof first_letter_is_counted(chars, numbers, chars.size)
   Wording { word_starts: chargeable_words(marks), marks }
 }
 

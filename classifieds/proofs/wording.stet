@@ -96,3 +96,19 @@ proof fn started_word_is_counted(chars: [Char], numbers: [Phone], start: Int, en
 
   if end > start { started_word_is_counted(chars, numbers, start, end - 1) }
 }
+
+// An ad has no words only if it has no letter and no digit.
+proof fn first_letter_is_counted(chars: [Char], numbers: [Phone], end: Int) {
+  require are_numbers_in(chars, numbers), 0 <= end <= chars.size
+  decreases end
+  claim (words_until(chars, numbers, end) == 0)
+    == every at in 0..end { not is_chargeable(chars[at]) }
+  claim words_until(chars, numbers, end) > 0
+    or is_unpaid(chars, numbers, end)
+    or (typed_gap(chars, end) is :line_break and every at in 0..end { not is_ink(chars[at]) })
+
+  if end > 0 { first_letter_is_counted(chars, numbers, end - 1) }
+  prove every number in numbers { is_ink(chars[number.start]) } by {
+    number_starts_with_ink(chars, number)
+  }
+}
