@@ -129,3 +129,54 @@ test "cutting a flagged line saves just what the flag says" (extra_runs: u8, pho
   cut = in_sheet(ad("{full_line} {full_line}", runs, Extras { photos }))
   expect long.short_lines == [ShortLine { line: 3, saving: long.bill.total - cut.bill.total }]
 }
+
+// No claim rules out a panic, so this draws every figure from its whole range.
+test "any rates, widths and extras are quoted, unless they're too large" (
+  fees: Fees,
+  online: OnlineRates,
+  column: Column,
+  rates: ExtraRates,
+  extras: Extras,
+  short_line_percent: Percent,
+  space: Size,
+  width: Size,
+  date: Date,
+) {
+  font = Font { space, widths: Map.of_pairs([("abc0123456789", width)]) }
+  var drawn = RateCard { ..card(), online }
+  drawn.coverage.areas["Lagos"] = fees
+  drawn.print = PrintRates {
+    issue_day: Weekday.all[date.weekday() - 1],
+    columns: Map.of_pairs([("single", column)]),
+    fonts: Fonts { regular: font, bold: font },
+    short_line_percent,
+    extras: rates,
+    discounts: online.discounts,
+  }
+
+  booked = Ad {
+    text: "a cab\n0803 123 4567 c",
+    regions: ["West", "Delta"],
+    online: OnlineBooking { dates: [date], extras },
+    print: PrintBooking { column: "single", dates: [date], extras },
+  }
+
+  quoted = quote(drawn, booked) catch refused {
+    expect if width > column.width {
+      refused is :too_wide('a') | :too_large
+    } else {
+      refused is :too_large
+    }
+
+    return
+  }
+
+  expect quoted.words == 4 and width <= column.width
+}
+
+test "the bold words that are charged are the ones set in bold" {
+  sheet = in_sheet(ad("call 0803 123 4567 now", extras: Extras { bold_words: 2 }))
+  expect sheet.bill.charges.bold.quantity == 2
+  expect sheet.preview.map(line => (line.text, line.bold_chars))
+    == [("call", 4), ("0803 123", 8), ("4567 now", 4)]
+}
