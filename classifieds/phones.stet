@@ -55,7 +55,6 @@ pub fn find(chars: [Char]) -> List<Phone> {
   groups = digit_groups(chars)
   var best = List.filled(groups.size + 1, Reading { next_group: groups.size })
   for first in reverse 0..groups.size {
-    invariant best.size == groups.size + 1
     invariant every done in first..groups.size { best[done].starts_at(chars, groups, done) }
     invariant every done in first..groups.size { best[done].is_best(chars, groups, done, best) }
 
@@ -74,7 +73,6 @@ pub fn find(chars: [Char]) -> List<Phone> {
 
   var phones = List<Phone>(), at = 0
   while at < groups.size {
-    invariant 0 <= at <= groups.size and are_numbers_in(chars, phones)
     invariant every phone in phones { at > 0 and phone.end <= groups[at - 1].end }
     invariant every first in 0..at {
       every last in first..groups.size {
@@ -90,7 +88,6 @@ pub fn find(chars: [Char]) -> List<Phone> {
       number_joins_its_groups(chars, groups, at, best[at].next_group - 1, first)
     }
 
-    prove best[at].starts_at(chars, groups, at)
     if best[at].phone is some(phone) { phones.push(phone) }
     at = best[at].next_group
   }

@@ -67,11 +67,9 @@ pub proof fn a_phone_number_is_one_word(chars: List<Char>, first: Size, end: Siz
   spec added = words_until(chars, numbers, end) - words_until(chars, numbers, start)
   claim added == 1 or (added == 0 and typed_gap(chars, start) is :touching)
 
-  prove any number in numbers { number.start == start and number.end == end }
   if numbers.find_where(number => number.start == start and number.end == end) is some(index) {
     wording.number_is_one_word(chars, numbers, index)
     wording.number_starts_with_ink(chars, numbers[index])
-    prove not text_rules.is_inside(numbers, start)
   }
 }
 
@@ -108,6 +106,7 @@ pub proof fn no_area_is_charged_twice(card: RateCard, ad: Ad) {
       and (if quoted.print is some(print) { charges_each_area_once(print.bill, card, ad) })
   }
 
+  // `quote` claims that each bill lists just the areas that are reached.
   if quote(card, ad) returns quoted {
     if quoted.online is some(online) { reached_areas_are_charged_once(online.bill, card, ad) }
     if quoted.print is some(print) { reached_areas_are_charged_once(print.bill, card, ad) }

@@ -96,10 +96,6 @@ pub fn quote(rates: Rates, booking: Booking, words: Wording, areas: List<AreaFee
   spec most = most_for_lines
     + rates.extras.price(booking.extras, words.word_count())
     + areas.sum(fee => fee.amount.units)
-  prove max(preview.size, column.minimum_lines) * column.per_line.units
-    <= most_for_lines
-    <= most
-    <= ceiling
   prove most * dates.size <= ceiling
   text = Charge.of(max(preview.size, column.minimum_lines), column.per_line)
   charges = Charges.of(text, words.word_count(), booking.extras, rates.extras, areas)

@@ -40,7 +40,6 @@ pub fn wrap(words: Wording, bold_words: Size, faces: Fonts, column_width: Size) 
   glyphs = measure(words, bold_words, faces)
   var lines = List<Line>(), done = 0
   while done < glyphs.size {
-    invariant lines.size <= done <= glyphs.size
     invariant printed(lines) == ink(glyphs[..done].map(glyph => glyph.char))
     invariant lays_out(lines, glyph_letters(glyphs), done)
     decreases glyphs.size - done
@@ -58,7 +57,6 @@ pub fn wrap(words: Wording, bold_words: Size, faces: Fonts, column_width: Size) 
     prove glyph_letters(glyphs[done..end]) == glyph_letters(glyphs)[done..end]
     prove ink(glyphs[done..end].map(glyph => glyph.char)).size == end - done
     lines.push(set_line(glyphs[done..end], ends_paragraph))
-    prove lines[lines.size - 1].is_measured_in(faces)
     done = end
   }
 
@@ -83,7 +81,6 @@ fn measure(words: Wording, bold_words: Size, faces: Fonts) -> List<Glyph> {
   bold_marks = words.marks_in_first(bold_words)
   var glyphs = List<Glyph>()
   for at, mark in words.marks {
-    invariant are_glyphs_of(glyphs, words, bold_words, faces)
     invariant glyphs.size == at and glyph_letters(glyphs) == letters_of(words.marks[..at])
     invariant every done, glyph in glyphs {
       glyph.is_from(faces) and glyph.is_bold == (done < bold_marks)
@@ -123,12 +120,9 @@ fn first_line_size(glyphs: [Glyph], column_width: Size) -> Size {
   var width = 0, best_break = 0, loosest = Joint.letter.looseness
   for at, glyph in glyphs {
     invariant width == line_width(glyphs[..at]) and 0 <= width <= column_width
-    invariant every inner in 1..at { glyphs[inner].joint != :paragraph }
     invariant if best_break == 0 {
       loosest == 1 and every inner in 1..at { glyphs[inner].joint is :accent }
     }
-
-    invariant 0 <= best_break <= at and line_width(glyphs[..best_break]) <= column_width
 
     if at > 0 {
       if glyph.joint is :paragraph { return at }

@@ -82,9 +82,7 @@ fn find_joints(text: Str, chars: [Char]) -> List<Joint> {
 
   var joints = grapheme_joints(text, chars.size), gap: Joint? = :paragraph
   for at, char in chars {
-    invariant joints.size == chars.size
     invariant every done in 0..at { is_typed(joints[done], chars, done) }
-    invariant every later in at..chars.size { joints[later] is :letter | :accent }
     invariant match typed_gap(chars, at) {
       :touching => gap is none
       :space => gap == :space

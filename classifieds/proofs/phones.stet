@@ -142,15 +142,6 @@ spec fn is_solved(chars: [Char], groups: [Group], readings: [Reading]) -> Bool {
     }
 }
 
-proof fn counts_rise(chars: [Char], groups: [Group], first: Int, last: Int) {
-  require are_groups(chars, groups, chars.size), 0 <= first <= last < groups.size
-  decreases last - first
-  claim spaces_until(chars, groups, first) <= spaces_until(chars, groups, last)
-  claim digits_until(groups, first) <= digits_until(groups, last) < digits_until(groups, last + 1)
-
-  if first < last { counts_rise(chars, groups, first, last - 1) }
-}
-
 proof fn span_size(chars: [Char], groups: [Group], first: Int, last: Int) {
   require are_groups(chars, groups, chars.size), 0 <= first <= last < groups.size
   decreases last - first
@@ -182,11 +173,9 @@ proof fn number_joins_its_groups(
   claim chars[groups[inner - 1].end..].first_where(char => not separates(char)) is some(after)
     and after.is_digit()
 
-  prove every at in groups[inner - 1].end..groups[inner].start { separates(chars[at]) }
   prove chars[groups[inner - 1].end - 1].is_digit() and chars[groups[inner].start].is_digit()
 
   digit_is_no_separator(chars[groups[inner - 1].end - 1])
-  digit_is_no_separator(chars[groups[inner].start])
 }
 
 proof fn digit_is_no_separator(char: Char) {
@@ -218,8 +207,6 @@ proof fn lone_number_is_whole_groups(chars: [Char], groups: [Group], start: Int,
   group_of(chars, groups, end - 1, groups.size)
   if start > 0 { digit_is_no_separator(chars[start - 1]) }
   if end < chars.size { digit_is_no_separator(chars[end]) }
-  prove start == 0 or not chars[start - 1].is_digit()
-  prove end == chars.size or not chars[end].is_digit()
 }
 
 // What's left of a number, after a shorter one that begins it, is too short to be another.
@@ -254,17 +241,12 @@ proof fn tail_is_bounded(
   claim digits_left >= 0
 
   if from <= last {
-    prove readings[from].starts_at(chars, groups, from)
-      and readings[from].is_scored(chars, groups, from, readings)
     next = readings[from].next_group
     if next > last + 1 {
       number_joins_its_groups(chars, groups, from, next - 1, last + 1)
     }
 
-    prove next <= last + 1
     tail_is_bounded(chars, groups, readings, first, last, next)
-    counts_rise(chars, groups, from, next - 1)
-    counts_rise(chars, groups, next - 1, min(next, last))
     if readings[from].phone is not none {
       span_size(chars, groups, from, next - 1)
       number_has_eight_digits(
@@ -297,13 +279,8 @@ proof fn lone_number_wins(
     number_joins_its_groups(chars, groups, first, next - 1, last + 1)
   }
 
-  prove next <= last + 1
   tail_is_bounded(chars, groups, readings, first, last, next)
-  counts_rise(chars, groups, first, next - 1)
-  counts_rise(chars, groups, next - 1, min(next, last))
-  prove readings[first].phone is not none
   if next <= last {
-    counts_rise(chars, groups, next, last)
     span_size(chars, groups, first, last)
     span_size(chars, groups, first, next - 1)
     middle = groups[next - 1].end
@@ -319,10 +296,4 @@ proof fn lone_number_wins(
 proof fn lone_number_is_no_round_figure(chars: [Char], groups: [Group], first: Int, last: Int) {
   require are_groups(chars, groups, chars.size), is_lone_number(chars, groups, first, last)
   claim not is_round_figure(chars, groups[first].end)
-
-  end = groups[first].end
-  if is_round_figure(chars, end) {
-    digit_is_no_separator(chars[end - 4])
-    prove groups[first].start == end - 2
-  }
 }

@@ -11,14 +11,13 @@ spec fn is_typed(joint: Joint, chars: [Char], at: Int) -> Bool {
 
 // What it is afterward.
 spec fn is_bound(joint: Joint, chars: [Char], numbers: [Phone], at: Int) -> Bool {
+  is_printed = chars.get(at) is some(char) and is_ink(char)
   joint.starts_word() == starts_word(chars, numbers, at)
-    and (joint.starts_word() == false or (chars.get(at) is some(first) and is_ink(first)))
-    and joint.gap()
-      == if chars.get(at) is some(char) and is_ink(char) {
-        printed_gap(chars, numbers, at)
-      } else {
-        :touching
-      }
+    and if is_printed {
+      joint.gap() == printed_gap(chars, numbers, at)
+    } else {
+      joint.gap() is :touching and not joint.starts_word()
+    }
 }
 
 spec fn ends_unpaid(marks: [Mark]) -> Bool {
@@ -50,8 +49,6 @@ pub proof fn number_is_one_word(chars: [Char], numbers: [Phone], index: Int) {
   claim 0 <= added <= 1
   claim if starts_word(chars, numbers, number.start) { added == 1 }
 
-  number_starts_with_ink(chars, number)
-  prove every at in number.start + 1..number.end { not starts_word(chars, numbers, at) }
   one_word(chars, numbers, number.start, number.end)
 }
 
@@ -76,10 +73,6 @@ pub proof fn next_number_is_another_word(chars: [Char], numbers: [Phone], index:
   from = numbers[index - 1].end
   number = numbers[index]
   number_starts_with_ink(chars, number)
-  prove every at in from..=number.start { not is_inside(numbers, at) }
-  prove any at in from..=number.start { starts_word(chars, numbers, at) } by {
-    cases starts_word(chars, numbers, number.start)
-  }
 
   started_word_is_counted(chars, numbers, from, number.end)
 }
@@ -108,7 +101,4 @@ proof fn first_letter_is_counted(chars: [Char], numbers: [Phone], end: Int) {
     or (typed_gap(chars, end) is :line_break and every at in 0..end { not is_ink(chars[at]) })
 
   if end > 0 { first_letter_is_counted(chars, numbers, end - 1) }
-  prove every number in numbers { is_ink(chars[number.start]) } by {
-    number_starts_with_ink(chars, number)
-  }
 }
