@@ -9,12 +9,14 @@
 
 ## Rules that always hold
 1. I pay for exactly the printed lines in my preview, or for the column's minimum if I have fewer.
-2. None of my text is dropped, added to or reordered in print.
+2. None of my text is dropped, added to or reordered in print, and nor are its spaces and line breaks, but for the tidying below.
 3. No line of my ad is wider than its column.
 4. My phone number is one word, however I space it.
 5. I pay once for each area that I reach, however my regions overlap, and for no other.
 6. My total is the sum of the charges that I'm shown, and a discount never makes a run dearer or its price negative.
-7. A line is flagged only if it's short, ends a paragraph and is really billed.
+7. A line is flagged if, and only if, it's short, ends a paragraph and is really billed. The saving shown is true.
+8. Every charge and discount is the rate card's, and I pay for one run on each date that I ask for.
+9. My ad is only refused for a fault that it has.
 
 ## Other rules
 - A word is chargeable if it has a letter or a digit. An ad with no such word is refused.

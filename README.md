@@ -52,21 +52,37 @@ A rate card and an ad can be built in code or read from JSON, as [demo/card.json
 
 ## What's proved
 
-These hold for every quote that the library returns ([classifieds/proved.stet](classifieds/proved.stet)):
+These hold for every rate card and ad, whenever the library returns a quote or a refusal ([classifieds/proved.stet](classifieds/proved.stet)). They take the text with its accents composed (NFC), and rely on Stet's Unicode tables and calendar.
 
-- The lines billed are those in the preview, or the booked column's minimum if that's more, at that column's rate.
-- The preview has all of the ad's characters, in order, and no others. That leaves aside whitespace and invisible format characters, and takes accents as composed (NFC).
-- The width worked out for each line is within the column's. That it's the width of the line's text is only tested.
-- Each bill has one fee for each area that the chosen regions reach, and none for any other. That the amount is the card's is only tested.
-- A run costs the sum of its charges less the discount shown, which never makes it dearer or negative. The total is the sum of the runs, and covers the site or the sheet only if it was booked.
-- A flagged line is short, is marked as a paragraph's last, and is in an ad that's over the minimum. That all such lines are flagged, and the saving, are only tested.
+**Words**
+- The count is of the words that have a letter or a digit. Whitespace parts words, except inside a phone number.
+- A phone number is one word however it's spaced, or shares the word that it touches. The proof covers a number that stands apart from other figures: it stops where only spaces, dashes, dots or brackets lie between the number and another digit, and where a number begins with the zeros of a time such as 18:00.
+- Whatever is taken for a number has the digits of one ([classifieds/phone_rules.stet](classifieds/phone_rules.stet)), and no word holds two that were found.
+
+**Print**
+- The lines billed are those in the preview, or the booked column's minimum if that's more, at that column's rate. No line is blank.
+- The preview has all of the ad's characters, in order, and no others, apart from whitespace and invisible format characters.
+- A run of spaces is printed as one space, or a line ends there, and no space is added. A line break between two pieces of text ends a line and its paragraph, unless it's inside what was taken for a phone number, where it counts as a space.
+- Each line's width is that of its text in the card's fonts, with the characters that it marks as bold in the bold one, and it fits the column. Finding the plain letter under an unlisted accented one is only tested.
+- The flagged lines are exactly the short ones that end a paragraph, or none if one line fewer would save nothing. Each flag's saving is what one line fewer would take off the total.
+
+**Bills**
+- Words, bold words, photos and featured placement are charged in the right quantities, at the card's rates for the site or the sheet.
+- Each bill has one fee for each area that the chosen regions reach, and none for any other. It's the card's fee for the site or the sheet.
+- Each date that was asked for is one run, in order, and there are no others. Every print run is on the sheet's day, and no two online runs overlap.
+- A run gets the largest discount that it has reached. It costs the sum of its charges less that discount, which never makes it dearer or negative, and it never costs more than the run before.
+- The total is the sum of the runs, and covers the site or the sheet just if it was booked.
+
+**Refusals**
+- An ad is refused only for a fault that it really has ([classifieds/faults.stet](classifieds/faults.stet)), so a good ad is never refused. "Too large" is only proved to mean that the price would pass about ₦92 million billion with no discount, a run for every date listed and a line for every character.
+- An ad with no booking, word, region or date, or with an unknown region or column, is never quoted.
 
 ## What's only tested
 
-- That a phone number is one word however it's spaced, and the rest of the word count.
-- Where lines break, and the spaces between words.
-- The charges for words and extras, the dates of runs, and which discount a run gets.
-- That good ads are quoted, bad ones are refused, and none causes a panic.
-- The command's text and JSON.
+- A phone number right beside another figure or number. It can be misread there, as the first question in [NOTES.md](NOTES.md) says.
+- Where lines break: that each takes all the words that fit, and that a word or a number is only broken if it's wider than the column. The proofs would allow a break anywhere.
+- Which words are set in bold, and which accents can't be parted from their letter. A refusal for a character's width depends on both.
+- That every call ends, and none panics.
+- The wording of refusals, and the command's text and JSON.
 
 A rate card's own rules, such as that no price is negative, are checked at run time. JSON that breaks one is refused, and code that builds such a card panics.
