@@ -1,7 +1,7 @@
 # Notes
 
 ## Open questions
-- **Which figures are a phone number?** Digits that only spaces, dashes, dots or brackets part from a number can sometimes be read as part of one, as in `Plot 234 0803 123 4567`. The reading that joins the most words is taken, so the number's spacing can then matter. Such an ad may be counted short, or, very rarely, long, if it also reads as two numbers that touch. It can lose a line break too: a number of no fixed length (0700, 0800 or most foreign ones) takes in a figure that starts the next line, and prints as `+971 50 123 4567 3 bedrooms`. A comma after the number prevents all this. Should a line break end a number that's already complete? A number that was typed across two lines could then be two words.
+- **Which figures are a phone number?** Digits that only spaces, dashes, dots or brackets part from a number can sometimes be read as part of one, as in `Plot 234 0803 123 4567`. The reading that joins the most words is taken, so the number's spacing can then matter. Such an ad may be counted short, or, very rarely, long, if it also reads as two numbers that touch. It can lose a line break too: a number of no fixed length (0700, 0800 or most foreign ones) takes in a figure that starts the next line, and prints as `+971 50 123 4567 3 bedrooms`. A comma between the number and the figure prevents all this. Should a line break end a number that's already complete? A number that was typed across two lines could then be two words.
 - **Is a region priced as a bundle?** The spec doesn't say. Here each area, such as a state, has a fee, and a region costs the sum of its areas. Two bundle prices couldn't be added without charging for their overlap twice.
 - **Does a repeat discount reach back to the first run?** Here it doesn't: "20% from run 4" leaves runs 1 to 3 alone. Otherwise four runs could cost less than three.
 - **Is `fridge,freezer,cooker` one word?** Here it is, as are `₦1,500,000`, `A/C` and a web address. An advertiser can save money by leaving out spaces.
