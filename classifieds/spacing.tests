@@ -155,3 +155,15 @@ test "a number keeps its opening bracket" {
   expect lines("0803 123 4567/(0902) 765 4321", 20) == ["0803 123 4567/", "(0902) 765 4321"]
   expect lines("(0803) 123 4567", 10) == ["(0803) 123", "4567"]
 }
+
+test "a line break is kept between figures that could be read as one number" {
+  text = each(
+    "0700 2255 6226\n24 hours",
+    "+971 50 123 4567\n3 bedrooms",
+    "Suite 002\n0803 123 4567",
+    "Auction 09-01-2027\n9 am prompt",
+    "Open 08.00 - 17.00\n7 days a week",
+    "Age 18+\n2015 - 2020 graduates",
+  )
+  expect lines(text, 60).join("\n") == text
+}
