@@ -34,7 +34,7 @@ pub proof fn no_text_is_dropped(card: RateCard, ad: Ad) {
 pub proof fn spaces_and_line_breaks_are_kept(card: RateCard, ad: Ad) {
   claim if quote(card, ad) returns quoted and quoted.print is some(print) {
     chars = unicode.nfc(ad.text).char_list()
-    wanted = letters(chars, phones.find(chars), chars.size)
+    wanted = letters(chars, chars.size)
     lays_out(print.preview, wanted, wanted.size)
   }
 }

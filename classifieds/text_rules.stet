@@ -24,23 +24,13 @@ pub spec fn typed_gap(chars: [Char], at: Int) -> Gap {
   if previous.is_space() and earlier is :touching { :space } else { earlier }
 }
 
-// The gap that's printed differs only in that a line break inside a phone number is a space.
-pub spec fn printed_gap(chars: [Char], numbers: [Phone], at: Int) -> Gap {
-  typed = typed_gap(chars, at)
-  if typed is :line_break and is_inside(numbers, at) { :space } else { typed }
-}
-
-pub spec fn is_inside(numbers: [Phone], at: Int) -> Bool {
-  any number in numbers { number.start < at < number.end }
-}
-
 // What has to be printed of `chars[..end]`.
-pub spec fn letters(chars: [Char], numbers: [Phone], end: Int) -> [Letter] {
+pub spec fn letters(chars: [Char], end: Int) -> [Letter] {
   if end <= 0 or end > chars.size { return [] }
   at = end - 1
-  before = letters(chars, numbers, at)
+  before = letters(chars, at)
   if is_ink(chars[at]) {
-    before + [Letter { char: chars[at], gap: printed_gap(chars, numbers, at) }]
+    before + [Letter { char: chars[at], gap: typed_gap(chars, at) }]
   } else {
     before
   }
@@ -59,6 +49,10 @@ pub spec fn starts_word(chars: [Char], numbers: [Phone], at: Int) -> Bool {
     numbers[index].start == at
       and every between in numbers[index - 1].end..=at { not follows_whitespace(chars, between) }
   }
+}
+
+pub spec fn is_inside(numbers: [Phone], at: Int) -> Bool {
+  any number in numbers { number.start < at < number.end }
 }
 
 pub spec fn follows_whitespace(chars: [Char], at: Int) -> Bool {

@@ -7,7 +7,7 @@ import ./phone_rules
 import ./phones { Phone, are_numbers_in }
 import ./text_rules {
   Gap, Letter, follows_whitespace, ink, is_chargeable, is_ink, is_inside, is_unpaid, letters,
-  printed_gap, starts_word, typed_gap, words_until,
+  starts_word, typed_gap, words_until,
 }
 
 // What stands between a character and the one before it. A line breaks at the loosest joint that
@@ -42,7 +42,7 @@ pub spec fn letters_of(marks: [Mark]) -> [Letter] {
 pub fn Wording.of(text: Str) -> Wording {
   spec typed = text.char_list()
   claim result.marks.map(mark => mark.char) == ink(typed)
-  claim letters_of(result.marks) == letters(typed, phones.find(typed), typed.size)
+  claim letters_of(result.marks) == letters(typed, typed.size)
   claim if result.word_count() == 0 {
     every mark in result.marks { not is_chargeable(mark.char) }
   }
@@ -56,7 +56,7 @@ pub fn Wording.of(text: Str) -> Wording {
 
   var marks = List<Mark>()
   for at, char in chars {
-    invariant letters_of(marks) == letters(chars, numbers, at)
+    invariant letters_of(marks) == letters(chars, at)
     invariant words_in(marks) == words_until(chars, numbers, at)
     invariant ends_unpaid(marks) == is_unpaid(chars, numbers, at)
     invariant every mark in marks { is_ink(mark.char) and chars[..at].has(mark.char) }

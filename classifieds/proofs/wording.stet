@@ -14,7 +14,7 @@ spec fn is_bound(joint: Joint, chars: [Char], numbers: [Phone], at: Int) -> Bool
   is_printed = chars.get(at) is some(char) and is_ink(char)
   joint.starts_word() == starts_word(chars, numbers, at)
     and if is_printed {
-      joint.gap() == printed_gap(chars, numbers, at)
+      joint.gap() == typed_gap(chars, at)
     } else {
       joint.gap() is :touching and not joint.starts_word()
     }
