@@ -1,7 +1,7 @@
 # Notes
 
 ## Open questions
-- **Which figures are a phone number?** Digits that only spaces, dashes, dots or brackets part from a number can sometimes be read as part of one, as in `Plot 234 0803 123 4567`. The reading that joins the most words is taken, so the number's spacing can then matter. Such an ad may be counted short, or, very rarely, long, if it also reads as two numbers that touch. It can lose a line break too: a number of no fixed length (0700, 0800 or most foreign ones) takes in a figure that starts the next line, and prints as `+971 50 123 4567 3 bedrooms`. A comma between the number and the figure prevents all this. Should a line break end a number that's already complete? A number that was typed across two lines could then be two words.
+- **Which figures are a phone number?** Since a number may be spaced in any way, other figures can read as one, or as part of one, and the ad is then counted a word or two short. That happens to `Auction 09-01-2027 9am`, `Age 18+ 2015 - 2020`, `Plot 234 0803 123 4567`, `07-01-2027 080-3123-4567` and `+971 50 123 4567 3 bedrooms`. Such figures also wrap as one word. The reading that joins the most words is taken, so the count is only long, very rarely, where they read as two numbers that touch. A comma between the figures prevents all this. Should dates and times never be read as numbers, and should a line break end a number that's already complete? An oddly spaced number could then be two words.
 - **Is a region priced as a bundle?** The spec doesn't say. Here each area, such as a state, has a fee, and a region costs the sum of its areas. Two bundle prices couldn't be added without charging for their overlap twice.
 - **Does a repeat discount reach back to the first run?** Here it doesn't: "20% from run 4" leaves runs 1 to 3 alone. Otherwise four runs could cost less than three.
 - **Is `fridge,freezer,cooker` one word?** Here it is, as are `₦1,500,000`, `A/C` and a web address. An advertiser can save money by leaving out spaces.
@@ -21,7 +21,7 @@
 ## Other rules
 - A word is chargeable if it has a letter or a digit. An ad with no such word is refused.
 - A phone number is a Nigerian mobile, landline (old or new) or 0700/0800 number that begins with 0 or 234, or any number that begins with + or 00. `803 123 4567` isn't one, or `80000 - 90000` would be too.
-- Its digits may be parted by any whitespace, dashes, dots and round brackets. A line break inside one is printed as a space.
+- Its digits may be parted by any whitespace, dashes, dots and round brackets. One that's typed on two lines is one word, but is printed and billed on two lines.
 - A number shares a word with text that it touches, as in `Tel:0803 123 4567`, but two numbers are always two words.
 - In print, a run of spaces is one space. Blank lines and invisible format characters are neither printed nor billed.
 - A word or a phone number is broken only if it's wider than the column. It then starts on a new line, breaks at its own spaces if it has any, and gets no hyphen. A word that holds a number, such as `Tel:0803 123 4567`, breaks beside the number first. An opening bracket that touches a number stays with it.

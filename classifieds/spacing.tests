@@ -10,15 +10,15 @@ table Spacing | typed: Str     | printed: Str {
   space       | " "            | " "
   spaces      | "   "          | " "
   tab         | "\t"           | " "
-  line_break  | "\r\n"         | " "
-  blank_line  | " \n\u{2029} " | " "
+  line_break  | "\r\n"         | "\n"
+  blank_line  | " \n\u{2029} " | "\n"
   no_break    | "\u{a0}"       | " "
   zero_width  | "\u{200b}"     | ""
   hyphen      | "-"            | "-"
   spaced_dash | " – "          | " – "
   dot         | ". "           | ". "
   bracket     | ") "           | ") "
-  brackets    | ")\n("         | ") ("
+  brackets    | ")\n("         | ")\n("
 }
 
 table Prefix    | text: Str {
@@ -126,13 +126,16 @@ test "beside other figures, a number only costs more than a letter if it reads a
 // These are the first open question in NOTES.md.
 test "figures that can be read as a different number are read that way" {
   expect words("Plot 234 0803 123 4567") == 2
-  expect lines("+971 50 123 4567\n3 bedrooms", 40) == ["+971 50 123 4567 3 bedrooms"]
+  expect words("+971 50 123 4567\n3 bedrooms") == 2
+  expect words("Auction 09-01-2027 9am") == 2
+  expect words("Closes 07-01-2027 080-3123-4567") == 2
+  expect words("Age 18+ 2015 - 2020 graduates") == 3
 
   // This is one number and a year, or else two landlines that touch.
   expect words("2 0\t0 2349020) 0\u{200b}01000 2027") == 4
 }
 
-test "a number that fits the column is printed on one line, with its spacing" (
+test "a number that fits the column is printed as it was typed, with no break added" (
   number: Number,
   before: u8,
   after: u8,
@@ -140,7 +143,7 @@ test "a number that fits the column is printed on one line, with its spacing" (
   text = "{pick(openings, before)}{number.typed()}{pick(endings, after)}"
   for spare in 0..20 {
     width = number.printed().char_count() + spare
-    expect lines(text, width).any(line => line.contains(number.printed()))
+    expect lines(text, width).join("\n").contains(number.printed())
   }
 }
 

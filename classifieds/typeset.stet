@@ -53,7 +53,7 @@ pub fn wrap(words: Wording, bold_words: Size, faces: Fonts, column_width: Size) 
     }
 
     end = done + first_line_size(glyphs[done..], column_width)
-    ends_paragraph = end == glyphs.size or glyphs[end].joint is :paragraph
+    ends_paragraph = end == glyphs.size or glyphs[end].joint.gap is :line_break
     prove glyph_letters(glyphs[done..end]) == glyph_letters(glyphs)[done..end]
     prove ink(glyphs[done..end].map(glyph => glyph.char)).size == end - done
     lines.push(set_line(glyphs[done..end], ends_paragraph))
@@ -93,7 +93,7 @@ fn measure(words: Wording, bold_words: Size, faces: Fonts) -> List<Glyph> {
       joint: mark.joint,
       is_bold,
       width: ruler.width(mark.char),
-      space: if mark.joint.has_space { ruler.space } else { 0 },
+      space: if mark.joint.gap is :space { ruler.space } else { 0 },
     })
   }
 
@@ -109,7 +109,7 @@ fn first_line_size(glyphs: [Glyph], column_width: Size) -> Size {
   }
 
   claim if succeeds {
-    every at in 1..result { glyphs[at].joint != :paragraph }
+    every at in 1..result { glyphs[at].joint.gap != :line_break }
   }
 
   claim if fails { fails :too_wide(_) }
@@ -125,7 +125,7 @@ fn first_line_size(glyphs: [Glyph], column_width: Size) -> Size {
     }
 
     if at > 0 {
-      if glyph.joint is :paragraph { return at }
+      if glyph.joint.gap is :line_break { return at }
       if glyph.joint.looseness >= loosest {
         best_break = at
         loosest = glyph.joint.looseness
@@ -175,7 +175,7 @@ fn set_line(glyphs: [Glyph], ends_paragraph: Bool) -> Line {
     }
 
     if at > 0 {
-      if glyph.joint.has_space { chars.push(' ') }
+      if glyph.joint.gap is :space { chars.push(' ') }
       width += glyph.space
     }
 

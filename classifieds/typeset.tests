@@ -32,9 +32,14 @@ test "bold words are wider" {
 }
 
 test "a phone number stays on one line if it can" {
-  expect texts("call 0803 123\n4567", 14) == ["call", "0803 123 4567"]
+  expect texts("call 0803 123 4567", 14) == ["call", "0803 123 4567"]
   expect texts("0803 123 4567/0902 765 4321", 20) == ["0803 123 4567/", "0902 765 4321"]
   expect texts("0803 123 4567", 10) == ["0803 123", "4567"]
+}
+
+test "a phone number that's typed on two lines is printed on two, and is still one word" {
+  lines = set("call 0803 123\n4567 now", 30, bold_words: 2)
+  expect lines.map(line => (line.text, line.bold_chars)) == [("call 0803 123", 13), ("4567 now", 4)]
 }
 
 test "a word wider than the column is broken, but not from its accents" {

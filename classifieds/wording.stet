@@ -12,14 +12,15 @@ import ./text_rules {
 
 // What stands between a character and the one before it. A line breaks at the loosest joint that
 // it can.
-pub table Joint | has_space: Bool | looseness: Int {
-  paragraph     | false           | 4  // a line break, or the start of the text
-  space         | true            | 4
-  next_number   | false           | 4  // before the second number in "08031234567/08021234567"
-  number_edge   | false           | 3  // on each side of the number in "Tel:08031234567/Ade"
-  phone_space   | true            | 2
-  letter        | false           | 1
-  accent        | false           | 0  // inside what a reader sees as one character
+pub table Joint | gap: Gap    | looseness: Int {
+  paragraph     | :line_break | 4  // a line break, or the start of the text
+  phone_break   | :line_break | 4  // inside a number that was typed on two lines
+  space         | :space      | 4
+  next_number   | :touching   | 4  // before the second number in "08031234567/08021234567"
+  number_edge   | :touching   | 3  // on each side of the number in "Tel:08031234567/Ade"
+  phone_space   | :space      | 2
+  letter        | :touching   | 1
+  accent        | :touching   | 0  // inside what a reader sees as one character
 }
 
 // A character that shows on paper. Whitespace is kept only as joints.
@@ -31,12 +32,8 @@ pub type Wording {
 }
   claim every mark in @marks { is_ink(mark.char) }
 
-pub spec fn Joint.gap(self) -> Gap {
-  if self is :paragraph { :line_break } else if @has_space { :space } else { :touching }
-}
-
 pub spec fn letters_of(marks: [Mark]) -> [Letter] {
-  marks.map(mark => Letter { char: mark.char, gap: mark.joint.gap() })
+  marks.map(mark => Letter { char: mark.char, gap: mark.joint.gap })
 }
 
 pub fn Wording.of(text: Str) -> Wording {
@@ -141,14 +138,10 @@ fn bind_phones(chars: [Char], numbers: [Phone], edit joints: List<Joint>) {
       invariant joints.size == chars.size
       invariant every other, joint in joints {
         joint
-          == if phone.start < other < at and before[other].starts_word() {
-            :phone_space
-          } else {
-            before[other]
-          }
+          == if phone.start < other < at { before[other].inside_number() } else { before[other] }
       }
 
-      if joints[at].starts_word() { joints[at] = :phone_space }
+      joints[at] = joints[at].inside_number()
     }
 
     if index > 0
@@ -183,6 +176,15 @@ fn chargeable_words(marks: [Mark]) -> List<Size> {
 }
 
 fn Joint.starts_word(self) -> Bool { self is :paragraph | :space | :next_number }
+
+// A line break is printed even here, since the figures around it may only look like one number.
+fn Joint.inside_number(self) -> Joint {
+  match self {
+    :paragraph => :phone_break
+    :space => :phone_space
+    else => self
+  }
+}
 
 fn is_visible(char: Char) -> Bool { not char.is_space() and unicode.category(char) != :format }
 

@@ -6,7 +6,7 @@ spec fn Glyph.is_from(self, faces: Fonts) -> Bool {
   font = if @is_bold { faces.bold } else { faces.regular }
   is_ink(@char)
     and font.width_of(@char) == @width
-    and @space == if @joint.has_space { font.space } else { 0 }
+    and @space == if @joint.gap is :space { font.space } else { 0 }
 }
 
 spec fn are_set_in(glyphs: [Glyph], faces: Fonts) -> Bool {
@@ -65,5 +65,5 @@ proof fn accents_add_up(
 }
 
 spec fn glyph_letters(glyphs: [Glyph]) -> [Letter] {
-  glyphs.map(glyph => Letter { char: glyph.char, gap: glyph.joint.gap() })
+  glyphs.map(glyph => Letter { char: glyph.char, gap: glyph.joint.gap })
 }

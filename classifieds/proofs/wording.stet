@@ -4,8 +4,8 @@ part of wording
 
 // What a joint is before phone numbers are bound.
 spec fn is_typed(joint: Joint, chars: [Char], at: Int) -> Bool {
-  joint is not :next_number | :phone_space
-    and joint.gap()
+  joint is not :next_number | :phone_space | :phone_break
+    and joint.gap
       == if chars.get(at) is some(char) and is_ink(char) { typed_gap(chars, at) } else { :touching }
 }
 
@@ -14,9 +14,9 @@ spec fn is_bound(joint: Joint, chars: [Char], numbers: [Phone], at: Int) -> Bool
   is_printed = chars.get(at) is some(char) and is_ink(char)
   joint.starts_word() == starts_word(chars, numbers, at)
     and if is_printed {
-      joint.gap() == typed_gap(chars, at)
+      joint.gap == typed_gap(chars, at)
     } else {
-      joint.gap() is :touching and not joint.starts_word()
+      joint.gap is :touching and not joint.starts_word()
     }
 }
 
