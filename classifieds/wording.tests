@@ -70,3 +70,11 @@ test "every way to put spaces in a number gives the same count, between other fi
     expect words("Closes 07-01-2027 {number} 24 hours") == 5
   }
 }
+
+test "a blank that phones show as a space parts words, and isn't one itself" {
+  blank = each("\u{2800}", "\u{3164}", "\u{ffa0}", "\u{115f}", "\u{1160}")
+  expect words("Goats{blank}for{blank}sale") == 3
+  expect words("Goats\n{blank}\nfor sale") == 3
+  expect words("0803 {blank}123{blank} 4567") == 1
+  expect words(blank) == 0
+}
