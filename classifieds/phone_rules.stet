@@ -1,6 +1,7 @@
 // Says what a phone number is, for claims. None of this calls the code that finds them.
 
 import unicode
+import ./text_rules { is_whitespace }
 
 // Whether `chars[first..end]` is a phone number, from its first digit to its last. Only its digits
 // and its plus sign decide that, and not how many separators it has or where they are.
@@ -43,7 +44,7 @@ pub spec fn stands_apart(chars: [Char], first: Int, end: Int) -> Bool {
 }
 
 pub spec fn separates(char: Char) -> Bool {
-  char.is_space()
+  is_whitespace(char)
     or char is '.' | '(' | ')'
     or unicode.category(char) == :dash_punctuation
     or unicode.category(char) == :format

@@ -3,9 +3,17 @@
 import unicode
 import ./phones { Phone }
 
+// What a reader sees as a gap. That includes the empty braille cell and the Hangul fillers.
+pub spec fn is_whitespace(char: Char) -> Bool {
+  char.is_space() or char is '\u{2800}' | '\u{115f}' | '\u{1160}' | '\u{3164}' | '\u{ffa0}'
+}
+
 // All of `chars` but whitespace and invisible format characters, such as a zero-width space.
 pub spec fn ink(chars: [Char]) -> [Char] { chars.filter(char => is_ink(char)) }
-pub spec fn is_ink(char: Char) -> Bool { not char.is_space() and unicode.category(char) != :format }
+
+pub spec fn is_ink(char: Char) -> Bool {
+  not is_whitespace(char) and unicode.category(char) != :format
+}
 
 // What parts a character from the one before it.
 pub type Gap = touching | space | line_break
@@ -21,7 +29,7 @@ pub spec fn typed_gap(chars: [Char], at: Int) -> Gap {
   }
 
   earlier = typed_gap(chars, at - 1)
-  if previous.is_space() and earlier is :touching { :space } else { earlier }
+  if is_whitespace(previous) and earlier is :touching { :space } else { earlier }
 }
 
 // What has to be printed of `chars[..end]`.
