@@ -3,10 +3,12 @@
 part proofs/phones
 
 import unicode
+import ./characters { is_blank }
 import ./phone_rules {
   digits_in, holds_number, is_dialable, is_number, neighbor_before, number_start, separates,
   stands_apart,
 }
+import ./text_rules { is_whitespace }
 
 // No phone number is longer, by the international standard E.164, but "00" may be dialled first.
 const max_digits = 15 + 2
@@ -164,7 +166,7 @@ fn best_reading(chars: [Char], groups: [Group], first: Size, later: [Reading]) -
     if last > first {
       gap = chars[groups[last - 1].end..group.start]
       if not gap.all(is_separator) { break }
-      if gap.any(char => char.is_space()) { spaces += 1 }
+      if gap.any(is_blank) { spaces += 1 }
     }
 
     proof digits_join(chars, groups[first].start, read, group.start)
@@ -217,9 +219,7 @@ fn with_bracket(chars: [Char], start: Size) -> Size {
 
 // Format characters are here because a number pasted from a phone's contacts often has them.
 fn is_separator(char: Char) -> Bool {
-  char.is_space()
-    or char is '.' | '(' | ')'
-    or unicode.category(char) is :dash_punctuation | :format
+  is_blank(char) or char is '.' | '(' | ')' or unicode.category(char) is :dash_punctuation | :format
 }
 
 fn is_phone_number(digits: Str, has_plus: Bool) -> Bool {

@@ -3,6 +3,7 @@
 part proofs/wording
 
 import unicode
+import ./characters { is_blank, is_line_break, is_visible }
 import ./phone_rules
 import ./phones { Phone, are_numbers_in }
 import ./text_rules {
@@ -88,7 +89,7 @@ fn find_joints(text: Str, chars: [Char]) -> List<Joint> {
 
     if is_visible(char) and gap.take() is some(joint) { joints[at] = joint }
     if is_line_break(char) { gap = :paragraph }
-    if char.is_space() and gap is none { gap = :space }
+    if is_blank(char) and gap is none { gap = :space }
   }
 
   joints
@@ -185,7 +186,3 @@ fn Joint.inside_number(self) -> Joint {
     else => self
   }
 }
-
-fn is_visible(char: Char) -> Bool { not char.is_space() and unicode.category(char) != :format }
-
-fn is_line_break(char: Char) -> Bool { char is '\n'..='\r' | '\u{85}' | '\u{2028}' | '\u{2029}' }

@@ -66,7 +66,7 @@ spec fn digits_until(groups: [Group], next: Int) -> Int {
 spec fn spaces_until(chars: [Char], groups: [Group], last: Int) -> Int {
   if last <= 0 or last >= groups.size { return 0 }
   has_space = any at in groups[last - 1].end..groups[last].start {
-    at < chars.size and chars[at].is_space()
+    at < chars.size and is_whitespace(chars[at])
   }
 
   spaces_until(chars, groups, last - 1) + if has_space { 1 } else { 0 }
