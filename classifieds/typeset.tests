@@ -93,3 +93,14 @@ test "in a narrow column, each line is as wide as its text" (
     expect line.width == measured and 0 < measured <= width
   }
 }
+
+// U+FE0F follows many emoji, and is left behind when the emoji is taken out for print.
+test "a line that shows nothing isn't printed" {
+  unseen = each("\u{fe0f}", "\u{34f}", "\u{e0100}")
+  expect texts("goats\n{unseen}\nfor {unseen} sale", 20) == ["goats", "for sale"]
+  expect texts("call 0803 123{unseen} 4567", 14) == ["call", "0803 123 4567"]
+}
+
+test "a format character that shows, such as the Arabic number sign, isn't dropped" {
+  expect set("\u{600}12", 9) fails :no_width('\u{600}')
+}
