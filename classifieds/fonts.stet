@@ -28,7 +28,7 @@ spec fn listed_width(groups: [MapEntry<Text, Size>], char: Char) -> Int? {
 }
 
 spec fn is_zero_width(char: Char) -> Bool {
-  unicode.category(char) == :nonspacing_mark or unicode.category(char) == :format
+  unicode.category(char) == :nonspacing_mark or unicode.is_default_ignorable(char)
 }
 
 // A font, indexed by character.

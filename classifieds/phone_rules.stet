@@ -47,7 +47,7 @@ pub spec fn separates(char: Char) -> Bool {
   is_whitespace(char)
     or char is '.' | '(' | ')'
     or unicode.category(char) == :dash_punctuation
-    or unicode.category(char) == :format
+    or unicode.is_default_ignorable(char)
 }
 
 pub spec fn neighbor_before(chars: [Char], at: Int) -> Char? {

@@ -8,11 +8,11 @@ pub spec fn is_whitespace(char: Char) -> Bool {
   char.is_space() or char is '\u{2800}' | '\u{115f}' | '\u{1160}' | '\u{3164}' | '\u{ffa0}'
 }
 
-// All of `chars` but whitespace and invisible format characters, such as a zero-width space.
+// All of `chars` but whitespace and invisible characters, such as a zero-width space.
 pub spec fn ink(chars: [Char]) -> [Char] { chars.filter(char => is_ink(char)) }
 
 pub spec fn is_ink(char: Char) -> Bool {
-  not is_whitespace(char) and unicode.category(char) != :format
+  not is_whitespace(char) and not unicode.is_default_ignorable(char)
 }
 
 // What parts a character from the one before it.
