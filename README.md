@@ -61,7 +61,7 @@ These hold for every rate card and ad, whenever the library returns a quote or a
 
 **Print**
 - The lines billed are those in the preview, or the booked column's minimum if that's more, at that column's rate. No line is blank.
-- The preview has all of the ad's characters, in order, and no others, apart from whitespace and invisible format characters.
+- The preview has all of the ad's characters, in order, and no others, apart from whitespace and invisible characters.
 - A run of spaces is printed as one space, or a line ends there, and no space is added. A line break between two pieces of text ends a line and its paragraph, even inside a phone number.
 - Each line's width is that of its text in the card's fonts, with the characters that it marks as bold in the bold one, and it fits the column. Finding the plain letter under an unlisted accented one is only tested.
 - The flagged lines are exactly the short ones that end a paragraph, or none if one line fewer would save nothing. Each flag's saving is what one line fewer would take off the total.

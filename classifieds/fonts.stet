@@ -98,7 +98,9 @@ fn listed(group: Str) -> List<Char> {
   unicode.nfc(group).char_list().filter(char => not takes_no_room(char))
 }
 
-fn takes_no_room(char: Char) -> Bool { unicode.category(char) is :nonspacing_mark | :format }
+fn takes_no_room(char: Char) -> Bool {
+  unicode.category(char) is :nonspacing_mark or unicode.is_default_ignorable(char)
+}
 
 // Unicode takes some signs apart too, such as ≠ into = and a stroke, but those aren't letters.
 fn plain_letter(char: Char) -> Char? {

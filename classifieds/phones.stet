@@ -3,7 +3,7 @@
 part proofs/phones
 
 import unicode
-import ./characters { is_blank }
+import ./characters { is_blank, is_visible }
 import ./phone_rules {
   digits_in, holds_number, is_dialable, is_number, neighbor_before, number_start, separates,
   stands_apart,
@@ -217,9 +217,9 @@ fn with_bracket(chars: [Char], start: Size) -> Size {
   if start > 0 and chars[start - 1] == '(' { start - 1 } else { start }
 }
 
-// Format characters are here because a number pasted from a phone's contacts often has them.
+// Besides spaces, a number that's pasted from a phone's contacts often has invisible characters.
 fn is_separator(char: Char) -> Bool {
-  is_blank(char) or char is '.' | '(' | ')' or unicode.category(char) is :dash_punctuation | :format
+  not is_visible(char) or char is '.' | '(' | ')' or unicode.category(char) is :dash_punctuation
 }
 
 fn is_phone_number(digits: Str, has_plus: Bool) -> Bool {
