@@ -78,3 +78,14 @@ test "a blank that phones show as a space parts words, and isn't one itself" {
   expect words("0803 {blank}123{blank} 4567") == 1
   expect words(blank) == 0
 }
+
+test "a number is one word in fancy digits, or with minus signs for dashes" {
+  number = each(
+    "𝟎𝟖𝟎𝟑 𝟏𝟐𝟑 𝟒𝟓𝟔𝟕",
+    "٠٨٠٣ ١٢٣ ٤٥٦٧",
+    "＋４４ （２０） ７９４６． ０９５８",
+    "0️⃣8️⃣0️⃣3️⃣ 1️⃣2️⃣3️⃣ 4️⃣5️⃣6️⃣7️⃣",
+    "0803 \u{2212} 123 \u{2212} 4567",
+  )
+  expect words(number) == 1
+}
