@@ -1,6 +1,7 @@
 // Puts phone numbers, spaced in any way, among the things that stand beside them in ads, and checks
 // both how they're counted and how they're printed.
 
+import unicode
 import ./fonts { Font }
 import ./typeset { Fonts }
 import ./wording { Wording }
@@ -16,6 +17,7 @@ table Spacing | typed: Str     | printed: Str {
   zero_width  | "\u{200b}"     | ""
   hyphen      | "-"            | "-"
   spaced_dash | " – "          | " – "
+  minus_sign  | " − "          | " − "
   dot         | ". "           | ". "
   bracket     | ") "           | ") "
   brackets    | ")\n("         | ")\n("
@@ -91,6 +93,12 @@ const figures: List<Text> = [
   "18:00", "80000 - 90000", "0902 765 4321", "+44 20 7946 0958",
 ]
 
+// Unicode has no digits past its first two planes.
+const zeros: List<Char> = List
+  .filled_by(0x20000, code => u32(code))
+  .filter_map(code => Char.of(code))
+  .filter(char => unicode.digit_value(char) == 0)
+
 fn pick(texts: [Text], choice: u8) -> Str { texts[choice % texts.size] }
 fn words(text: Str) -> Int { Wording.of(text).word_count() }
 
@@ -107,6 +115,21 @@ test "a number counts as a single letter would" (number: Number) {
       expect words("{before}{number.typed()}{after}") == words("{before}x{after}")
     }
   }
+}
+
+test "a number is one word in the digits of every script, and in keycaps" (number: Number) {
+  chars = number.typed().char_list()
+  for zero in zeros {
+    restyled = chars.map(char => {
+      value = char.to_digit(10) else return char
+      Char.of(u32(Int(zero) + value)) else panic("a script's digits are in a row")
+    })
+
+    expect words("Call {Text.from_chars(restyled)} now") == 3
+  }
+
+  keycaps = chars.map(char => if char.is_digit() { "{char}\u{fe0f}\u{20e3}" } else { "{char}" })
+  expect words("Call {keycaps.join("")} now") == 3
 }
 
 test "beside other figures, a number only costs more than a letter if it reads as two that touch" (
