@@ -1,7 +1,11 @@
 // Says what a phone number is, for claims. None of this calls the code that finds them.
 
 import unicode
+import ./characters { as_dialled }
 import ./text_rules { is_whitespace }
+
+// The text with its fancy digits and signs made plain, which is how the rules below take it.
+pub spec fn dialled(typed: [Char]) -> [Char] { typed.map(as_dialled) }
 
 // Whether `chars[first..end]` is a phone number, from its first digit to its last. Only its digits
 // and its plus sign decide that, and not how many separators it has or where they are.

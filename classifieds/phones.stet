@@ -37,7 +37,7 @@ pub spec fn are_numbers_in(chars: [Char], phones: [Phone]) -> Bool {
     }
 }
 
-// Returns the phone numbers in `chars`, in order.
+// Returns the phone numbers in `chars`, in order. Fancy digits have to be made plain first.
 //
 // The digits of "07-01-2027 080 3123 4567" can be read in two ways, and taking the first match
 // would join the date to the "080". So this works back from the end, and picks the reading that

@@ -3,13 +3,13 @@
 import unicode
 import ./classifieds { Ad, Bill, RateCard, quote }
 import ./faults { has_fault }
-import ./phone_rules { is_number, number_start, stands_apart }
+import ./phone_rules { dialled, is_number, number_start, stands_apart }
 import ./phones { are_numbers_in }
 import ./schedule { are_runs_for, falls_on, overlap }
 import ./sheet { is_short_and_final }
 import ./text_rules { ink, letters, typed_gap, words_until }
 import ./typeset { lays_out, printed }
-import ./wording { Wording }
+import ./wording { Wording, numbers_in }
 
 pub proof fn billed_lines_are_the_previewed_ones(card: RateCard, ad: Ad) {
   claim if quote(card, ad) returns quoted {
@@ -52,18 +52,18 @@ pub proof fn every_line_fits(card: RateCard, ad: Ad) {
 pub proof fn the_words_counted_are_the_ads(card: RateCard, ad: Ad) {
   claim if quote(card, ad) returns quoted {
     chars = unicode.nfc(ad.text).char_list()
-    quoted.words == words_until(chars, phones.find(chars), chars.size)
-      and are_numbers_in(chars, phones.find(chars))
+    quoted.words == words_until(chars, numbers_in(chars), chars.size)
+      and are_numbers_in(dialled(chars), numbers_in(chars))
   }
 }
 
 // However a number is spaced, it adds one word to that count. It may add none if it touches the
 // text before it, as in "Tel:0803 123 4567".
 pub proof fn a_phone_number_is_one_word(chars: List<Char>, first: Size, end: Size) {
-  require is_number(chars, first, end), stands_apart(chars, first, end)
+  require is_number(dialled(chars), first, end), stands_apart(dialled(chars), first, end)
 
-  spec start = number_start(chars, first)
-  spec numbers = phones.find(chars)
+  spec start = number_start(dialled(chars), first)
+  spec numbers = numbers_in(chars)
   spec added = words_until(chars, numbers, end) - words_until(chars, numbers, start)
   claim added == 1 or (added == 0 and typed_gap(chars, start) is :touching)
 
@@ -74,7 +74,7 @@ pub proof fn a_phone_number_is_one_word(chars: List<Char>, first: Size, end: Siz
 }
 
 pub proof fn two_numbers_are_two_words(chars: List<Char>) {
-  spec numbers = phones.find(chars)
+  spec numbers = numbers_in(chars)
   claim every index in 1..numbers.size {
     words_until(chars, numbers, numbers[index - 1].end)
       < words_until(chars, numbers, numbers[index].end)

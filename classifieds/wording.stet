@@ -3,8 +3,8 @@
 part proofs/wording
 
 import unicode
-import ./characters { is_blank, is_line_break, is_visible }
-import ./phone_rules
+import ./characters { as_dialled, is_blank, is_line_break, is_visible }
+import ./phone_rules { dialled }
 import ./phones { Phone, are_numbers_in }
 import ./text_rules {
   Gap, Letter, follows_whitespace, ink, is_chargeable, is_ink, is_inside, is_unpaid, letters,
@@ -45,10 +45,10 @@ pub fn Wording.of(text: Str) -> Wording {
     every mark in result.marks { not is_chargeable(mark.char) }
   }
 
-  claim result.word_count() == words_until(typed, phones.find(typed), typed.size)
+  claim result.word_count() == words_until(typed, numbers_in(typed), typed.size)
 
   chars = text.char_list()
-  numbers = phones.find(chars)
+  numbers = numbers_in(chars)
   var joints = find_joints(text, chars)
   bind_phones(chars, numbers, edit joints)
 
@@ -72,6 +72,8 @@ pub fn Wording.word_count(self) -> Size { @word_starts.size }
 pub fn Wording.marks_in_first(self, words: Size) -> Size {
   if words == 0 { 0 } else if words < @word_count() { @word_starts[words] } else { @marks.size }
 }
+
+pub fn numbers_in(chars: [Char]) -> List<Phone> { phones.find(chars.map(as_dialled)) }
 
 // Returns a joint for each of `chars`, which are those of `text`. Only visible ones' are used.
 fn find_joints(text: Str, chars: [Char]) -> List<Joint> {
@@ -110,7 +112,7 @@ fn grapheme_joints(text: Str, char_count: Size) -> List<Joint> {
 // Makes each phone number part of one word, and gives no word two numbers. A word that's too wide
 // for its column can break at a number's edges.
 fn bind_phones(chars: [Char], numbers: [Phone], edit joints: List<Joint>) {
-  proved require joints.size == chars.size, are_numbers_in(chars, numbers)
+  proved require joints.size == chars.size, are_numbers_in(dialled(chars), numbers)
   proved require every at, joint in joints { is_typed(joint, chars, at) }
   claim joints.size == chars.size
     and every at, joint in joints { is_bound(joint, chars, numbers, at) }

@@ -34,15 +34,13 @@ spec fn words_in(marks: [Mark]) -> Int {
 }
 
 pub proof fn number_starts_with_ink(chars: [Char], number: Phone) {
-  require phone_rules.holds_number(chars, number.start, number.end)
+  require phone_rules.holds_number(dialled(chars), number.start, number.end)
   claim is_ink(chars[number.start]) and is_chargeable(chars[number.end - 1])
-
-  prove chars[number.start].is_digit() or chars[number.start] is '+' | '('
 }
 
 // A number adds one to the count if it starts a word, and otherwise at most one.
 pub proof fn number_is_one_word(chars: [Char], numbers: [Phone], index: Int) {
-  require are_numbers_in(chars, numbers), 0 <= index < numbers.size
+  require are_numbers_in(dialled(chars), numbers), 0 <= index < numbers.size
 
   spec number = numbers[index]
   spec added = words_until(chars, numbers, number.end) - words_until(chars, numbers, number.start)
@@ -66,7 +64,7 @@ proof fn one_word(chars: [Char], numbers: [Phone], start: Int, end: Int) {
 
 // Between the end of one number and the end of the next, at least one word is counted.
 pub proof fn next_number_is_another_word(chars: [Char], numbers: [Phone], index: Int) {
-  require are_numbers_in(chars, numbers), 1 <= index < numbers.size
+  require are_numbers_in(dialled(chars), numbers), 1 <= index < numbers.size
   claim words_until(chars, numbers, numbers[index - 1].end)
     < words_until(chars, numbers, numbers[index].end)
 
@@ -92,7 +90,7 @@ proof fn started_word_is_counted(chars: [Char], numbers: [Phone], start: Int, en
 
 // An ad has no words only if it has no letter and no digit.
 proof fn first_letter_is_counted(chars: [Char], numbers: [Phone], end: Int) {
-  require are_numbers_in(chars, numbers), 0 <= end <= chars.size
+  require are_numbers_in(dialled(chars), numbers), 0 <= end <= chars.size
   decreases end
   claim (words_until(chars, numbers, end) == 0)
     == every at in 0..end { not is_chargeable(chars[at]) }
