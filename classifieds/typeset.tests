@@ -104,3 +104,10 @@ test "a line that shows nothing isn't printed" {
 test "a format character that shows, such as the Arabic number sign, isn't dropped" {
   expect set("\u{600}12", 9) fails :no_width('\u{600}')
 }
+
+test "a bold heading doesn't make the line below it bold" {
+  lines = set("sale\n----------\nfridge", 10, bold_words: 1)
+  expect lines.map(line => (line.text, line.bold_chars))
+    == [("sale", 4), ("----------", 0), ("fridge", 0)]
+  expect set("to let\n- flat\n- shop", 20, bold_words: 2).map(line => line.bold_chars) == [6, 0, 0]
+}
