@@ -83,12 +83,16 @@ fn Page.place(edit self, shape: Str, has_space: Bool, is_bold: Bool, dividers: S
 
 test "the preview matches a plain model" (words: List<(Word, Between)>, bold: u8, width: Width) {
   bold_words = Int(bold) % (words.size + 2)
-  var text = "", page = Page { width }, counted = 0
+  var text = "", page = Page { width }, counted = 0, is_bold = bold_words > 0
   for (word, between) in words {
     text.add("{text_of(word.shape)}{between.text}")
     if not word.is_free { counted += 1 }
-    page.place(word.shape, true, bold_words > 0 and counted <= bold_words, "| .")
-    if between.ends_paragraph { page.end_line(true) }
+    if counted > bold_words { is_bold = false }
+    page.place(word.shape, true, is_bold, "| .")
+    if between.ends_paragraph {
+      page.end_line(true)
+      if counted == bold_words { is_bold = false }
+    }
   }
 
   page.end_line(true)
@@ -96,4 +100,21 @@ test "the preview matches a plain model" (words: List<(Word, Between)>, bold: u8
   expect wording.word_count() == counted
   expect typeset.wrap(wording, bold_words, Fonts { regular: font(1, 2), bold: font(2, 3) }, width)
     == page.lines
+}
+
+fn typed(words: [(Word, Between)]) -> Text {
+  words.map(((word, between)) => "{text_of(word.shape)}{between.text}").join("")
+}
+
+test "what's below a bold heading is set just as it would be alone" (
+  opening: List<(Word, Between)>,
+  rest: List<(Word, Between)>,
+  width: Width,
+) {
+  faces = Fonts { regular: font(1, 2), bold: font(2, 3) }
+  heading = Wording.of(typed(opening))
+  whole = Wording.of("{typed(opening)}\n{typed(rest)}")
+  expect typeset.wrap(whole, heading.word_count(), faces, width)
+    == typeset.wrap(heading, heading.word_count(), faces, width)
+      + typeset.wrap(Wording.of(typed(rest)), 0, faces, width)
 }
