@@ -27,6 +27,7 @@
 - In print, a run of spaces is one space. Blank lines and invisible characters, such as a zero-width space or what's left of an emoji, are neither printed nor billed.
 - A word or a phone number is broken only if it's wider than the column. It then starts on a new line, breaks at its own spaces if it has any, and gets no hyphen. A word that holds a number, such as `Tel:0803 123 4567`, breaks beside the number first. An opening bracket that touches a number stays with it.
 - An accented letter that the font doesn't list is as wide as its plain letter. Any other unlisted character, or one that's wider than the column, is refused for print but allowed on the site.
+- Bold type takes in any lone punctuation after the last bold word, as in `*** SALE ***`, up to the next word or typed line break.
 - Asking for more bold words than the ad has makes it all bold, and only its real words are charged.
 - A photo has a flat price, and takes none of the billed lines.
 - Names of regions, areas and columns have to match the rate card exactly.

@@ -32,6 +32,7 @@ pub type Wording {
   word_starts: List<Size>,  // the first mark of each chargeable word
 }
   claim every mark in @marks { is_ink(mark.char) }
+  claim every start in @word_starts { start < @marks.size }
 
 pub spec fn letters_of(marks: [Mark]) -> [Letter] {
   marks.map(mark => Letter { char: mark.char, gap: mark.joint.gap })
@@ -68,9 +69,18 @@ pub fn Wording.of(text: Str) -> Wording {
 
 pub fn Wording.word_count(self) -> Size { @word_starts.size }
 
-// How many marks the first `words` words take, with any punctuation that stands among them.
+// How many marks the first `words` words take, with any punctuation that stands among them or
+// follows them in the same paragraph, as in "*** SALE ***".
 pub fn Wording.marks_in_first(self, words: Size) -> Size {
-  if words == 0 { 0 } else if words < @word_count() { @word_starts[words] } else { @marks.size }
+  if words == 0 { return 0 }
+  if words > @word_count() { return @marks.size }
+
+  next_word = if words < @word_count() { @word_starts[words] } else { @marks.size }
+  for at in @word_starts[words - 1] + 1..next_word {
+    if @marks[at].joint is :paragraph { return at }
+  }
+
+  next_word
 }
 
 pub fn numbers_in(chars: [Char]) -> List<Phone> { phones.find(chars.map(as_dialled)) }
@@ -163,7 +173,7 @@ fn bind_phones(chars: [Char], numbers: [Phone], edit joints: List<Joint>) {
 // A word is chargeable if it has a letter or a digit, so a dash or an ampersand alone is free.
 fn chargeable_words(marks: [Mark]) -> List<Size> {
   proved require every mark in marks { is_ink(mark.char) }
-  claim result.size == words_in(marks)
+  claim result.size == words_in(marks) and every start in result { start < marks.size }
 
   var starts = List<Size>(), uncounted: Size? = none
   for at, mark in marks {
