@@ -22,3 +22,5 @@ test "no region, or an unknown one, is refused" {
 test "a region can't list an unknown area, or take an area's name" {
   expect with_regions(each(`{"North": ["Kanu"]}`, `{"Lagos": ["Ondo"]}`)) fails json.Error { .. }
 }
+
+test "a region can't be empty" { expect with_regions(`{"North": []}`) fails json.Error { .. } }
