@@ -113,6 +113,18 @@ pub proof fn no_area_is_charged_twice(card: RateCard, ad: Ad) {
   }
 }
 
+// I never pay for an ad that appears nowhere.
+pub proof fn a_quoted_ad_reaches_an_area(card: RateCard, ad: Ad) {
+  claim if quote(card, ad) returns _ {
+    any area: Text { card.coverage.reaches(ad.regions, area) }
+  }
+
+  if quote(card, ad) returns _ {
+    name = ad.regions[0]
+    prove card.coverage.reaches(ad.regions, card.coverage.regions.get(name)?.first() else name)
+  }
+}
+
 pub proof fn each_fee_is_the_cards(card: RateCard, ad: Ad) {
   claim if quote(card, ad) returns quoted and quoted.online is some(online) {
     every fee in online.bill.charges.areas {
