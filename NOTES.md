@@ -12,7 +12,7 @@
 2. None of my text is dropped, added to or reordered in print, and nor are its spaces and line breaks, but for the tidying below.
 3. No line of my ad is wider than its column.
 4. My phone number is one word, however I space it.
-5. I pay once for each area that I reach, however my regions overlap, and for no other.
+5. I pay once for each area that I reach, however my regions overlap, and for no other. I never pay for an ad that reaches none.
 6. My total is the sum of the charges that I'm shown, and a discount never makes a run dearer or its price negative.
 7. A line is flagged if, and only if, it's short, ends a paragraph and is really billed. The saving shown is true.
 8. Every charge and discount is the rate card's, and I pay for one run on each date that I ask for.

@@ -32,7 +32,7 @@ A rate card and an ad can be built in code or read from JSON, as [demo/card.json
 
 | In the rate card | Meaning |
 |-|-|
-| `coverage` | `areas` have fees. `regions` are named lists of areas, and may overlap |
+| `coverage` | `areas` have fees. `regions` are named lists of one or more areas, and may overlap |
 | `run_days`, `issue_day` | How long an online run lasts, and the day that the sheet comes out |
 | `per_word`, `minimum_words` | The site's rate, and the fewest words billed (0 by default) |
 | `columns` | Each one's `width`, `per_line` rate and `minimum_lines` (1 by default) |
@@ -68,7 +68,7 @@ These hold for every rate card and ad, whenever the library returns a quote or a
 
 **Bills**
 - Words, bold words, photos and featured placement are charged in the right quantities, at the card's rates for the site or the sheet.
-- Each bill has one fee for each area that the chosen regions reach, and none for any other. It's the card's fee for the site or the sheet.
+- Each bill has one fee for each area that the chosen regions reach, and none for any other. It's the card's fee for the site or the sheet. A quoted ad reaches at least one area.
 - Each date that was asked for is one run, in order, and there are no others. Every print run is on the sheet's day, and no two online runs overlap.
 - A run gets the largest discount that it has reached. It costs the sum of its charges less that discount, which never makes it dearer or negative, and it never costs more than the run before.
 - The total is the sum of the runs, and covers the site or the sheet just if it was booked.

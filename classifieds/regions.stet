@@ -11,7 +11,8 @@ pub data Fees { online: Price, print: Price }
 pub data Coverage { areas: Map<Text, Fees>, regions: Map<Text, List<Text>> = Map() }
   where regions.all((name, _) => not areas.has(name)), "a region has the name of an area",
     regions.all((_, members) => members.all(area => areas.has(area))),
-    "a region lists an unknown area"
+    "a region lists an unknown area",
+    regions.all((_, members) => not members.is_empty()), "a region lists no areas"
 
 pub Coverage is Json
 
