@@ -2,6 +2,7 @@
 
 ## Open questions
 - **Which figures are a phone number?** Since a number may be spaced in any way, other figures can read as one, or as part of one, and the ad is then counted a word or two short. That happens to `Auction 09-01-2027 9am`, `Age 18+ 2015 - 2020`, `Plot 234 0803 123 4567`, `07-01-2027 080-3123-4567` and `+971 50 123 4567 3 bedrooms`. Such figures also wrap as one word. The reading that joins the most words is taken, so the count is only long, very rarely, where they read as two numbers that touch. A comma between the figures prevents all this. Should dates and times never be read as numbers, and should a line break end a number that's already complete? An oddly spaced number could then be two words.
+- **Is `0803 / 123 / 4567` or `0803 • 123 • 4567` a phone number?** Here each is three words, since slashes and bullets usually part one item from the next. Allowing them would make more dates and lists read as numbers.
 - **Is a region priced as a bundle?** The spec doesn't say. Here each area, such as a state, has a fee, and a region costs the sum of its areas. Two bundle prices couldn't be added without charging for their overlap twice.
 - **Does a repeat discount reach back to the first run?** Here it doesn't: "20% from run 4" leaves runs 1 to 3 alone. Otherwise four runs could cost less than three.
 - **Is `fridge,freezer,cooker` one word?** Here it is, as are `₦1,500,000`, `A/C` and a web address. An advertiser can save money by leaving out spaces.
@@ -26,6 +27,7 @@
 - A number shares a word with text that it touches, as in `Tel:0803 123 4567`, but two numbers are always two words.
 - In print, a run of spaces is one space. Blank lines and invisible characters, such as a zero-width space or what's left of an emoji, are neither printed nor billed.
 - A word or a phone number is broken only if it's wider than the column. It then starts on a new line, breaks at its own spaces if it has any, and gets no hyphen. A word that holds a number, such as `Tel:0803 123 4567`, breaks beside the number first. An opening bracket that touches a number stays with it.
+- A tone mark that Unicode can't join to its letter takes no room. So `ẹ́` is as wide as `ẹ`, and a font that lists one has listed both.
 - An accented letter that the font doesn't list is as wide as its plain letter. Any other unlisted character, or one that's wider than the column, is refused for print but allowed on the site.
 - Bold type takes in any lone punctuation after the last bold word, as in `*** SALE ***`, up to the next word or typed line break.
 - Asking for more bold words than the ad has makes it all bold, and only its real words are charged.

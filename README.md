@@ -55,9 +55,9 @@ A rate card and an ad can be built in code or read from JSON, as [demo/card.json
 These hold for every rate card and ad, whenever the library returns a quote or a refusal ([classifieds/proved.stet](classifieds/proved.stet)). They take the text with its accents composed (NFC), and rely on Stet's Unicode tables and calendar.
 
 **Words**
-- The count is of the words that have a letter or a digit. Whitespace parts words, except inside a phone number.
+- The count is of the words that have a letter or a digit. Whitespace parts words, except inside what's taken for a phone number.
 - A phone number is one word however it's spaced, or shares the word that it touches. The proof covers a number that stands apart from other figures: it stops where only spaces, dashes, dots or brackets lie between the number and another digit, and where a number begins with the zeros of a time such as 18:00.
-- Whatever is taken for a number has the digits of one ([classifieds/phone_rules.stet](classifieds/phone_rules.stet)), and no word holds two that were found.
+- Whatever is taken for a number has the digits of one ([classifieds/phone_rules.stet](classifieds/phone_rules.stet)), and no word holds two that were found. A date or a time can have such digits too, and is then counted short.
 
 **Print**
 - The lines billed are those in the preview, or the booked column's minimum if that's more, at that column's rate. No line is blank.
@@ -80,6 +80,7 @@ These hold for every rate card and ad, whenever the library returns a quote or a
 ## What's only tested
 
 - A phone number right beside another figure or number. It can be misread there, as the first question in [NOTES.md](NOTES.md) says.
+- That keycaps, minus signs and full-width punctuation can be part of a number, and that no other sign or letter is mistaken for one of those.
 - Where lines break: that each takes all the words that fit, and that a word or a number is only broken if it's wider than the column. The proofs would allow a break anywhere.
 - Which words are set in bold, and which accents can't be parted from their letter. A refusal for a character's width depends on both.
 - That every call ends, and none panics.
