@@ -80,7 +80,7 @@ These hold for every rate card and ad, whenever the library returns a quote or a
 ## What's only tested
 
 - A phone number right beside another figure or number. It can be misread there, as the first question in [NOTES.md](NOTES.md) says.
-- That keycaps, minus signs and full-width punctuation can be part of a number, and that no other sign or letter is mistaken for one of those.
+- Which unusual signs, such as keycaps, minus signs and full-width brackets, can be part of a number.
 - Where lines break: that each takes all the words that fit, and that a word or a number is only broken if it's wider than the column. The proofs would allow a break anywhere.
 - Which words are set in bold, and which accents can't be parted from their letter. A refusal for a character's width depends on both.
 - That every call ends, and none panics.
