@@ -1,4 +1,5 @@
 // These tests run the real main on a simulated machine.
+import time
 import server/scenarios { CommandResult, run_command }
 
 const card_json: Str = embed "../demo/card.json"
@@ -71,4 +72,49 @@ test "a minimum is stated beside the lines that it's billed in place of" with sc
     shown = run_command("card", input: ad).stdout
     expect shown.starts_with("PRINT: 1 line (minimum 3)\n\n1 | Ẹran\n\nLines       3 × ₦450.00")
   })
+}
+
+// Books one run of `text` in Lagos, on the site and in the single column of the demo's card.
+fn quote_text(text: Str, bold_words: Size = 0) -> classifieds.Quote {
+  dates = [time.Date { year: 2027, month: 1, day: 8 }]
+  ad = Ad {
+    text,
+    regions: ["Lagos"],
+    online: classifieds.OnlineBooking { dates },
+    print: classifieds.PrintBooking {
+      column: "single",
+      dates,
+      extras: classifieds.Extras { bold_words },
+    },
+  }
+
+  classifieds.quote(json.decode_strict<RateCard>(card_json), ad)
+}
+
+fn words_and_lines(text: Str) -> (Int, List<Text>) {
+  quote = quote_text(text)
+  print = quote.print else panic("it's booked")
+  (quote.words, print.preview.map(line => line.text))
+}
+
+test "a mobile number is printed whole after opening hours" {
+  number = each("0803 123 4567", "234 803 123 4567")
+  expect words_and_lines("Open 08.00 - 17.00 {number}") == (4, ["Open 08.00 - 17.00", "{number}"])
+}
+
+test "two mobile numbers are printed whole after opening hours" {
+  expect words_and_lines("Open 07.00 - 19.00 0803 123 4567 0905 765 4321")
+    == (5, ["Open 07.00 - 19.00", "0803 123 4567 0905 765 4321"])
+}
+
+test "a mobile number after a date is a word of its own" {
+  expect words_and_lines("Closes 07-01-2027 080-3123-4567")
+    == (3, ["Closes 07-01-2027", "080-3123-4567"])
+}
+
+test "no mobile number is taken from figures that read as other numbers, or don't end with one" {
+  expect quote_text("Call +91 080 1234 5678").words == 2
+  expect quote_text("Call 0803 123 4567 0091 080 1234 5678").words == 3
+  expect quote_text("Auction 09-01-2027 9am").words == 2
+  expect quote_text("Call 0803 / 123 / 4567").words == 4
 }
