@@ -47,6 +47,40 @@ pub spec fn stands_apart(chars: [Char], first: Int, end: Int) -> Bool {
       and chars[first + 1] == '0')
 }
 
+// Whether `chars[first..end]` is a Nigerian mobile number, and the end of a run of figures.
+pub spec fn is_closing_mobile(chars: [Char], first: Int, end: Int) -> Bool {
+  is_number(chars, first, end)
+    and is_mobile(digits_in(chars[first..end]))
+    and may_begin_number(chars, first)
+    and not (chars[end..].first_where(char => not separates(char)) is some(after)
+      and after.is_digit())
+}
+
+// Whether the run of figures up to `end` can be read as phone numbers, with no digit left over.
+pub spec fn reads_as_numbers(chars: [Char], end: Int) -> Bool {
+  decreases end
+
+  0 <= end <= chars.size and any first in 0..end {
+    is_number(chars, first, end)
+      and may_begin_number(chars, first)
+      and if chars[..first].find_last_where(char => not separates(char)) is some(before) {
+        not chars[before].is_digit() or reads_as_numbers(chars, before + 1)
+      }
+  }
+}
+
+// A number is made of whole groups of digits, and doesn't begin with the 00 of 17.00 or 17:00.
+pub spec fn may_begin_number(chars: [Char], first: Int) -> Bool {
+  0 <= first < chars.size
+    and not (first >= 1 and chars[first - 1].is_digit())
+    and not (2 <= first <= chars.size - 2
+      and chars[first - 2].is_digit()
+      and chars[first - 1] is '.' | ':'
+      and chars[first] == '0'
+      and chars[first + 1] == '0'
+      and not (chars.get(first + 2) is some(next) and next.is_digit()))
+}
+
 pub spec fn separates(char: Char) -> Bool {
   is_whitespace(char)
     or char is '.' | '(' | ')'
@@ -70,6 +104,12 @@ pub spec fn is_dialable(digits: [u8], has_plus: Bool) -> Bool {
   (has_plus or digits.starts_with("234")) and has_country_code(digits)
 }
 
+pub spec fn is_mobile(digits: [u8]) -> Bool {
+  if digits.starts_with("00234") { return is_national_mobile(without_zero(digits[5..])) }
+  if digits.starts_with("234") { return is_national_mobile(without_zero(digits[3..])) }
+  digits.starts_with("0") and is_national_mobile(digits[1..])
+}
+
 spec fn has_country_code(digits: [u8]) -> Bool {
   if digits.starts_with("234") { return is_national(without_zero(digits[3..])) }
   if digits.starts_with("233") { return without_zero(digits[3..]).size == 9 }
@@ -81,9 +121,12 @@ spec fn has_country_code(digits: [u8]) -> Bool {
 spec fn is_national(digits: [u8]) -> Bool {
   is_old_landline = digits.size == 8 and digits[0] != '0'
   is_landline = digits.size == 10 and digits.starts_with("20")
-  is_mobile = digits.size == 10 and '7' <= digits[0] <= '9' and '0' <= digits[1] <= '1'
   is_company = 11 <= digits.size <= 13 and (digits.starts_with("700") or digits.starts_with("800"))
-  is_old_landline or is_landline or is_mobile or is_company
+  is_old_landline or is_landline or is_national_mobile(digits) or is_company
+}
+
+spec fn is_national_mobile(digits: [u8]) -> Bool {
+  digits.size == 10 and '7' <= digits[0] <= '9' and '0' <= digits[1] <= '1'
 }
 
 spec fn without_zero(digits: [u8]) -> [u8] {

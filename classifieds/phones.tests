@@ -71,3 +71,129 @@ test "the zeros that end a price or a time don't begin a number" {
   expect found("{figure} 2015 2016").is_empty()
   expect found("{figure} 234 810 845 1818") == ["234 810 845 1818"]
 }
+
+// The rest compares `find` with a plain model of the rule for a run of figures. The two share only
+// `is_phone_number`, which is proved on its own.
+
+table Figure   | text: Str {
+  mobile       | "0803 123 4567"
+  dashed       | "080-3123-4567"
+  spread       | "0 90 5 765 43 21"
+  unspaced     | "07012345678"
+  no_zero      | "813 123 4567"
+  code         | "234"
+  dialled_code | "00234"
+  india        | "0091"
+  dubai        | "971 50 123 4567"
+  landline     | "0201 234 5678"
+  old_landline | "01 234 5678"
+  company      | "0700 2255 6226"
+  hours        | "08.00 - 17.00"
+  hour         | "7.00"
+  date         | "07-01-2027"
+  digit        | "2"
+  zero         | "0"
+}
+
+table Between | text: Str {
+  space       | " "
+  dash        | "-"
+  spaced_dash | " - "
+  dot         | "."
+  line        | "\n"
+}
+
+// A stretch of the text, from a digit to a digit.
+data Span { start: Int, end: Int }
+
+fn digits_of(text: Str, span: Span) -> Text {
+  Text.from_chars(text[span.start..span.end].char_list().filter(char => char.is_digit()))
+}
+
+fn is_one_number(text: Str, span: Span) -> Bool {
+  is_minutes = text[..span.start].ends_with(".")
+    and text[span.start..].starts_with("00")
+    and not (text.get(span.start + 2) is some(next) and next.is_digit())
+  has_plus = text[..span.start] == "+" and text[span.start] != '0'
+  digits = digits_of(text, span)
+  not is_minutes and digits.size <= 17 and is_phone_number(digits, has_plus)
+}
+
+fn is_one_mobile(text: Str, span: Span) -> Bool {
+  digits = digits_of(text, span)
+  is_one_number(text, span) and ["0", "234", "2340", "00234", "002340"].any(code => {
+    digits.size == code.size + 10
+      and ["70", "71", "80", "81", "90", "91"].any(network => digits.starts_with("{code}{network}"))
+  })
+}
+
+// How many gaps with a space, and then how many digits, `numbers` hold.
+fn score(text: Str, numbers: [Span]) -> (Int, Int) {
+  typed = numbers.map(span => text[span.start..span.end].replace(" - ", " ").replace("\n", " "))
+  (typed.sum(number => number.count(" ")), numbers.sum(span => digits_of(text, span).size))
+}
+
+// Tries every reading. In a tie, the first number starts as late, and is as short, as it can be.
+fn best_of_all(text: Str, groups: [Span]) -> List<Span> {
+  if groups.is_empty() { return [] }
+  var best = best_of_all(text, groups[1..])
+  for last, group in groups {
+    span = Span { start: groups[0].start, end: group.end }
+    if not is_one_number(text, span) { continue }
+    var reading = best_of_all(text, groups[last + 1..])
+    reading.insert(0, span)
+    if score(text, reading) > score(text, best) { best = reading }
+  }
+
+  best
+}
+
+fn read_run(text: Str, groups: [Span]) -> List<Span> {
+  best = best_of_all(text, groups)
+  if score(text, best).1 == score(text, groups).1 { return best }
+  for first, group in groups {
+    span = Span { start: group.start, end: groups[groups.size - 1].end }
+    if is_one_mobile(text, span) { return read_run(text, groups[..first]) + [span] }
+  }
+
+  best
+}
+
+fn modelled(run: Str) -> List<Text> {
+  var groups = List<Span>()
+  for at, byte in run.bytes {
+    if not byte.is_digit() { continue }
+    if at == 0 or not run[at - 1].is_digit() { groups.push(Span { start: at, end: at }) }
+    groups[groups.size - 1].end = at + 1
+  }
+
+  read_run(run, groups).map(span => {
+    has_plus = run[..span.start] == "+" and run[span.start] != '0'
+    copy run[if has_plus { 0 } else { span.start }..span.end]
+  })
+}
+
+// The model is slow, so a run has at most five figures.
+data Run { has_plus: Bool, figures: List<(Figure, Between)> } where figures.size <= 5
+
+fn Run.text(self) -> Text {
+  figures = @figures.map(((figure, between)) => "{figure.text}{between.text}").join("")
+  if @has_plus { "+{figures}" } else { figures }
+}
+
+test "each run of figures is read as a plain model reads it" (runs: List<Run>) {
+  texts = runs.map(run => run.text())
+  expect found(texts.join(", ")) == texts.flat_map(run => modelled(run))
+}
+
+test "every run of three figures is read as the model reads it" {
+  start = each("", "+")
+  for first in Figure.all {
+    for second in Figure.all {
+      for third in Figure.all {
+        run = "{start}{first.text} {second.text} {third.text}"
+        expect found(run) == modelled(run)
+      }
+    }
+  }
+}

@@ -3,11 +3,13 @@
 import unicode
 import ./classifieds { Ad, Bill, RateCard, quote }
 import ./faults { has_fault }
-import ./phone_rules { dialled, is_number, number_start, stands_apart }
+import ./phone_rules {
+  dialled, is_closing_mobile, is_number, number_start, reads_as_numbers, stands_apart,
+}
 import ./phones { are_numbers_in }
 import ./schedule { are_runs_for, falls_on, overlap }
 import ./sheet { is_short_and_final }
-import ./text_rules { ink, letters, typed_gap, words_until }
+import ./text_rules { ink, letters, starts_word, typed_gap, words_until }
 import ./typeset { lays_out, printed }
 import ./wording { Wording, numbers_in }
 
@@ -71,6 +73,15 @@ pub proof fn a_phone_number_is_one_word(chars: List<Char>, first: Size, end: Siz
     wording.number_is_one_word(chars, numbers, index)
     wording.number_starts_with_ink(chars, numbers[index])
   }
+}
+
+// Whatever figures stand before a mobile number, all of it is in the word that has its first digit.
+pub proof fn a_closing_mobile_is_never_split(chars: List<Char>, first: Size, end: Size) {
+  require is_closing_mobile(dialled(chars), first, end), not reads_as_numbers(dialled(chars), end)
+
+  spec numbers = numbers_in(chars)
+  claim any number in numbers { number.start <= first and number.end == end }
+  claim every at in first + 1..end { not starts_word(chars, numbers, at) }
 }
 
 pub proof fn two_numbers_are_two_words(chars: List<Char>) {
