@@ -19,7 +19,20 @@ pub data Phone { start: Size, end: Size }
 
 // An unbroken run of digits. A number is made of whole groups, so that none is found inside a
 // longer figure, such as a serial number.
-data Group { start: Size, end: Size }
+data Group {
+  start: Size,
+  end: Size,
+  is_joined: Bool,  // whether it's in the same run of figures as the group before it
+  follows_space: Bool,
+}
+
+// A phone number that some of the groups could be read as.
+data Candidate {
+  phone: Phone,
+  last_group: Size,
+  spaces: Int,  // how many spaces fall inside it
+  digits: Int,
+}
 
 // One way to read the groups from some point to the end of the text.
 data Reading {
@@ -120,7 +133,9 @@ fn digit_groups(chars: [Char]) -> List<Group> {
     if at > 0 and chars[at - 1].is_digit() {
       groups[groups.size - 1].end = at + 1
     } else {
-      groups.push(Group { start: at, end: at + 1 })
+      gap = chars[(groups.last()?.end else 0)..at]
+      is_joined = groups.size > 0 and gap.all(is_separator)
+      groups.push(Group { start: at, end: at + 1, is_joined, follows_space: gap.any(is_blank) })
     }
   }
 
@@ -133,16 +148,32 @@ fn best_reading(chars: [Char], groups: [Group], first: Size, later: [Reading]) -
   proved require later.size == groups.size + 1
   claim result.starts_at(chars, groups, first) and result.is_best(chars, groups, first, later)
 
-  plus = plus_before(chars, groups[first].start)
   var best = Reading { ..later[first + 1], phone: none, next_group: first + 1 }
-  if ends_round_figure(chars[..groups[first].end]) { return best }
+  for number in candidates(chars, groups, first) {
+    rest = later[number.last_group + 1]
+    reading = Reading {
+      phone: number.phone,
+      next_group: number.last_group + 1,
+      spaces: number.spaces + rest.spaces,
+      digits: number.digits + rest.digits,
+    }
 
-  var digits = "", spaces = 0
+    if (reading.spaces, reading.digits) > (best.spaces, best.digits) { best = reading }
+  }
+
+  best
+}
+
+// Returns the numbers that could begin at the group `first`, shortest first.
+fn candidates(chars: [Char], groups: [Group], first: Size) -> List<Candidate> {
+  proved require are_groups(chars, groups, chars.size), first < groups.size
+
+  if ends_round_figure(chars[..groups[first].end]) { return [] }
+
+  plus = plus_before(chars, groups[first].start)
+  start = with_bracket(chars, plus else groups[first].start)
+  var numbers = List<Candidate>(), digits = "", spaces = 0
   for last in first..groups.size {
-    invariant best.starts_at(chars, groups, first)
-
-    invariant best.is_scored(chars, groups, first, later)
-    invariant every tried in first..last { best.beats(chars, groups, first, tried, later) }
     invariant spaces
       == spaces_until(chars, groups, max(first, last - 1)) - spaces_until(chars, groups, first)
     invariant digits.size == digits_until(groups, last) - digits_until(groups, first)
@@ -164,9 +195,8 @@ fn best_reading(chars: [Char], groups: [Group], first: Size, later: [Reading]) -
     }
 
     if last > first {
-      gap = chars[groups[last - 1].end..group.start]
-      if not gap.all(is_separator) { break }
-      if gap.any(is_blank) { spaces += 1 }
+      if not group.is_joined { break }
+      if group.follows_space { spaces += 1 }
     }
 
     proof digits_join(chars, groups[first].start, read, group.start)
@@ -175,17 +205,11 @@ fn best_reading(chars: [Char], groups: [Group], first: Size, later: [Reading]) -
     prove digits == digits_in(chars[groups[first].start..group.end])
     if not is_phone_number(digits, has_plus: plus is not none) { continue }
 
-    reading = Reading {
-      phone: Phone { start: with_bracket(chars, plus else groups[first].start), end: group.end },
-      next_group: last + 1,
-      spaces: spaces + later[last + 1].spaces,
-      digits: digits.size + later[last + 1].digits,
-    }
-
-    if (reading.spaces, reading.digits) > (best.spaces, best.digits) { best = reading }
+    phone = Phone { start, end: group.end }
+    numbers.push(Candidate { phone, last_group: last, spaces, digits: digits.size })
   }
 
-  best
+  numbers
 }
 
 fn add_digits(edit digits: Text, group: [Char]) {
