@@ -1,7 +1,7 @@
 # Notes
 
 ## Open questions
-- **Which figures are a phone number?** Since a number may be spaced in any way, other figures can read as one, or as part of one, and the ad is then counted a word or two short. That happens to `Auction 09-01-2027 9am`, `Age 18+ 2015 - 2020`, `Plot 234 0803 123 4567`, `07-01-2027 080-3123-4567` and `+971 50 123 4567 3 bedrooms`. Such figures also wrap as one word. The reading that joins the most words is taken, so the count is only long, very rarely, where they read as two numbers that touch. A comma between the figures prevents all this. Should dates and times never be read as numbers, and should a line break end a number that's already complete? An oddly spaced number could then be two words.
+- **Should dates and times never be read as numbers, and should a line break end a number that's already complete?** An oddly spaced number could then be two words.
 - **Is `0803 / 123 / 4567` or `0803 • 123 • 4567` a phone number?** Here each is three words, since slashes and bullets usually part one item from the next. Allowing them would make more dates and lists read as numbers.
 - **Is a region priced as a bundle?** The spec doesn't say. Here each area, such as a state, has a fee, and a region costs the sum of its areas. Two bundle prices couldn't be added without charging for their overlap twice.
 - **Does a repeat discount reach back to the first run?** Here it doesn't: "20% from run 4" leaves runs 1 to 3 alone. Otherwise four runs could cost less than three.
@@ -12,7 +12,7 @@
 1. I pay for exactly the printed lines in my preview, or for the column's minimum if I have fewer.
 2. None of my text is dropped, added to or reordered in print, and nor are its spaces and line breaks, but for the tidying below.
 3. No line of my ad is wider than its column.
-4. My phone number is one word, however I space it.
+4. My phone number is one word however I space it, and a mobile number that ends a run of figures is never split between words, unless the whole run reads as phone numbers.
 5. I pay once for each area that I reach, however my regions overlap, and for no other. I never pay for an ad that reaches none.
 6. My total is the sum of the charges that I'm shown, and a discount never makes a run dearer or its price negative.
 7. A line is flagged if, and only if, it's short, ends a paragraph and is really billed. The saving shown is true.
@@ -24,6 +24,8 @@
 - The empty braille cell and the Hangul fillers, which phones show as blanks, count as spaces.
 - A phone number is a Nigerian mobile, landline (old or new) or 0700/0800 number that begins with 0 or 234, or any number that begins with + or 00. `803 123 4567` isn't one, or `80000 - 90000` would be too.
 - Its digits may be those of any script, fancy ones such as `𝟎𝟖𝟎𝟑` (but not circled or raised ones) or keycaps. They may be parted by any whitespace, dashes, minus signs, full stops and round brackets. One that's typed on two lines is one word, but is printed and billed on two lines.
+- A run of figures is digits that are parted only in those ways. A number is made of whole groups of digits, and doesn't begin with the `00` of `17.00` or `17:00`.
+- A run gets the reading that joins the most words, and then takes the most digits. But if that leaves a digit over, and the run ends with a Nigerian mobile number, that number is taken whole, with any 234 or 00234 before it. The figures before it are then read by this same rule.
 - A number shares a word with text that it touches, as in `Tel:0803 123 4567`, but two numbers are always two words.
 - In print, a run of spaces is one space. Blank lines and invisible characters, such as a zero-width space or what's left of an emoji, are neither printed nor billed.
 - A word or a phone number is broken only if it's wider than the column. It then starts on a new line, breaks at its own spaces if it has any, and gets no hyphen. A word that holds a number, such as `Tel:0803 123 4567`, breaks beside the number first. An opening bracket that touches a number stays with it.

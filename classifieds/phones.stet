@@ -32,7 +32,19 @@ data Candidate {
   last_group: Size,
   spaces: Int,  // how many spaces fall inside it
   digits: Int,
+  is_mobile: Bool,
 }
+
+// What a reading of a run leaves outside its numbers. The best reading leaves the least.
+data Leftover { spaces: Int, has_digits: Bool }
+
+// How a run would read if it ended at some group.
+data Ending {
+  leftover: Leftover,    // that of its best reading
+  mobile: Size? = none,  // the first group of the longest mobile number that ends there
+}
+
+Leftover is Ordered
 
 // One way to read the groups from some point to the end of the text.
 data Reading {
@@ -54,7 +66,7 @@ pub spec fn are_numbers_in(chars: [Char], phones: [Phone]) -> Bool {
 //
 // The digits of "07-01-2027 080 3123 4567" can be read in two ways, and taking the first match
 // would join the date to the "080". So this works back from the end, and picks the reading that
-// saves the most words.
+// saves the most words. A mobile number that ends a run of figures may be set apart first.
 pub fn find(chars: [Char]) -> List<Phone> {
   claim are_numbers_in(chars, result)
   claim every first in 0..chars.size {
@@ -67,7 +79,8 @@ pub fn find(chars: [Char]) -> List<Phone> {
     }
   }
 
-  groups = digit_groups(chars)
+  var groups = digit_groups(chars)
+  set_mobiles_apart(chars, edit groups)
   var best = List.filled(groups.size + 1, Reading { next_group: groups.size })
   for first in reverse 0..groups.size {
     invariant every done in first..groups.size { best[done].starts_at(chars, groups, done) }
@@ -142,6 +155,48 @@ fn digit_groups(chars: [Char]) -> List<Group> {
   groups
 }
 
+// If a run's best reading would leave a digit over, and it ends with a mobile number, this makes
+// that number a run of its own. Otherwise "08.00 - 17.00 0803 123 4567" would be read as a
+// company's 0800 number and seven stray digits. What's left of the run is then treated in the same
+// way.
+fn set_mobiles_apart(chars: [Char], edit groups: List<Group>) {
+  proved require are_groups(chars, groups, chars.size)
+
+  endings = read_endings(chars, groups)
+  for last, ending in reverse endings {
+    ends_run = last + 1 == groups.size or not groups[last + 1].is_joined
+    if ends_run and ending.leftover.has_digits and ending.mobile is some(first) {
+      groups[first].is_joined = false
+    }
+  }
+}
+
+// Returns an Ending for each group. One pass finds them all, since reading a run again for each
+// number that's taken from it would be slow on a long list of them.
+fn read_endings(chars: [Char], groups: [Group]) -> List<Ending> {
+  proved require are_groups(chars, groups, chars.size)
+
+  worst = Leftover { spaces: groups.size, has_digits: true }
+  var endings = List.filled(groups.size, Ending { leftover: worst })
+  for first, group in groups {
+    before = if group.is_joined {
+      earlier = endings[first - 1].leftover
+      Leftover { ..earlier, spaces: earlier.spaces + if group.follows_space { 1 } else { 0 } }
+    } else {
+      Leftover { spaces: 0, has_digits: false }
+    }
+
+    endings[first].leftover = min(endings[first].leftover, Leftover { ..before, has_digits: true })
+    for number in candidates(chars, groups, first) {
+      edit ending = endings[number.last_group]
+      ending.leftover = min(ending.leftover, before)
+      if number.is_mobile and ending.mobile is none { ending.mobile = first }
+    }
+  }
+
+  endings
+}
+
 // Returns the best reading from the group `first`, given the best one from each later group.
 fn best_reading(chars: [Char], groups: [Group], first: Size, later: [Reading]) -> Reading {
   proved require are_groups(chars, groups, chars.size), first < groups.size
@@ -206,7 +261,13 @@ fn candidates(chars: [Char], groups: [Group], first: Size) -> List<Candidate> {
     if not is_phone_number(digits, has_plus: plus is not none) { continue }
 
     phone = Phone { start, end: group.end }
-    numbers.push(Candidate { phone, last_group: last, spaces, digits: digits.size })
+    numbers.push(Candidate {
+      phone,
+      last_group: last,
+      spaces,
+      digits: digits.size,
+      is_mobile: is_mobile_number(digits),
+    })
   }
 
   numbers
@@ -256,6 +317,17 @@ fn is_phone_number(digits: Str, has_plus: Bool) -> Bool {
   digits.strip_prefix("0") is some(rest) and is_nigerian(rest)
 }
 
+fn is_mobile_number(digits: Str) -> Bool {
+  code_size = digits.size - 10
+  code_size > 0
+    and ["0", "234", "2340", "00234", "002340"].any(code => digits[..code_size] == code)
+    and starts_as_mobile(digits[code_size..])
+}
+
+fn starts_as_mobile(digits: Str) -> Bool {
+  ["70", "71", "80", "81", "90", "91"].any(prefix => digits.starts_with(prefix))
+}
+
 // `digits` begins with a country code. Where a country's length isn't known, a short figure after
 // the number may be taken as part of it, which errs on the advertiser's side.
 fn is_international(digits: Str) -> Bool {
@@ -272,7 +344,7 @@ fn is_nigerian(digits: Str) -> Bool {
     // A landline as it was written until 2024, such as 01 234 5678.
     8 => not digits.starts_with("0")
     // A mobile, or a landline such as 0201 234 5678.
-    10 => ["70", "71", "80", "81", "90", "91", "20"].any(prefix => digits.starts_with(prefix))
+    10 => starts_as_mobile(digits) or digits.starts_with("20")
     // A company's number that spells its name, such as 0700 2255 6226.
     11..=13 => digits.starts_with("700") or digits.starts_with("800")
     else => false

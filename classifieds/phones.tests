@@ -72,6 +72,28 @@ test "the zeros that end a price or a time don't begin a number" {
   expect found("{figure} 234 810 845 1818") == ["234 810 845 1818"]
 }
 
+test "a mobile number that ends a run is taken whole, with its country code" {
+  number = each(
+    "0803 123 4567",
+    "(0803) 123 4567",
+    "234 803 123 4567",
+    "234 (0) 803 123 4567",
+    "00234 803 123 4567",
+    "00 234 0803 123 4567",
+  )
+  expect found("Shop 2 08.00 - 17.00 {number}") == ["{number}"]
+}
+
+test "no mobile number is set apart in a run that reads as numbers with no digit left over" {
+  expect found("08.00 - 17.00 234 0803 123 4567") == ["08.00 - 17.00 234", "0803 123 4567"]
+}
+
+test "the figures before that number are read by the same rule" {
+  expect found("0091 080 1234 5678 080-3123-4567") == ["0091 080 1234 5678", "080-3123-4567"]
+  expect found("2 0201 234 5678 0803 123 4567") == ["0201 234 5678", "0803 123 4567"]
+  expect found("+971 50 123 4567 080-3123-4567") == ["+971 50 123 4567", "080-3123-4567"]
+}
+
 // The rest compares `find` with a plain model of the rule for a run of figures. The two share only
 // `is_phone_number`, which is proved on its own.
 

@@ -17,20 +17,25 @@ cat > card.json <<END
 }
 END
 
-# Quotes an ad that repeats a phrase, which is 2 words and 1 line, and checks its total.
+# Quotes an ad that has an opening and then repeats a phrase, and checks its total.
 expect_total() {
   {
     printf '{"regions": ["Lagos"], "online": {"dates": ["2027-01-08"]},'
     printf '"print": {"column": "single", "dates": ["2027-01-08"]}, "text": "'
-    awk -v times="$1" 'BEGIN { while (times-- > 0) printf "call 0803 123 4567 " }'
+    awk -v opening="$1" -v phrase="$2" -v times="$3" \
+      'BEGIN { printf "%s", opening; while (times-- > 0) printf "%s", phrase }'
     printf '"}'
   } > ad.json
   "$PROGRAM" card.json ad.json > out
-  [ "$(tail -n 1 out)" = "TOTAL $2" ] || { echo "expected $2: $(tail -n 1 out)"; exit 1; }
+  [ "$(tail -n 1 out)" = "TOTAL $4" ] || { echo "expected $4: $(tail -n 1 out)"; exit 1; }
 }
 
-expect_total 1 ₦12.00
-expect_total 100000 ₦1,200,000.00
+# The phrase is 2 words and 1 line.
+expect_total "" "call 0803 123 4567 " 1 ₦12.00
+expect_total "" "call 0803 123 4567 " 100000 ₦1,200,000.00
+
+# This is one run of figures, from which each number is taken in turn. It's 1 word and 1 line.
+expect_total "0800 1700 " "0803 123 4567 " 100000 ₦1,100,012.00
 
 code=0
 echo '{"text": "goat", "regions": ["Lagos"]}' | "$PROGRAM" card.json 2> err || code=$?
