@@ -1,13 +1,5 @@
 # Notes
 
-## Open questions
-- **Should dates and times never be read as numbers, and should a line break end a number that's already complete?** An oddly spaced number could then be two words.
-- **Is `0803 / 123 / 4567` or `0803 • 123 • 4567` a phone number?** Here each is three words, since slashes and bullets usually part one item from the next. Allowing them would make more dates and lists read as numbers.
-- **Is a region priced as a bundle?** The spec doesn't say. Here each area, such as a state, has a fee, and a region costs the sum of its areas. Two bundle prices couldn't be added without charging for their overlap twice.
-- **Does a repeat discount reach back to the first run?** Here it doesn't: "20% from run 4" leaves runs 1 to 3 alone. Otherwise four runs could cost less than three.
-- **Is `fridge,freezer,cooker` one word?** Here it is, as are `₦1,500,000`, `A/C` and a web address. An advertiser can save money by leaving out spaces.
-- **Is there VAT?** None is added, so the rates have to include it.
-
 ## Rules that always hold
 1. I pay for exactly the printed lines in my preview, or for the column's minimum if I have fewer.
 2. None of my text is dropped, added to or reordered in print, and nor are its spaces and line breaks, but for the tidying below.
@@ -18,15 +10,20 @@
 7. A line is flagged if, and only if, it's short, ends a paragraph and is really billed. The saving shown is true.
 8. Every charge and discount is the rate card's, and I pay for one run on each date that I ask for.
 9. My ad is only refused for a fault that it has.
+10. Leaving out the space after a comma between two words of letters never changes my word count.
 
 ## Other rules
 - A word is chargeable if it has a letter or a digit. An ad with no such word is refused.
+- A comma ends a word when a letter, a digit or `₦` comes straight after it, unless it stands between two digits. Invisible characters beside it make no difference, and a keycap is a digit. No other sign ends a word.
+- That holds for the count, for bold type and for wrapping. The comma stays with the word before it, a line may end after it, and no space is added in print.
 - The empty braille cell and the Hangul fillers, which phones show as blanks, count as spaces.
 - A phone number is a Nigerian mobile, landline (old or new) or 0700/0800 number that begins with 0 or 234, or any number that begins with + or 00. `803 123 4567` isn't one, or `80000 - 90000` would be too.
 - Its digits may be those of any script, fancy ones such as `𝟎𝟖𝟎𝟑` (but not circled or raised ones) or keycaps. They may be parted by any whitespace, dashes, minus signs, full stops and round brackets. One that's typed on two lines is one word, but is printed and billed on two lines.
+- Slashes and bullets aren't spacing, so `0803 / 123 / 4567` is three words.
 - A run of figures is digits that are parted only in those ways. A number is made of whole groups of digits, and doesn't begin with the `00` of `17.00` or `17:00`.
-- A run gets the reading that joins the most words, and then takes the most digits. But if that leaves a digit over, and the run ends with a Nigerian mobile number, that number is taken whole, with any 234 or 00234 before it. The figures before it are then read by this same rule.
-- A number shares a word with text that it touches, as in `Tel:0803 123 4567`, but two numbers are always two words.
+- A run of figures gets the reading that joins the most words, and then takes the most digits. But if that leaves a digit over, and the run ends with a Nigerian mobile number, that number is taken whole, with any 234 or 00234 before it. The figures before it are then read by this same rule.
+- A date or a time may read as a number, and a line break doesn't end a number. A count that's a little short is better than charging twice for an oddly spaced number.
+- A number shares a word with text that it touches, as in `Tel:0803 123 4567`, but two numbers are always two words. After a comma that ends a word, as in `Ade,0803 123 4567`, it's a word of its own. A comma before `+` or `(` doesn't end one, so `Ade,+234 803 123 4567` is one word.
 - In print, a run of spaces is one space. Blank lines and invisible characters, such as a zero-width space or what's left of an emoji, are neither printed nor billed.
 - A word or a phone number is broken only if it's wider than the column. It then starts on a new line, breaks at its own spaces if it has any, and gets no hyphen. A word that holds a number, such as `Tel:0803 123 4567`, breaks beside the number first. An opening bracket that touches a number stays with it.
 - A tone mark that Unicode can't join to its letter takes no room. So `ẹ́` is as wide as `ẹ`, and a font that lists one has listed both.
@@ -34,8 +31,11 @@
 - Bold type takes in any lone punctuation after the last bold word, as in `*** SALE ***`, up to the next word or typed line break.
 - Asking for more bold words than the ad has makes it all bold, and only its real words are charged.
 - A photo has a flat price, and takes none of the billed lines.
+- A region costs the sum of its areas.
+- The card's rates include VAT.
 - Names of regions, areas and columns have to match the rate card exactly.
 - A date that's given twice is one run. A print date with no issue is refused, and so are online runs that overlap. Past dates aren't refused.
 - The site and the sheet count their runs apart. Runs needn't be consecutive to earn a discount.
 - A run gets the largest discount that it has reached, on all of its charges. Its price is rounded down to the kobo.
+- A discount doesn't reach back to earlier runs.
 - No line is flagged if one line fewer would save nothing. Each flag gives the saving for one line, so they don't add up past the minimum.

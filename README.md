@@ -48,7 +48,7 @@ A rate card and an ad can be built in code or read from JSON, as [demo/card.json
 | `online`, `print` | One or both. Each has `dates`, and `print` has a `column` |
 | `extras` | Optional, in each of those: how many opening `bold_words`, how many `photos`, and `featured` |
 
-[NOTES.md](NOTES.md) has the finer rules, and the questions that are open.
+[NOTES.md](NOTES.md) has the finer rules.
 
 ## What's proved
 
