@@ -11,6 +11,11 @@ pub fn is_visible(char: Char) -> Bool {
   not is_blank(char) and not unicode.is_default_ignorable(char)
 }
 
+// Unlike a blank, such a character leaves no gap.
+pub fn is_invisible(char: Char) -> Bool {
+  not is_blank(char) and unicode.is_default_ignorable(char)
+}
+
 pub fn is_line_break(char: Char) -> Bool {
   char is '\n'..='\r' | '\u{85}' | '\u{2028}' | '\u{2029}'
 }

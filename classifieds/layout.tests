@@ -14,6 +14,8 @@ table Word  | shape: Str                                | is_free: Bool {
   long      | "g.e.n.e.r.a.t.o.r.s"                     | false
   toned     | "ọ\u{300}.y.ọ\u{301}.ọ\u{300}.ẹ\u{301}"   | false
   flag      | "n.🇳🇬.🇳🇬"                                 | false
+  listed    | "f.a.n.,"                                 | false
+  price     | "₦.1.,.5.0.0.,"                           | false
   dash      | "-"                                       | true
   number    | "0.8.0.3 1.2.3 4.5.6.7|,"                 | false
   unspaced  | "t.e.l.:|0.8.0.3.1.2.3.4.5.6.7|/.a.d.e"   | false
@@ -33,7 +35,7 @@ table Between | text: Str           | ends_paragraph: Bool {
 type Width = Int where 6 <= it <= 60
 
 fn font(unit: u8, space: Size) -> Font {
-  plain = "abcdefghijklmnopqrstuvwxyz0123456789-/:,()+🇳🇬"
+  plain = "abcdefghijklmnopqrstuvwxyz0123456789-/:,()+₦🇳🇬"
   Font { space, widths: Map.of_pairs([(plain, unit), ("W", 3 * unit)]) }
 }
 
@@ -81,14 +83,28 @@ fn Page.place(edit self, shape: Str, has_space: Bool, is_bold: Bool, dividers: S
   for piece in shape.split_text(divider) { @place(piece, divider == " ", is_bold, dividers[1..]) }
 }
 
-test "the preview matches a plain model" (words: List<(Word, Between)>, bold: u8, width: Width) {
+// Whether two words are still two with no space between them. A comma between two digits only parts
+// them if each is a phone number's.
+fn needs_no_space(word: Word, next: Word) -> Bool {
+  word.shape.ends_with(",") and next is not :dash and not (word is :price and next is :number)
+}
+
+test "the preview matches a plain model" (
+  words: List<(Word, Between)>,
+  bold: u8,
+  width: Width,
+  skips_spaces: Bool,
+) {
   bold_words = Int(bold) % (words.size + 2)
-  var text = "", page = Page { width }, counted = 0, is_bold = bold_words > 0
-  for (word, between) in words {
-    text.add("{text_of(word.shape)}{between.text}")
+  var text = "", page = Page { width }, counted = 0, is_bold = bold_words > 0, has_space = true
+  for at, (word, between) in words {
     if not word.is_free { counted += 1 }
     if counted > bold_words { is_bold = false }
-    page.place(word.shape, true, is_bold, "| .")
+    page.place(word.shape, has_space, is_bold, "| .")
+    has_space = between.ends_paragraph
+      or not (skips_spaces and words.get(at + 1) is some((next, _)) and needs_no_space(word, next))
+    text.add(text_of(word.shape))
+    if has_space { text.add(between.text) }
     if between.ends_paragraph {
       page.end_line(true)
       if counted == bold_words { is_bold = false }

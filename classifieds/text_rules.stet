@@ -51,13 +51,33 @@ pub spec fn spelled(held: [Letter]) -> [Char] {
   spelled(held[..held.size - 1]) + space + [last.char]
 }
 
-// A word starts after whitespace, but never inside a phone number, and no word has two numbers.
+// A word starts after whitespace or a comma that ends one, but never inside a phone number, and no
+// word has two numbers.
 pub spec fn starts_word(chars: [Char], numbers: [Phone], at: Int) -> Bool {
-  (follows_whitespace(chars, at) and not is_inside(numbers, at)) or any index in 1..numbers.size {
+  (follows_break(chars, at) and not is_inside(numbers, at)) or any index in 1..numbers.size {
     numbers[index].start == at
-      and every between in numbers[index - 1].end..=at { not follows_whitespace(chars, between) }
+      and every between in numbers[index - 1].end..=at { not follows_break(chars, between) }
   }
 }
+
+pub spec fn follows_break(chars: [Char], at: Int) -> Bool {
+  follows_whitespace(chars, at) or follows_comma(chars, at)
+}
+
+// A comma ends a word when a letter, a digit or ₦ comes straight after it, unless it stands between
+// two digits. Invisible characters make no difference, and nor does the frame of a keycap digit.
+pub spec fn follows_comma(chars: [Char], at: Int) -> Bool {
+  chars.get(at) is some(next)
+    and (is_chargeable(next) or next == '₦')
+    and chars[..at].find_last_where(char => takes_space(char)) is some(comma)
+    and chars[comma] == ','
+    and not (unicode.is_digit(next)
+      and chars[..comma].last_where(char => takes_space(char) and char != '\u{20e3}')
+        is some(before)
+      and unicode.is_digit(before))
+}
+
+spec fn takes_space(char: Char) -> Bool { is_ink(char) or is_whitespace(char) }
 
 pub spec fn is_inside(numbers: [Phone], at: Int) -> Bool {
   any number in numbers { number.start < at < number.end }

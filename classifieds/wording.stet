@@ -3,7 +3,7 @@
 part proofs/wording
 
 import unicode
-import ./characters { as_dialled, is_blank, is_line_break, is_visible }
+import ./characters { as_dialled, is_blank, is_invisible, is_line_break, is_visible }
 import ./phone_rules { dialled }
 import ./phones { Phone, are_numbers_in }
 import ./text_rules {
@@ -17,6 +17,7 @@ pub table Joint | gap: Gap    | looseness: Int {
   paragraph     | :line_break | 4  // a line break, or the start of the text
   phone_break   | :line_break | 4  // inside a number that was typed on two lines
   space         | :space      | 4
+  comma         | :touching   | 4  // after the comma in "fridge,freezer"
   next_number   | :touching   | 4  // before the second number in "08031234567/08021234567"
   number_edge   | :touching   | 3  // on each side of the number in "Tel:08031234567/Ade"
   phone_space   | :space      | 2
@@ -99,12 +100,33 @@ fn find_joints(text: Str, chars: [Char]) -> List<Joint> {
       :line_break => gap == :paragraph
     }
 
-    if is_visible(char) and gap.take() is some(joint) { joints[at] = joint }
+    if is_visible(char) and gap.take() is some(joint) {
+      joints[at] = joint
+    } else if comma_ends_word(chars, at) {
+      joints[at] = :comma
+    }
+
     if is_line_break(char) { gap = :paragraph }
     if is_blank(char) and gap is none { gap = :space }
   }
 
   joints
+}
+
+// Whether a comma ends a word just before `chars[at]`. The one in "1,500" doesn't.
+fn comma_ends_word(chars: [Char], at: Size) -> Bool {
+  proved require at < chars.size
+
+  next = chars[at]
+  if not is_visible(next) or not (is_alphanumeric(next) or next == '₦') { return false }
+  comma = chars[..at].find_last_where(char => not is_invisible(char)) else return false
+  chars[comma] == ',' and not (unicode.is_digit(next) and ends_with_digit(chars[..comma]))
+}
+
+// A keycap is a digit too, though its frame comes last.
+fn ends_with_digit(chars: [Char]) -> Bool {
+  chars.last_where(char => not is_invisible(as_dialled(char))) is some(last)
+    and unicode.is_digit(last)
 }
 
 fn grapheme_joints(text: Str, char_count: Size) -> List<Joint> {
@@ -181,14 +203,15 @@ fn chargeable_words(marks: [Mark]) -> List<Size> {
       and (uncounted is not none) == ends_unpaid(marks[..at])
 
     if mark.joint.starts_word() { uncounted = at }
-    is_alphanumeric = unicode.is_letter(mark.char) or unicode.is_digit(mark.char)
-    if is_alphanumeric and uncounted.take() is some(start) { starts.push(start) }
+    if is_alphanumeric(mark.char) and uncounted.take() is some(start) { starts.push(start) }
   }
 
   starts
 }
 
-fn Joint.starts_word(self) -> Bool { self is :paragraph | :space | :next_number }
+fn is_alphanumeric(char: Char) -> Bool { unicode.is_letter(char) or unicode.is_digit(char) }
+
+fn Joint.starts_word(self) -> Bool { self is :paragraph | :space | :comma | :next_number }
 
 // A line break is printed even here, since the figures around it may only look like one number.
 fn Joint.inside_number(self) -> Joint {

@@ -89,3 +89,59 @@ test "a number is one word in fancy digits, or with minus signs for dashes" {
   )
   expect words(number) == 1
 }
+
+test "a comma ends a word before a letter, a digit or a naira sign" {
+  unseen = each("", "\u{200b}", "\u{fe0f}\u{200e}")
+  comma = "{unseen},{unseen}"
+  expect words("fridge{comma}freezer") == 2
+  expect words("Ọ̀yọ\u{301}{comma}ƙasa") == 2
+  expect words("flat{comma}3") == 2
+  expect words("3{comma}flats") == 2
+  expect words("₦500{comma}₦900") == 2
+  expect words("3 {comma}4") == 2
+  expect words("{comma}fridge{comma}") == 1
+}
+
+test "a comma between two digits doesn't end a word" {
+  unseen = each("", "\u{200b}", "\u{fe0f}\u{200e}")
+  digit = each("1", "𝟏", "١", "1\u{fe0f}\u{20e3}")
+  expect words("{digit}{unseen},{unseen}{digit}") == 1
+  expect words("{digit},,{digit}") == 2
+}
+
+test "no other sign ends a word, and nor does a comma before one" {
+  sign = each(".", "/", ";", ":", "-", "&", "，", ",(", ",$", ",\"", ",+")
+  expect words("fridge{sign}freezer") == 1
+}
+
+test "a number after a comma is a word of its own, unless a sign comes between" {
+  expect words("Ade,0803 123 4567") == 2
+  expect words("Ade,0803 123 4567,Bola,0902 765 4321") == 4
+  expect words("0803 123 4567,Tel:0902 765 4321") == 2
+  expect words("0803 123 4567,+234 902 765 4321") == 2
+  expect words("Ade,+234 803 123 4567") == 1
+}
+
+table Piece | text: Str {
+  word      | "fridge"
+  toned     | "ọ\u{300}"
+  comma     | ","
+  space     | " "
+  unseen    | "\u{200b}"
+  naira     | "₦"
+  digit     | "5"
+  number    | "0803 123 4567"
+  dash      | "-"
+}
+
+test "leaving out the space after a comma between words of letters doesn't change the count" (
+  before: List<Piece>,
+  after: List<Piece>,
+  other: Text,
+) {
+  opening = "{other}{before.map(piece => piece.text).join("")}"
+  ending = "{after.map(piece => piece.text).join("")}{other}"
+  for word in ["a", "Ọ̀yọ\u{301}", "冰箱", "\u{e33}"] {
+    expect words("{opening}{word},{word}{ending}") == words("{opening}{word}, {word}{ending}")
+  }
+}

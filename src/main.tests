@@ -118,3 +118,38 @@ test "no mobile number is taken from figures that read as other numbers, or don'
   expect quote_text("Auction 09-01-2027 9am").words == 2
   expect quote_text("Call 0803 / 123 / 4567").words == 4
 }
+
+test "a list with no spaces is counted and wrapped at its commas" {
+  text = "Selling fridge,freezer,cooker,generator,television,wardrobe,bed,fan,table,chairs cheap"
+  lines: List<Text> = [
+    "Selling fridge,freezer,cooker,",
+    "generator,television,wardrobe,",
+    "bed,fan,table,chairs cheap",
+  ]
+  expect words_and_lines(text) == (12, lines)
+
+  quote = quote_text(text)
+  expect quote.online?.bill.total == 800 and quote.print?.bill.total == 2350
+  expect quote.total == 3150
+}
+
+test "a comma that ends a word is printed as it was typed" {
+  (text, words) = each(
+    ("₦1,500,000,negotiable", 2),
+    ("flat,3 rooms,₦900,000", 4),
+    ("Ade,0803 123 4567", 2),
+    ("cheap,,,call", 2),
+    ("\"Cheap,\" he said", 3),
+    ("Selling.my.fridge", 1),
+  )
+  expect words_and_lines(text) == (words, ["{text}"])
+}
+
+test "bold type ends with the comma of the last bold word" {
+  quote = quote_text("Fridge,freezer,cooker", bold_words: 1)
+  print = quote.print else panic("it's booked")
+  expect quote.words == 3
+  expect print.preview.map(line => (line.text, line.bold_chars, line.width))
+    == [("Fridge,freezer,cooker", 7, 9950)]
+  expect print.bill.total == 2400
+}

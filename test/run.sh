@@ -2,7 +2,7 @@
 # Runs the built program, $PROGRAM, on a small ad and a huge one. It starts in an empty folder.
 set -eu
 
-font='{"space": 1, "widths": {"abcdefghijklmnopqrstuvwxyz0123456789": 1}}'
+font='{"space": 1, "widths": {"abcdefghijklmnopqrstuvwxyz0123456789,": 1}}'
 extras='{"bold_word": 0, "photo": 0, "featured": 0}'
 cat > card.json <<END
 {
@@ -36,6 +36,9 @@ expect_total "" "call 0803 123 4567 " 100000 ₦1,200,000.00
 
 # This is one run of figures, from which each number is taken in turn. It's 1 word and 1 line.
 expect_total "0800 1700 " "0803 123 4567 " 100000 ₦1,100,012.00
+
+# This has no spaces at all, and is 3 words and 1 line.
+expect_total "" "fridge,cooker,table," 100000 ₦1,300,000.00
 
 code=0
 echo '{"text": "goat", "regions": ["Lagos"]}' | "$PROGRAM" card.json 2> err || code=$?
