@@ -5,10 +5,9 @@ part proofs/phones
 import unicode
 import ./characters { is_blank, is_visible }
 import ./phone_rules {
-  digits_in, holds_number, is_dialable, is_number, neighbor_before, number_start, separates,
-  stands_apart,
+  digits_in, holds_number, is_closing_mobile, is_dialable, is_mobile, is_number, may_begin_number,
+  neighbor_before, number_start, reads_as_numbers, separates, stands_apart,
 }
-import ./text_rules { is_whitespace }
 
 // No phone number is longer, by the international standard E.164, but "00" may be dialled first.
 const max_digits = 15 + 2
@@ -63,10 +62,6 @@ pub spec fn are_numbers_in(chars: [Char], phones: [Phone]) -> Bool {
 }
 
 // Returns the phone numbers in `chars`, in order. Fancy digits have to be made plain first.
-//
-// The digits of "07-01-2027 080 3123 4567" can be read in two ways, and taking the first match
-// would join the date to the "080". So this works back from the end, and picks the reading that
-// saves the most words. A mobile number that ends a run of figures may be set apart first.
 pub fn find(chars: [Char]) -> List<Phone> {
   claim are_numbers_in(chars, result)
   claim every first in 0..chars.size {
@@ -79,8 +74,60 @@ pub fn find(chars: [Char]) -> List<Phone> {
     }
   }
 
-  var groups = digit_groups(chars)
-  set_mobiles_apart(chars, edit groups)
+  claim every first in 0..chars.size {
+    every end in first..=chars.size {
+      if is_closing_mobile(chars, first, end) and not reads_as_numbers(chars, end) {
+        any phone in result { phone.start <= first and phone.end == end }
+      }
+    }
+  }
+
+  typed = digit_groups(chars)
+  groups = with_mobiles_apart(chars, typed)
+  phones = read_groups(chars, groups)
+
+  prove every first in 0..chars.size {
+    every end in first..=chars.size {
+      if is_number(chars, first, end) and stands_apart(chars, first, end) {
+        any phone in phones {
+          phone.start == number_start(chars, first) and phone.end == end
+        }
+      }
+    }
+  } by {
+    lone_number_may_begin(chars, first, end)
+    closing_number_is_whole_groups(chars, typed, first, end)
+  }
+
+  prove every first in 0..chars.size {
+    every end in first..=chars.size {
+      if is_closing_mobile(chars, first, end) and not reads_as_numbers(chars, end) {
+        any phone in phones { phone.start <= first and phone.end == end }
+      }
+    }
+  } by {
+    closing_number_is_whole_groups(chars, typed, first, end)
+  }
+
+  phones
+}
+
+// The digits of "07-01-2027 080 3123 4567 24" can be read in two ways, and taking the first match
+// would join the date to the "080". So this works back from the end, and picks the reading that
+// saves the most words.
+fn read_groups(chars: [Char], groups: [Group]) -> List<Phone> {
+  proved require are_groups(chars, groups, chars.size)
+  claim are_numbers_in(chars, result)
+  claim every first in 0..groups.size {
+    every last in first..groups.size {
+      if is_lone_number(chars, groups, first, last) {
+        any phone in result {
+          phone.start == number_start(chars, groups[first].start) and phone.end == groups[last].end
+        }
+      }
+    }
+  }
+
   var best = List.filled(groups.size + 1, Reading { next_group: groups.size })
   for first in reverse 0..groups.size {
     invariant every done in first..groups.size { best[done].starts_at(chars, groups, done) }
@@ -112,35 +159,21 @@ pub fn find(chars: [Char]) -> List<Phone> {
 
     prove every first in at + 1..best[at].next_group {
       every last in first..groups.size { not is_lone_number(chars, groups, first, last) }
-    } by {
-      number_joins_its_groups(chars, groups, at, best[at].next_group - 1, first)
     }
 
     if best[at].phone is some(phone) { phones.push(phone) }
     at = best[at].next_group
   }
 
-  prove every first in 0..chars.size {
-    every end in first..=chars.size {
-      if is_number(chars, first, end) and stands_apart(chars, first, end) {
-        any phone in phones {
-          phone.start == number_start(chars, first) and phone.end == end
-        }
-      }
-    }
-  } by {
-    lone_number_is_whole_groups(chars, groups, first, end)
-  }
-
   phones
 }
 
 fn digit_groups(chars: [Char]) -> List<Group> {
-  claim are_groups(chars, result, chars.size)
+  claim are_groups(chars, result, chars.size) and has_whole_runs(chars, result)
 
   var groups = List<Group>()
   for at, char in chars {
-    invariant are_groups(chars, groups, at)
+    invariant are_groups(chars, groups, at) and has_whole_runs(chars, groups)
 
     if not char.is_digit() { continue }
     if at > 0 and chars[at - 1].is_digit() {
@@ -159,26 +192,71 @@ fn digit_groups(chars: [Char]) -> List<Group> {
 // that number a run of its own. Otherwise "08.00 - 17.00 0803 123 4567" would be read as a
 // company's 0800 number and seven stray digits. What's left of the run is then treated in the same
 // way.
-fn set_mobiles_apart(chars: [Char], edit groups: List<Group>) {
-  proved require are_groups(chars, groups, chars.size)
+fn with_mobiles_apart(chars: [Char], typed: [Group]) -> List<Group> {
+  proved require are_groups(chars, typed, chars.size), has_whole_runs(chars, typed)
+  claim are_groups(chars, result, chars.size) and are_cut_from(result, typed)
+  claim every first in 0..typed.size {
+    every last in first..typed.size {
+      if is_lone_number(chars, typed, first, last) { is_lone_number(chars, result, first, last) }
+    }
+  }
 
-  endings = read_endings(chars, groups)
+  claim every first in 0..typed.size {
+    every last in first..typed.size {
+      if spans_mobile(chars, typed, first, last)
+          and ends_run(typed, last)
+          and not reads_as_numbers(chars, typed[last].end) {
+        any start in 0..=first { is_lone_number(chars, result, start, last) }
+      }
+    }
+  }
+
+  endings = read_endings(chars, typed)
+  var groups = copy typed
   for last, ending in reverse endings {
-    ends_run = last + 1 == groups.size or not groups[last + 1].is_joined
-    if ends_run and ending.leftover.has_digits and ending.mobile is some(first) {
+    invariant are_cut_from(groups, typed)
+    invariant every at, group in groups {
+      group.is_joined == (typed[at].is_joined and not is_cut(groups, endings, at, last))
+    }
+
+    is_last = last + 1 == groups.size or not groups[last + 1].is_joined
+    if is_last and ending.leftover.has_digits and ending.mobile is some(first) {
       groups[first].is_joined = false
     }
   }
+
+  prove every last, ending in endings {
+    if ends_run(typed, last) and ending.leftover.has_digits and ending.mobile is some(first) {
+      is_lone_number(chars, groups, first, last)
+    }
+  } by {
+    if ending.mobile is some(start) and start < last {
+      mobile_is_not_cut(chars, typed, groups, endings, last, start + 1)
+    }
+  }
+
+  groups
 }
 
 // Returns an Ending for each group. One pass finds them all, since reading a run again for each
 // number that's taken from it would be slow on a long list of them.
 fn read_endings(chars: [Char], groups: [Group]) -> List<Ending> {
-  proved require are_groups(chars, groups, chars.size)
+  proved require are_groups(chars, groups, chars.size), has_whole_runs(chars, groups)
+  claim result.size == groups.size
+  claim every last, ending in result { ending.is_true(chars, groups, last, groups.size) }
+  claim every last, ending in result {
+    every first in 0..groups.size { ending.allows_for(chars, groups, first, last) }
+  }
 
   worst = Leftover { spaces: groups.size, has_digits: true }
   var endings = List.filled(groups.size, Ending { leftover: worst })
   for first, group in groups {
+    invariant endings.size == groups.size
+    invariant every last, ending in endings { ending.is_true(chars, groups, last, first) }
+    invariant every last, ending in endings {
+      every done in 0..first { ending.allows_for(chars, groups, done, last) }
+    }
+
     before = if group.is_joined {
       earlier = endings[first - 1].leftover
       Leftover { ..earlier, spaces: earlier.spaces + if group.follows_space { 1 } else { 0 } }
@@ -187,7 +265,19 @@ fn read_endings(chars: [Char], groups: [Group]) -> List<Ending> {
     }
 
     endings[first].leftover = min(endings[first].leftover, Leftover { ..before, has_digits: true })
-    for number in candidates(chars, groups, first) {
+    numbers = candidates(chars, groups, first)
+    for at, number in numbers {
+      invariant endings.size == groups.size
+      invariant every last, ending in endings { ending.is_true(chars, groups, last, first) }
+      invariant every last, ending in endings {
+        every done in 0..first { ending.allows_for(chars, groups, done, last) }
+      }
+
+      invariant every tried in numbers[..at] {
+        endings[tried.last_group].allows_for(chars, groups, first, tried.last_group)
+      }
+
+      proof number_extends_reading(chars, groups, first, number.last_group)
       edit ending = endings[number.last_group]
       ending.leftover = min(ending.leftover, before)
       if number.is_mobile and ending.mobile is none { ending.mobile = first }
@@ -204,7 +294,13 @@ fn best_reading(chars: [Char], groups: [Group], first: Size, later: [Reading]) -
   claim result.starts_at(chars, groups, first) and result.is_best(chars, groups, first, later)
 
   var best = Reading { ..later[first + 1], phone: none, next_group: first + 1 }
-  for number in candidates(chars, groups, first) {
+  numbers = candidates(chars, groups, first)
+  for at, number in numbers {
+    invariant best.starts_at(chars, groups, first) and best.is_scored(groups, first, later)
+    invariant every tried in numbers[..at] {
+      best.beats(chars, groups, first, tried.last_group, later)
+    }
+
     rest = later[number.last_group + 1]
     reading = Reading {
       phone: number.phone,
@@ -222,15 +318,31 @@ fn best_reading(chars: [Char], groups: [Group], first: Size, later: [Reading]) -
 // Returns the numbers that could begin at the group `first`, shortest first.
 fn candidates(chars: [Char], groups: [Group], first: Size) -> List<Candidate> {
   proved require are_groups(chars, groups, chars.size), first < groups.size
+  claim every number in result { number.starts_at(chars, groups, first) }
+  claim every last in first..groups.size {
+    if spans_number(chars, groups, first, last) {
+      any number in result { number.last_group == last }
+    }
+  }
 
   if ends_round_figure(chars[..groups[first].end]) { return [] }
 
   plus = plus_before(chars, groups[first].start)
   start = with_bracket(chars, plus else groups[first].start)
+  prove may_begin_number(chars, groups[first].start)
+  prove end_before(groups, first) <= start <= groups[first].start
+  prove start == number_start(chars, groups[first].start)
   var numbers = List<Candidate>(), digits = "", spaces = 0
   for last in first..groups.size {
-    invariant spaces
-      == spaces_until(chars, groups, max(first, last - 1)) - spaces_until(chars, groups, first)
+    invariant every number in numbers { number.starts_at(chars, groups, first) }
+    invariant every tried in first..last {
+      if spans_number(chars, groups, first, tried) {
+        any number in numbers { number.last_group == tried }
+      }
+    }
+
+    invariant every inner in first + 1..last { groups[inner].is_joined }
+    invariant spaces == spaces_until(groups, max(first, last - 1)) - spaces_until(groups, first)
     invariant digits.size == digits_until(groups, last) - digits_until(groups, first)
 
     spec read = max(groups[first].start, end_before(groups, last))
@@ -260,6 +372,7 @@ fn candidates(chars: [Char], groups: [Group], first: Size) -> List<Candidate> {
     prove digits == digits_in(chars[groups[first].start..group.end])
     if not is_phone_number(digits, has_plus: plus is not none) { continue }
 
+    prove spans_number(chars, groups, first, last)
     phone = Phone { start, end: group.end }
     numbers.push(Candidate {
       phone,
@@ -318,10 +431,11 @@ fn is_phone_number(digits: Str, has_plus: Bool) -> Bool {
 }
 
 fn is_mobile_number(digits: Str) -> Bool {
-  code_size = digits.size - 10
-  code_size > 0
-    and ["0", "234", "2340", "00234", "002340"].any(code => digits[..code_size] == code)
-    and starts_as_mobile(digits[code_size..])
+  claim result == is_mobile(digits)
+
+  ["0", "234", "2340", "00234", "002340"].any(code => {
+    digits.strip_prefix(code) is some(rest) and rest.size == 10 and starts_as_mobile(rest)
+  })
 }
 
 fn starts_as_mobile(digits: Str) -> Bool {

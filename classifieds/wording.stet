@@ -7,8 +7,8 @@ import ./characters { as_dialled, is_blank, is_invisible, is_line_break, is_visi
 import ./phone_rules { dialled }
 import ./phones { Phone, are_numbers_in }
 import ./text_rules {
-  Gap, Letter, follows_whitespace, ink, is_chargeable, is_ink, is_inside, is_unpaid, letters,
-  starts_word, typed_gap, words_until,
+  Gap, Letter, follows_break, follows_comma, ink, is_chargeable, is_ink, is_inside, is_unpaid,
+  letters, starts_word, typed_gap, words_until,
 }
 
 // What stands between a character and the one before it. A line breaks at the loosest joint that
@@ -94,18 +94,15 @@ fn find_joints(text: Str, chars: [Char]) -> List<Joint> {
   var joints = grapheme_joints(text, chars.size), gap: Joint? = :paragraph
   for at, char in chars {
     invariant every done in 0..at { is_typed(joints[done], chars, done) }
+    invariant every later in at..chars.size { joints[later] is :letter | :accent }
     invariant match typed_gap(chars, at) {
       :touching => gap is none
       :space => gap == :space
       :line_break => gap == :paragraph
     }
 
-    if is_visible(char) and gap.take() is some(joint) {
-      joints[at] = joint
-    } else if comma_ends_word(chars, at) {
-      joints[at] = :comma
-    }
-
+    if is_visible(char) and gap.take() is some(joint) { joints[at] = joint }
+    if comma_ends_word(chars, at) { joints[at] = :comma }
     if is_line_break(char) { gap = :paragraph }
     if is_blank(char) and gap is none { gap = :space }
   }
@@ -116,6 +113,8 @@ fn find_joints(text: Str, chars: [Char]) -> List<Joint> {
 // Whether a comma ends a word just before `chars[at]`. The one in "1,500" doesn't.
 fn comma_ends_word(chars: [Char], at: Size) -> Bool {
   proved require at < chars.size
+  claim result == follows_comma(chars, at)
+  claim if result { typed_gap(chars, at) is :touching }
 
   next = chars[at]
   if not is_visible(next) or not (is_alphanumeric(next) or next == '₦') { return false }
@@ -159,14 +158,13 @@ fn bind_phones(chars: [Char], numbers: [Phone], edit joints: List<Joint>) {
     prove bound <= phone.start < phone.end <= chars.size
     prove every at in bound..phone.end { is_inside(numbers, at) == (at > phone.start) }
     proof number_starts_with_ink(chars, phone)
+    proof number_has_no_comma(chars, phone)
     prove every at in bound..phone.end {
       at == phone.start or every other in numbers { other.start != at }
     }
 
     prove every other in 0..numbers.size { other == index or numbers[other].start != phone.start }
-    prove every at in bound..=phone.start {
-      joints[at].starts_word() == follows_whitespace(chars, at)
-    }
+    prove every at in bound..=phone.start { joints[at].starts_word() == follows_break(chars, at) }
 
     spec before = joints
     for at in phone.start + 1..phone.end {

@@ -14,7 +14,44 @@ spec fn are_groups(chars: [Char], groups: [Group], end: Int) -> Bool {
     and (every next in 0..groups.size {
       every at in end_before(groups, next)..groups[next].start { not chars[at].is_digit() }
     })
-    and every at in end_before(groups, groups.size)..end { not chars[at].is_digit() }
+    and (every at in end_before(groups, groups.size)..end { not chars[at].is_digit() })
+    and every next, group in groups { not group.is_joined or touches_previous(chars, groups, next) }
+}
+
+// Whether separators alone lie between the group `next` and one before it.
+spec fn touches_previous(chars: [Char], groups: [Group], next: Int) -> Bool {
+  0 < next < groups.size and every at in groups[next - 1].end..groups[next].start {
+    at < chars.size and separates(chars[at])
+  }
+}
+
+// Whether each run of figures in the text is one run of `groups`, as it is until any is set apart.
+spec fn has_whole_runs(chars: [Char], groups: [Group]) -> Bool {
+  every next, group in groups { group.is_joined == touches_previous(chars, groups, next) }
+}
+
+// Whether `groups` are the `typed` ones, but that some runs may have been cut in two.
+spec fn are_cut_from(groups: [Group], typed: [Group]) -> Bool {
+  groups.size == typed.size and every at, group in groups {
+    group.start == typed[at].start
+      and group.end == typed[at].end
+      and (typed[at].is_joined or not group.is_joined)
+  }
+}
+
+// Whether a mobile number that begins at the group `first`, and ends at `from` or later, is set
+// apart.
+spec fn is_cut(groups: [Group], endings: [Ending], first: Int, from: Int) -> Bool {
+  any last, ending in endings {
+    last >= from
+      and ends_run(groups, last)
+      and ending.leftover.has_digits
+      and ending.mobile == first
+  }
+}
+
+spec fn ends_run(groups: [Group], last: Int) -> Bool {
+  0 <= last < groups.size and (last + 1 == groups.size or not groups[last + 1].is_joined)
 }
 
 spec fn end_before(groups: [Group], next: Int) -> Int {
@@ -27,7 +64,7 @@ spec fn Reading.starts_at(self, chars: [Char], groups: [Group], first: Int) -> B
     and if @phone is some(phone) {
       end_before(groups, first) <= phone.start <= groups[first].start
         and phone.end == groups[@next_group - 1].end
-        and is_number(chars, groups[first].start, phone.end)
+        and spans_number(chars, groups, first, @next_group - 1)
         and phone.start == number_start(chars, groups[first].start)
     } else {
       @next_group == first + 1
@@ -47,13 +84,53 @@ proof fn digits_join(chars: [Char], start: Int, middle: Int, end: Int) {
   }
 }
 
+// Whether the groups from `first` to `last` could be read as a number.
 spec fn spans_number(chars: [Char], groups: [Group], first: Int, last: Int) -> Bool {
-  0 <= first <= last < groups.size and is_number(chars, groups[first].start, groups[last].end)
+  0 <= first <= last < groups.size
+    and is_number(chars, groups[first].start, groups[last].end)
+    and may_begin_number(chars, groups[first].start)
+    and every inner in first + 1..=last { groups[inner].is_joined }
 }
 
+spec fn spans_mobile(chars: [Char], groups: [Group], first: Int, last: Int) -> Bool {
+  spans_number(chars, groups, first, last)
+    and groups[first].start <= groups[last].end <= chars.size
+    and is_mobile(digits_in(chars[groups[first].start..groups[last].end]))
+}
+
+// Whether they're a number, and a whole run.
 spec fn is_lone_number(chars: [Char], groups: [Group], first: Int, last: Int) -> Bool {
   spans_number(chars, groups, first, last)
-    and stands_apart(chars, groups[first].start, groups[last].end)
+    and not groups[first].is_joined
+    and ends_run(groups, last)
+}
+
+spec fn Candidate.starts_at(self, chars: [Char], groups: [Group], first: Int) -> Bool {
+  spans_number(chars, groups, first, @last_group)
+    and end_before(groups, first) <= @phone.start <= groups[first].start
+    and @phone.start == number_start(chars, groups[first].start)
+    and @phone.end == groups[@last_group].end
+    and @spaces == spaces_until(groups, @last_group) - spaces_until(groups, first)
+    and @digits == digits_until(groups, @last_group + 1) - digits_until(groups, first)
+    and @is_mobile == spans_mobile(chars, groups, first, @last_group)
+}
+
+// Whether this is true of the run up to the group `last`, and names no mobile that begins after
+// the group `latest`.
+spec fn Ending.is_true(self, chars: [Char], groups: [Group], last: Int, latest: Int) -> Bool {
+  0 <= last < groups.size
+    and @leftover.spaces >= 0
+    and (@leftover.has_digits or reads_as_numbers(chars, groups[last].end))
+    and if @mobile is some(first) { first <= latest and spans_number(chars, groups, first, last) }
+}
+
+// Whether it allows for any number from the group `first` to the group `last`.
+spec fn Ending.allows_for(self, chars: [Char], groups: [Group], first: Int, last: Int) -> Bool {
+  if not spans_number(chars, groups, first, last) { return true }
+  (groups[first].is_joined or (@leftover.spaces == 0 and not @leftover.has_digits))
+    and if spans_mobile(chars, groups, first, last) {
+      @mobile is some(longest) and longest <= first
+    }
 }
 
 // How many digits the groups before `next` have.
@@ -63,39 +140,21 @@ spec fn digits_until(groups: [Group], next: Int) -> Int {
 }
 
 // How many of the gaps before the group `last` have a space.
-spec fn spaces_until(chars: [Char], groups: [Group], last: Int) -> Int {
+spec fn spaces_until(groups: [Group], last: Int) -> Int {
   if last <= 0 or last >= groups.size { return 0 }
-  has_space = any at in groups[last - 1].end..groups[last].start {
-    at < chars.size and is_whitespace(chars[at])
-  }
-
-  spaces_until(chars, groups, last - 1) + if has_space { 1 } else { 0 }
-}
-
-spec fn is_round_figure(chars: [Char], end: Int) -> Bool {
-  4 <= end <= chars.size
-    and chars[end - 4].is_digit()
-    and chars[end - 3] is '.' | ':'
-    and chars[end - 2] == '0'
-    and chars[end - 1] == '0'
+  spaces_until(groups, last - 1) + if groups[last].follows_space { 1 } else { 0 }
 }
 
 // Whether the reading's scores are its own number's, added to those of the reading that follows.
-spec fn Reading.is_scored(
-  self,
-  chars: [Char],
-  groups: [Group],
-  first: Int,
-  readings: [Reading],
-) -> Bool {
+spec fn Reading.is_scored(self, groups: [Group], first: Int, readings: [Reading]) -> Bool {
   @next_group < readings.size
     and if @phone is none {
       @spaces == readings[@next_group].spaces and @digits == readings[@next_group].digits
     } else {
       @spaces
           == readings[@next_group].spaces
-            + spaces_until(chars, groups, @next_group - 1)
-            - spaces_until(chars, groups, first)
+            + spaces_until(groups, @next_group - 1)
+            - spaces_until(groups, first)
         and @digits
           == readings[@next_group].digits
             + digits_until(groups, @next_group)
@@ -113,9 +172,7 @@ spec fn Reading.beats(
   readings: [Reading],
 ) -> Bool {
   if not spans_number(chars, groups, first, last) or last + 1 >= readings.size { return true }
-  spaces = readings[last + 1].spaces
-    + spaces_until(chars, groups, last)
-    - spaces_until(chars, groups, first)
+  spaces = readings[last + 1].spaces + spaces_until(groups, last) - spaces_until(groups, first)
   digits = readings[last + 1].digits + digits_until(groups, last + 1) - digits_until(groups, first)
   @spaces > spaces or (@spaces == spaces and @digits >= digits)
 }
@@ -128,9 +185,8 @@ spec fn Reading.is_best(
   readings: [Reading],
 ) -> Bool {
   0 <= first < groups.size
-    and @is_scored(chars, groups, first, readings)
-    and (is_round_figure(chars, groups[first].end)
-      or every last in first..groups.size { @beats(chars, groups, first, last, readings) })
+    and @is_scored(groups, first, readings)
+    and every last in first..groups.size { @beats(chars, groups, first, last, readings) }
 }
 
 spec fn is_solved(chars: [Char], groups: [Group], readings: [Reading]) -> Bool {
@@ -158,24 +214,56 @@ proof fn span_size(chars: [Char], groups: [Group], first: Int, last: Int) {
   }
 }
 
-// Separators alone lead from each of a number's groups to the next.
-proof fn number_joins_its_groups(
+// A group's neighbors in the text are digits just where its run goes on.
+proof fn neighbors_of_group(chars: [Char], groups: [Group], index: Int) {
+  require are_groups(chars, groups, chars.size), has_whole_runs(chars, groups)
+  require 0 <= index < groups.size
+
+  spec before = chars[..groups[index].start].find_last_where(char => not separates(char))
+  claim groups[index].is_joined == (before is some(at) and chars[at].is_digit())
+  claim if groups[index].is_joined { before == groups[index - 1].end - 1 }
+  claim if not ends_run(groups, index) {
+    chars[groups[index].end..].first_where(char => not separates(char)) is some(after)
+      and after.is_digit()
+  }
+
+  if index > 0 { digit_is_no_separator(chars[groups[index - 1].end - 1]) }
+  if index + 1 < groups.size { digit_is_no_separator(chars[groups[index + 1].start]) }
+}
+
+// No cut falls inside a mobile number that ends a run, since only a run's end can lead to one.
+proof fn mobile_is_not_cut(
   chars: [Char],
+  typed: [Group],
   groups: [Group],
-  first: Int,
+  endings: [Ending],
   last: Int,
   inner: Int,
 ) {
-  require are_groups(chars, groups, chars.size),
-    spans_number(chars, groups, first, last),
-    first < inner <= last
-  claim neighbor_before(chars, groups[inner].start) is some(before) and before.is_digit()
-  claim chars[groups[inner - 1].end..].first_where(char => not separates(char)) is some(after)
-    and after.is_digit()
+  require are_cut_from(groups, typed), endings.size == typed.size, ends_run(typed, last)
+  require every at, ending in endings { ending.is_true(chars, typed, at, typed.size) }
+  require every at, group in groups {
+    group.is_joined == (typed[at].is_joined and not is_cut(groups, endings, at, 0))
+  }
 
-  prove chars[groups[inner - 1].end - 1].is_digit() and chars[groups[inner].start].is_digit()
+  require endings[last].mobile is some(first) and first < inner <= last
+  decreases last - inner
+  claim every at in inner..=last { groups[at].is_joined }
 
-  digit_is_no_separator(chars[groups[inner - 1].end - 1])
+  if inner < last {
+    mobile_is_not_cut(chars, typed, groups, endings, last, inner + 1)
+  }
+}
+
+// A number that follows a run of numbers, or begins a run, leaves no digit over.
+proof fn number_extends_reading(chars: [Char], groups: [Group], first: Int, last: Int) {
+  require are_groups(chars, groups, chars.size), has_whole_runs(chars, groups)
+  require spans_number(chars, groups, first, last)
+  claim if not groups[first].is_joined or reads_as_numbers(chars, groups[first - 1].end) {
+    reads_as_numbers(chars, groups[last].end)
+  }
+
+  neighbors_of_group(chars, groups, first)
 }
 
 proof fn digit_is_no_separator(char: Char) {
@@ -191,22 +279,38 @@ proof fn group_of(chars: [Char], groups: [Group], at: Int, next: Int) {
   if at < groups[next - 1].start { group_of(chars, groups, at, next - 1) }
 }
 
-proof fn lone_number_is_whole_groups(chars: [Char], groups: [Group], start: Int, end: Int) {
-  require are_groups(chars, groups, chars.size),
-    is_number(chars, start, end),
-    stands_apart(chars, start, end)
+proof fn closing_number_is_whole_groups(chars: [Char], groups: [Group], start: Int, end: Int) {
+  require are_groups(chars, groups, chars.size), has_whole_runs(chars, groups)
+  require is_number(chars, start, end), may_begin_number(chars, start)
+  require not (chars[end..].first_where(char => not separates(char)) is some(after)
+    and after.is_digit())
   claim any first in 0..groups.size {
     any last in first..groups.size {
       groups[first].start == start
         and groups[last].end == end
-        and is_lone_number(chars, groups, first, last)
+        and spans_number(chars, groups, first, last)
+        and ends_run(groups, last)
+        and (not groups[first].is_joined or not stands_apart(chars, start, end))
     }
   }
 
   group_of(chars, groups, start, groups.size)
   group_of(chars, groups, end - 1, groups.size)
-  if start > 0 { digit_is_no_separator(chars[start - 1]) }
   if end < chars.size { digit_is_no_separator(chars[end]) }
+  if groups.find_where(group => group.start == start) is some(first)
+      and groups.find_where(group => group.end == end) is some(last) {
+    neighbors_of_group(chars, groups, first)
+    neighbors_of_group(chars, groups, last)
+    prove every inner in first + 1..=last { touches_previous(chars, groups, inner) }
+    prove spans_number(chars, groups, first, last)
+  }
+}
+
+proof fn lone_number_may_begin(chars: [Char], first: Int, end: Int) {
+  require is_number(chars, first, end), stands_apart(chars, first, end)
+  claim may_begin_number(chars, first)
+
+  if first > 0 { digit_is_no_separator(chars[first - 1]) }
 }
 
 // What's left of a number, after a shorter one that begins it, is too short to be another.
@@ -235,17 +339,13 @@ proof fn tail_is_bounded(
 
   spec digits_left = digits_until(groups, last + 1) - digits_until(groups, from)
   claim readings[from].spaces - readings[last + 1].spaces
-    <= spaces_until(chars, groups, last) - spaces_until(chars, groups, min(from, last))
+    <= spaces_until(groups, last) - spaces_until(groups, min(from, last))
   claim readings[from].digits - readings[last + 1].digits
     <= if digits_left < 8 { 0 } else { digits_left }
   claim digits_left >= 0
 
   if from <= last {
     next = readings[from].next_group
-    if next > last + 1 {
-      number_joins_its_groups(chars, groups, from, next - 1, last + 1)
-    }
-
     tail_is_bounded(chars, groups, readings, first, last, next)
     if readings[from].phone is not none {
       span_size(chars, groups, from, next - 1)
@@ -273,12 +373,7 @@ proof fn lone_number_wins(
   has_plus = neighbor_before(chars, start) == '+'
   prove readings[first].starts_at(chars, groups, first)
     and readings[first].is_best(chars, groups, first, readings)
-  lone_number_is_no_round_figure(chars, groups, first, last)
   prove readings[first].beats(chars, groups, first, last, readings)
-  if next > last + 1 {
-    number_joins_its_groups(chars, groups, first, next - 1, last + 1)
-  }
-
   tail_is_bounded(chars, groups, readings, first, last, next)
   if next <= last {
     span_size(chars, groups, first, last)
@@ -291,9 +386,4 @@ proof fn lone_number_wins(
       has_plus,
     )
   }
-}
-
-proof fn lone_number_is_no_round_figure(chars: [Char], groups: [Group], first: Int, last: Int) {
-  require are_groups(chars, groups, chars.size), is_lone_number(chars, groups, first, last)
-  claim not is_round_figure(chars, groups[first].end)
 }

@@ -5,6 +5,7 @@ part of wording
 // What a joint is before phone numbers are bound.
 spec fn is_typed(joint: Joint, chars: [Char], at: Int) -> Bool {
   joint is not :next_number | :phone_space | :phone_break
+    and (joint is :comma) == follows_comma(chars, at)
     and joint.gap
       == if chars.get(at) is some(char) and is_ink(char) { typed_gap(chars, at) } else { :touching }
 }
@@ -36,6 +37,15 @@ spec fn words_in(marks: [Mark]) -> Int {
 pub proof fn number_starts_with_ink(chars: [Char], number: Phone) {
   require phone_rules.holds_number(dialled(chars), number.start, number.end)
   claim is_ink(chars[number.start]) and is_chargeable(chars[number.end - 1])
+}
+
+proof fn number_has_no_comma(chars: [Char], number: Phone) {
+  require phone_rules.holds_number(dialled(chars), number.start, number.end)
+  claim every at in number.start + 1..number.end { not follows_comma(chars, at) }
+
+  number_starts_with_ink(chars, number)
+  prove every at in number.start..number.end { dialled(chars)[at] != ',' }
+  prove every at in number.start..number.end { chars[at] != ',' }
 }
 
 // A number adds one to the count if it starts a word, and otherwise at most one.
@@ -71,7 +81,8 @@ pub proof fn next_number_is_another_word(chars: [Char], numbers: [Phone], index:
   from = numbers[index - 1].end
   number = numbers[index]
   number_starts_with_ink(chars, number)
-
+  prove every at in from..=number.start { not is_inside(numbers, at) }
+  prove any at in from..=number.start { starts_word(chars, numbers, at) }
   started_word_is_counted(chars, numbers, from, number.end)
 }
 
