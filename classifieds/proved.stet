@@ -9,7 +9,10 @@ import ./phone_rules {
 import ./phones { are_numbers_in }
 import ./schedule { are_runs_for, falls_on, overlap }
 import ./sheet { is_short_and_final }
-import ./text_rules { ink, letters, starts_word, typed_gap, words_until }
+import ./text_rules {
+  follows_comma, follows_whitespace, ink, is_chargeable, letters, starts_word, typed_gap,
+  words_until,
+}
 import ./typeset { lays_out, printed }
 import ./wording { Wording, numbers_in }
 
@@ -92,6 +95,31 @@ pub proof fn two_numbers_are_two_words(chars: List<Char>) {
   } by {
     wording.next_number_is_another_word(chars, numbers, index)
   }
+}
+
+// Leaving out the space after a comma doesn't make the next word free.
+pub proof fn a_letter_after_a_comma_is_charged(chars: List<Char>, at: Size) {
+  require 2 <= at < chars.size, is_chargeable(chars[at]), not unicode.is_digit(chars[at])
+  require chars[at - 1] == ',' or (chars[at - 2] == ',' and chars[at - 1] == ' ')
+
+  spec numbers = numbers_in(chars)
+  claim words_until(chars, numbers, at + 1) == words_until(chars, numbers, at) + 1
+
+  prove if chars[at - 1] == ',' { follows_comma(chars, at) } else { follows_whitespace(chars, at) }
+  if numbers.find_where(number => number.start < at < number.end) is some(index) {
+    wording.number_has_no_comma(chars, numbers[index])
+    wording.number_starts_with_ink(chars, numbers[index])
+  }
+}
+
+// I'm not charged twice for "1,500", unless a second phone number begins after its comma.
+pub proof fn a_figure_with_commas_is_one_word(chars: List<Char>, comma: Size) {
+  require 1 <= comma < chars.size - 1, chars[comma] == ','
+  require chars[comma - 1].is_digit(), chars[comma + 1].is_digit()
+
+  spec numbers = numbers_in(chars)
+  claim words_until(chars, numbers, comma + 2) == words_until(chars, numbers, comma)
+    or any index in 1..numbers.size { numbers[index].start == comma + 1 }
 }
 
 spec fn charges_each_area_once(bill: Bill, card: RateCard, ad: Ad) -> Bool {

@@ -39,13 +39,13 @@ pub proof fn number_starts_with_ink(chars: [Char], number: Phone) {
   claim is_ink(chars[number.start]) and is_chargeable(chars[number.end - 1])
 }
 
-proof fn number_has_no_comma(chars: [Char], number: Phone) {
+pub proof fn number_has_no_comma(chars: [Char], number: Phone) {
   require phone_rules.holds_number(dialled(chars), number.start, number.end)
+  claim every at in number.start..number.end { chars[at] != ',' }
   claim every at in number.start + 1..number.end { not follows_comma(chars, at) }
 
   number_starts_with_ink(chars, number)
   prove every at in number.start..number.end { dialled(chars)[at] != ',' }
-  prove every at in number.start..number.end { chars[at] != ',' }
 }
 
 // A number adds one to the count if it starts a word, and otherwise at most one.
