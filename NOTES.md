@@ -22,6 +22,8 @@
 - Slashes and bullets aren't spacing, so `0803 / 123 / 4567` is three words.
 - A run of figures is digits that are parted only in those ways. A number is made of whole groups of digits, and doesn't begin with the `00` of `17.00` or `17:00`.
 - A run of figures gets the reading that joins the most words, and then takes the most digits. But if that leaves a digit over, and the run ends with a Nigerian mobile number, that number is taken whole, with any 234 or 00234 before it. The figures before it are then read by this same rule.
+- It's that one reading that has to leave no digit over. So `+971 50 123 4567 080-3123-4567`, whose first number could take in the `080`, has its mobile number taken whole.
+- Where the two halves of rule 4 clash, the mobile number that ends the run wins. So `0802 070 1234 2015` is read as `0802` and `070 1234 2015`.
 - A date or a time may read as a number, and a line break doesn't end a number. A count that's a little short is better than charging twice for an oddly spaced number.
 - A number shares a word with text that it touches, as in `Tel:0803 123 4567`, but two numbers are always two words. After a comma that ends a word, as in `Ade,0803 123 4567`, it's a word of its own. A comma before `+` or `(` doesn't end one, so `Ade,+234 803 123 4567` is one word.
 - In print, a run of spaces is one space. Blank lines and invisible characters, such as a zero-width space or what's left of an emoji, are neither printed nor billed.

@@ -50,13 +50,22 @@ A rate card and an ad can be built in code or read from JSON, as [demo/card.json
 
 [NOTES.md](NOTES.md) has the finer rules.
 
+## Words and phone numbers
+
+Whitespace parts words, and so does a comma before a letter, a digit or `₦`, unless it's between two digits. So `fridge,freezer,cooker` is three words and `₦1,500,000` is one. Words that are joined by other signs count as one, as in `A/C`, `3-bedroom`, `Selling.my.fridge` and web addresses.
+
+A phone number is one word however it's spaced. A Nigerian mobile number that ends a run of figures, as in `Open 08.00 - 17.00 0803 123 4567`, is taken whole, unless the whole run reads as phone numbers.
+
+Other figures that stand together can still be misread, and a comma and a space between them prevent it. `Auction 09-01-2027 9am` counts as two words, and `0802 070 1234 2015` is read as `0802` and the mobile number `070 1234 2015`. `Auction 09-01-2027, 9am` and `0802 070 1234, 2015` are read as they're meant.
+
 ## What's proved
 
 These hold for every rate card and ad, whenever the library returns a quote or a refusal ([classifieds/proved.stet](classifieds/proved.stet)). They take the text with its accents composed (NFC), and rely on Stet's Unicode tables and calendar.
 
 **Words**
-- The count is of the words that have a letter or a digit. Whitespace parts words, except inside what's taken for a phone number.
+- The count is of the words that have a letter or a digit. Whitespace parts words, except inside what's taken for a phone number. A comma parts them just as is said above, whatever invisible characters are beside it. So a letter after a comma begins a word that's counted, with or without a space.
 - A phone number is one word however it's spaced, or shares the word that it touches. The proof covers a number that stands apart from other figures: it stops where only spaces, dashes, dots or brackets lie between the number and another digit, and where a number begins with the zeros of a time such as 18:00.
+- A mobile number that ends a run of figures is never split between words, unless the whole run can be read as phone numbers.
 - Whatever is taken for a number has the digits of one ([classifieds/phone_rules.stet](classifieds/phone_rules.stet)), and no word holds two that were found. A date or a time can have such digits too, and is then counted short.
 
 **Print**
@@ -79,7 +88,8 @@ These hold for every rate card and ad, whenever the library returns a quote or a
 
 ## What's only tested
 
-- A phone number right beside another figure or number. It can be misread there, as the first question in [NOTES.md](NOTES.md) says.
+- The rest of how a run of figures is read: which reading wins, that a closing mobile number takes in its 234 or 00234, and how the figures before it are read.
+- That leaving out the space after a comma between two words of letters leaves the rest of the count alone.
 - Which unusual signs, such as keycaps, minus signs and full-width brackets, can be part of a number.
 - Where lines break: that each takes all the words that fit, and that a word or a number is only broken if it's wider than the column. The proofs would allow a break anywhere.
 - Which words are set in bold, and which accents can't be parted from their letter. A refusal for a character's width depends on both.

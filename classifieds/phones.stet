@@ -21,7 +21,7 @@ pub data Phone { start: Size, end: Size }
 data Group {
   start: Size,
   end: Size,
-  is_joined: Bool,  // whether it's in the same run of figures as the group before it
+  is_joined: Bool,  // whether it's read in the same run of figures as the group before it
   follows_space: Bool,
 }
 
@@ -34,7 +34,8 @@ data Candidate {
   is_mobile: Bool,
 }
 
-// What a reading of a run leaves outside its numbers. The best reading leaves the least.
+// What a reading of a run leaves outside its numbers. The best reading leaves the least, so this
+// has to rank readings just as `best_reading` does.
 data Leftover { spaces: Int, has_digits: Bool }
 
 // How a run would read if it ended at some group.
