@@ -20,7 +20,7 @@
 - A phone number is a Nigerian mobile, landline (old or new) or 0700/0800 number that begins with 0 or 234, or any number that begins with + or 00. `803 123 4567` isn't one, or `80000 - 90000` would be too.
 - Its digits may be those of any script, fancy ones such as `𝟎𝟖𝟎𝟑` (but not circled or raised ones) or keycaps. They may be parted by any whitespace, dashes, minus signs, full stops and round brackets. One that's typed on two lines is one word, but is printed and billed on two lines.
 - Slashes and bullets aren't spacing, so `0803 / 123 / 4567` is three words.
-- A run of figures is digits that are parted only in those ways. A number is made of whole groups of digits, and doesn't begin with the `00` of `17.00` or `17:00`.
+- A run of figures is digits that are parted only by what may part a number's digits. A number is made of whole groups of digits, and doesn't begin with the `00` of `17.00` or `17:00`.
 - A run of figures gets the reading that joins the most words, and then takes the most digits. But if that leaves a digit over, and the run ends with a Nigerian mobile number, that number is taken whole, with any 234 or 00234 before it. The figures before it are then read by this same rule.
 - It's that one reading that has to leave no digit over. So `+971 50 123 4567 080-3123-4567`, whose first number could take in the `080`, has its mobile number taken whole.
 - Where the two halves of rule 4 clash, the mobile number that ends the run wins. So `0802 070 1234 2015` is read as `0802` and `070 1234 2015`.
