@@ -1,5 +1,8 @@
 # Notes
 
+## Open question
+- Should a run open again when the card's notice is shortened? The ticket goes by the card that's given, so it does. But the same ad, sent again, would then reword or cancel that run, and the ticket says that this must cost nothing. For now, an ad that's exactly the last one sent changes no run, and any other change or a stop treats the run as open.
+
 ## Rules that always hold
 1. I pay for exactly the printed lines in my preview, or for the column's minimum if I have fewer.
 2. None of my text is dropped, added to or reordered in print, and nor are its spaces and line breaks, but for the tidying below.
@@ -7,10 +10,13 @@
 4. My phone number is one word however I space it, and a mobile number that ends a run of figures is never split between words, unless the whole run reads as phone numbers.
 5. I pay once for each area that I reach, however my regions overlap, and for no other. I never pay for an ad that reaches none.
 6. My total is the sum of the charges that I'm shown, and a discount never makes a run dearer or its price negative.
-7. A line is flagged if, and only if, it's short, ends a paragraph and is really billed. The saving shown is true.
-8. Every charge and discount is the rate card's, and I pay for one run on each date that I ask for.
-9. My ad is only refused for a fault that it has.
+7. In a quote, or a run that's priced anew, a line is flagged if, and only if, it's short, ends a paragraph and is really billed. The saving shown is true.
+8. Every charge and discount is that of the rate card that priced it, and I pay for one run on each date that I ask for.
+9. My ad, change or stop is only refused for a fault that it has.
 10. Leaving out the space after a comma between two words of letters never changes my word count.
+11. However often I change my order, my payments less my refunds are exactly the prices of its runs, and no date is paid for twice on the site or in the sheet.
+12. A closed run is never added, altered or refunded, and sending the same ad again, if it's accepted, costs nothing.
+13. Rules 1 and 5 hold for every run of my order, and a first booking costs what its quote does.
 
 ## Other rules
 - A word is chargeable if it has a letter or a digit. An ad with no such word is refused.
@@ -36,8 +42,22 @@
 - A region costs the sum of its areas.
 - The card's rates include VAT.
 - Names of regions, areas and columns have to match the rate card exactly.
-- A date that's given twice is one run. A print date with no issue is refused, and so are online runs that overlap. Past dates aren't refused.
+- A date that's given twice is one run. A print date with no issue is refused, and so are online runs that overlap. A quote doesn't refuse past dates.
 - The site and the sheet count their runs apart. Runs needn't be consecutive to earn a discount.
 - A run gets the largest discount that it has reached, on all of its charges. Its price is rounded down to the kobo.
 - A discount doesn't reach back to earlier runs.
 - No line is flagged if one line fewer would save nothing. Each flag gives the saving for one line, so they don't add up past the minimum.
+
+## Other rules for orders
+- A run's last day is its date less the `notice_days` on the card that's given. It's open through that day, and closed afterwards.
+- Closed runs stay, whether the ad lists them or not. The ad's open dates replace the open runs, so leaving out the site or the sheet cancels its open runs.
+- The site and the sheet each number their runs in date order, counting closed ones and not cancelled ones. A statement lists a cancelled run with the number and price that it had.
+- An open run is kept if its date, text, regions, extras and column are as before. It keeps its charges, preview and length. It keeps its discount too, unless its number changes, and then it gets the given card's. Any other open run is priced anew by the given card.
+- Text is as before if only the way that its accents were typed differs. Regions are as before if they have the same names, in any order and however often. Other names for the same areas are a change.
+- The whole ad has to be one that the given card would quote, even its closed dates.
+- A closed date that isn't already a run there is refused. So is an online run that overlaps another, each taken at its own length, and a day before the last booking, change or stop, even one that cost nothing.
+- Cutting a line rewords the ad, so every open run would be priced anew, on the site too. A flag's saving allows for that, taking the words to be as many as before. So it counts the kept runs, and what they'd lose or gain by a change of rates. If that leaves no saving, nothing is flagged.
+- Open runs are shown together if they have the same charges, preview, minimum and length.
+- A change that costs nothing records no payment.
+- An order is checked for adding up, and isn't signed. An edit that leaves it adding up isn't noticed.
+- `--stop` needs `--order`, and it's a usage error to name an ad with it.
