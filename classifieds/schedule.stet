@@ -88,6 +88,15 @@ pub fn online_runs(dates: [Date], run_days: Days) -> List<Date> {
   runs
 }
 
+// This is none if the notice is so long that the day would be before the year 0.
+pub fn last_day(date: Date, notice_days: Size) -> Date? { date.plus_days(-notice_days) }
+
+// A run is open through its last day, and closed afterwards.
+pub fn has_closed(date: Date, notice_days: Size, today: Date) -> Bool {
+  last = last_day(date, notice_days) else return true
+  today > last
+}
+
 fn distinct_dates(dates: [Date]) -> List<Date> {
   claim if succeeds { are_runs_for(result, dates) }
 

@@ -25,3 +25,18 @@ test "a booking needs a date" {
   expect print_runs([], :friday) fails :no_dates
   expect online_runs([], 7) fails :no_dates
 }
+
+test "a run is open through its last day, and closed afterwards" {
+  [sixth, seventh, eighth, ninth] = january([6, 7, 8, 9]) else panic("there are four")
+  expect last_day(eighth, 2) == sixth
+  expect not has_closed(eighth, 2, sixth) and has_closed(eighth, 2, seventh)
+  expect not has_closed(eighth, 0, eighth) and has_closed(eighth, 0, ninth)
+}
+
+test "any notice closes just the runs that are less than that far ahead" (
+  date: Date,
+  notice_days: Size,
+  today: Date,
+) {
+  expect has_closed(date, notice_days, today) == (time.days_between(today, date) < notice_days)
+}

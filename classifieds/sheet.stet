@@ -19,6 +19,7 @@ pub data Rates {
   short_line_percent: Percent = 25,  // a line is short if it fills no more of its column than this
   extras: ExtraRates,
   discounts: List<Discount> = [],
+  notice_days: Size = 0,  // how long before its date a run can last be booked, changed or stopped
 }
 
 // Each date is that of an issue.

@@ -14,6 +14,7 @@ pub data Rates {
   minimum_words: Size = 0,
   extras: ExtraRates,
   discounts: List<Discount> = [],
+  notice_days: Size = 0,  // how long before its date a run can last be booked, changed or stopped
 }
 
 // Each date is the first day of a run.

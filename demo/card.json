@@ -26,6 +26,7 @@
   },
   "print": {
     "issue_day": "friday",
+    "notice_days": 2,
     "columns": {
       "single": {"width": 15000, "per_line": 450, "minimum_lines": 3},
       "double": {"width": 31000, "per_line": 850, "minimum_lines": 2}
