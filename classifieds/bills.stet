@@ -78,6 +78,12 @@ internal spec fn Charge.is_for(self, quantity: Int, rate: Price) -> Bool {
   @quantity == quantity and @rate == rate and @amount.units == quantity * rate.units
 }
 
+internal spec fn Charges.multiply_out(self) -> Bool {
+  [@text, @bold, @photos, @featured].all(charge => {
+    charge.amount.units == charge.quantity * charge.rate.units
+  })
+}
+
 // Whether these are the charges for `extras`, in an ad of `words` words.
 internal spec fn Charges.are_for(self, extras: Extras, words: Int, rates: ExtraRates) -> Bool {
   @bold.is_for(min(extras.bold_words, words), rates.bold_word)
@@ -162,7 +168,7 @@ internal fn Bill.of(charges: Charges, dates: [Date], discounts: [Discount]) -> B
 }
 
 // Discounts don't stack. A run gets the largest that it qualifies for.
-fn best_discount(discounts: [Discount], run: RunNumber) -> Percent {
+internal fn best_discount(discounts: [Discount], run: RunNumber) -> Percent {
   claim result == discount_earned(discounts, run)
 
   discounts.filter(discount => discount.from_run <= run).map(discount => discount.percent).max()

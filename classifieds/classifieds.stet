@@ -7,13 +7,17 @@
 pub module
 
 import json { Json }
+import time { Date }
 import unicode
 import ./bills
 import ./faults
 import ./fonts
 import ./money
+import ./orders
+import ./placements
 import ./refusal
 import ./regions
+import ./runs
 import ./schedule
 import ./sheet
 import ./site
@@ -75,6 +79,10 @@ pub fn quote(card: RateCard, ad: Ad) -> Quote fails Refusal {
   Quote { words: words.word_count(), online, print, total }
 }
 
+pub fn book(card: RateCard, ad: Ad, today: Date) -> Order fails Refusal {
+  orders.book(card, ad, today)
+}
+
 // The parts of a RateCard.
 pub type Coverage = regions.Coverage
 pub type Fees = regions.Fees
@@ -103,6 +111,16 @@ pub type Charge = bills.Charge
 pub type AreaFee = bills.AreaFee
 pub type Run = bills.Run
 
+// An Order and its parts.
+pub type Order = orders.Order
+pub type Payment = orders.Payment
+pub type BookedRun = runs.BookedRun
+pub type Placement = placements.Placement
+pub type Content = placements.Content
+pub type Layout = placements.Layout
+pub type OnlineLayout = placements.OnlineLayout
+pub type PrintLayout = placements.PrintLayout
+
 pub type Days = schedule.Days
 pub type MinimumLines = sheet.MinimumLines
 pub type RunNumber = bills.RunNumber
@@ -110,3 +128,4 @@ pub type Percent = money.Percent
 pub type Naira = money.Naira
 pub type Price = money.Price
 pub type Refusal = refusal.Refusal
+pub type Outlet = refusal.Outlet

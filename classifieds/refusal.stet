@@ -1,6 +1,8 @@
-// The reasons why an ad can't be quoted, in words for the advertiser.
+// The reasons why an ad can't be quoted or ordered, in words for the advertiser.
 
 import time { Date }
+
+pub type Outlet = online | print
 
 pub type Refusal =
   | nothing_booked
@@ -14,6 +16,7 @@ pub type Refusal =
   | no_issue(date: Date, issue_day: Text)
   | still_online(first: Date, second: Date)
   | too_large
+  | closed(outlet: Outlet, date: Date, last_day: Date?)  // none if that's before the year 0
 
 pub Refusal is Shown {
   fn text(self) -> Text {
@@ -29,6 +32,7 @@ pub Refusal is Shown {
       :no_issue(date, issue_day) => "there's no sheet on {date}: it comes out every {issue_day}"
       :still_online(first, second) => "the online run from {first} is still showing on {second}"
       :too_large => "the price is too large to work out"
+      :closed(outlet, date, last_day) => describe_closed(outlet, date, last_day)
     }
   }
 }
@@ -36,4 +40,14 @@ pub Refusal is Shown {
 fn describe(char: Char) -> Text {
   code = "U+{Int(char).hex(4).upper_ascii()}"
   if char.is_unsafe_to_print() { code } else { "{char} ({code})" }
+}
+
+fn describe_closed(outlet: Outlet, date: Date, last_day: Date?) -> Text {
+  run = match outlet {
+    :online => "the online run"
+    :print => "the sheet"
+  }
+
+  last = last_day.map(day => "{day}") else "before the year 0"
+  "it's too late for {run} of {date}: its last day was {last}"
 }
