@@ -80,7 +80,17 @@ pub fn quote(card: RateCard, ad: Ad) -> Quote fails Refusal {
 }
 
 pub fn book(card: RateCard, ad: Ad, today: Date) -> Order fails Refusal {
-  orders.book(card, ad, today)
+  change(card, Order.empty(today), ad, today)
+}
+
+// Rewords, renews or shortens an order. `ad` is what's now wanted.
+pub fn change(card: RateCard, order: Order, ad: Ad, today: Date) -> Order fails Refusal {
+  order.changed(card, ad, quote(card, ad), today)
+}
+
+// Cancels all of an order's open runs. It can still be renewed by `change`.
+pub fn stop(card: RateCard, order: Order, today: Date) -> Order fails Refusal {
+  order.stopped(card, today)
 }
 
 // The parts of a RateCard.

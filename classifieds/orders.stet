@@ -5,6 +5,7 @@ import time { Date }
 import ./classifieds { Ad, Quote, RateCard }
 import ./money { Price }
 import ./placements { Content, Placement }
+import ./refusal { Refusal }
 import ./runs { BookedRun, Terms, Wanted, are_in_sequence }
 
 pub data Payment { day: Date, amount: Price }
@@ -12,10 +13,12 @@ pub data Payment { day: Date, amount: Price }
 // Reading an order from JSON tests these claims, and those of its runs.
 pub type Order {
   pub readonly day: Date,  // of the last booking, change or stop
+  pub readonly ad: Ad?,    // as it was last sent, or none after a stop
   pub readonly online: List<BookedRun>,
   pub readonly print: List<BookedRun>,
   pub readonly total: Price,
   pub readonly payments: List<Payment>,
+  pub readonly refunds: List<Payment>,
 }
   claim @online.all(run => run.placement.layout is :online(_))
       and @print.all(run => run.placement.layout is :print(_)),
@@ -24,19 +27,57 @@ pub type Order {
     "the runs overlap, or aren't numbered in date order"
   claim @total.units == @online.sum(run => run.price.units) + @print.sum(run => run.price.units),
     "the total isn't the sum of the runs"
-  claim @payments.sum(paid => paid.amount.units) == @total.units, "the payments aren't the total"
+  claim @payments.sum(paid => paid.amount.units) - @refunds.sum(paid => paid.amount.units)
+      == @total.units,
+    "the payments less the refunds aren't the total"
+  claim @payments.all(paid => paid.day <= @day) and @refunds.all(paid => paid.day <= @day),
+    "a payment or a refund is dated after the order's day"
 
 pub Order is Json
 pub Order is Equal
 
-pub fn book(card: RateCard, ad: Ad, today: Date) -> Order {
-  quoted = classifieds.quote(card, ad)
-  online = runs.book(wanted_online(ad, quoted), online_terms(card, today))
-  print = runs.book(wanted_in_print(ad, quoted), print_terms(card, today))
+// What a first booking starts from.
+internal fn Order.empty(day: Date) -> Order {
+  Order { day, ad: none, online: [], print: [], total: 0, payments: [], refunds: [] }
+}
+
+// `quoted` is the ad's quote by this card.
+internal fn Order.changed(self, card: RateCard, ad: Ad, quoted: Quote, today: Date) -> Order {
+  @check_day(today)
+
+  // A shorter notice can open a run again that this ad came too late to reword or cancel. Sending
+  // the same ad has to cost nothing even then.
+  if @ad == ad { return @settled(today, ad, @online, @print) }
+
+  online = runs.revise(@online, wanted_online(ad, quoted), online_terms(card, today))
+  print = runs.revise(@print, wanted_in_print(ad, quoted), print_terms(card, today))
+  @settled(today, ad, online, print)
+}
+
+internal fn Order.stopped(self, card: RateCard, today: Date) -> Order {
+  @check_day(today)
+  online = runs.revise(@online, none, online_terms(card, today))
+  print = runs.revise(@print, none, print_terms(card, today))
+  @settled(today, none, online, print)
+}
+
+fn Order.check_day(self, today: Date) {
+  if today < @day { fail Refusal.backdated(today, @day) }
+}
+
+// Returns an order for these runs, in which the difference from this one is paid or refunded.
+fn Order.settled(
+  self,
+  day: Date,
+  take ad: Ad?,
+  take online: List<BookedRun>,
+  take print: List<BookedRun>,
+) -> Order {
   total = money.add_up([total_of(online), total_of(print)])
-  var payments = List<Payment>()
-  if total > 0 { payments.push(Payment { day: today, amount: total }) }
-  Order { day: today, online, print, total, payments }
+  var payments = copy @payments, refunds = copy @refunds
+  if total > @total { payments.push(Payment { day, amount: total - @total }) }
+  if total < @total { refunds.push(Payment { day, amount: @total - total }) }
+  Order { day, ad, online, print, total, payments, refunds }
 }
 
 fn total_of(booked: [BookedRun]) -> Price { money.add_up(booked.map(run => run.price)) }

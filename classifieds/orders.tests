@@ -1,4 +1,5 @@
-import ./samples { card, goat, on }
+import ./classifieds { Discount, Extras, PrintBooking, book, change, stop }
+import ./samples { card, dearer, goat, on }
 
 fn booked() -> Order { book(card(), goat(), on("01-06")) }
 
@@ -47,7 +48,107 @@ test "an order that doesn't add up can't be read" {
     (`"run_days":7`, `"run_days":8`, "the runs overlap"),
     (`"total":9730.00`, `"total":9731.00`, "the total isn't"),
     (`"amount":9730.00`, `"amount":9731.00`, "the payments"),
+    (`"refunds":[]`, `"refunds":[{"day":"2027-01-06","amount":1}]`, "the payments"),
+    (`{"day":"2027-01-06","amount"`, `{"day":"2027-01-07","amount"`, "dated after"),
   )
   edited = json.encode(booked()).replace(before, after)
   expect json.decode_strict<Order>(edited) fails error and "{error.reason}".contains(reason)
+}
+
+test "a stop refunds the open runs, and leaves the closed ones as they were" {
+  (day, online, print, refund) = each(
+    ("01-06", 0, 0, Price(9730)),
+    ("01-13", 1, 1, Price(6630)),
+    ("01-14", 1, 2, Price(4515)),
+    ("01-16", 2, 2, Price(3877.50)),
+  )
+  order = booked()
+  stopped = stop(card(), order, on(day))
+  expect stopped.online == order.online[..online] and stopped.print == order.print[..print]
+  expect stopped.refunds == [Payment { day: on(day), amount: refund }]
+}
+
+test "a stopped order is renewed from the number that it had reached" {
+  stopped = stop(card(), booked(), on("01-13"))
+  expect change(card(), stopped, goat(), on("01-13")).print == booked().print
+  expect prices(change(card(), stopped, goat("", "03-05"), on("03-01")).print) == [2350, 2115]
+}
+
+test "a kept run's discount only changes with its number" {
+  var generous = card()
+  generous.print.discounts = [Discount { from_run: 1, percent: 50 }]
+  shorter = change(generous, booked(), goat(print: "01-15 01-29"), on("01-13"))
+  expect shorter.print.map(run => (run.number, run.percent_off)) == [(1, 0), (2, 10), (3, 50)]
+}
+
+test "a run is kept whatever the order of its regions, or the way that its accents are typed" {
+  first = Ad { ..goat(), text: "caf\u{e9}", regions: ["Lagos", "Ogun"] }
+  order = book(card(), first, on("01-06"))
+  again = Ad { ..goat(), text: "cafe\u{301}", regions: ["Ogun", "Lagos", "Ogun"] }
+  changed = change(dearer(), order, again, on("01-06"))
+  expect changed.online == order.online and changed.print == order.print
+}
+
+test "a run is priced anew if its text, regions, extras or column differ" {
+  print = goat().print else panic("it's booked")
+  ad = each(
+    Ad { ..goat(), text: "Goat for sale. Call 0803 123 4568" },
+    Ad { ..goat(), regions: ["Ogun"] },
+    Ad { ..goat(), print: PrintBooking { ..print, extras: Extras { photos: 1 } } },
+    Ad { ..goat(), print: PrintBooking { ..print, column: "double" } },
+  )
+  changed = change(dearer(), booked(), ad, on("01-06"))
+  expect changed.print == book(dearer(), ad, on("01-06")).print and changed.print != booked().print
+}
+
+test "a closed date can be listed only where it's already a run" {
+  expect change(card(), booked(), goat(online: "01-01 01-08"), on("01-10")) fails :closed(
+    :online,
+    Date { day: 1, .. },
+    _,
+  )
+
+  online_only = book(card(), goat(print: ""), on("01-06"))
+  expect change(card(), online_only, goat(), on("01-10")) fails :closed(:print, _, _)
+}
+
+test "an online run can't overlap a closed or a kept one, at the length that it was booked for" {
+  var brief = card()
+  brief.online.run_days = 3
+  expect change(brief, booked(), goat(online: "01-14"), on("01-10")) fails :still_online(
+    Date { day: 8, .. },
+    Date { day: 14, .. },
+  )
+  expect change(brief, booked(), goat(online: "01-15 01-21"), on("01-10")) fails :still_online(
+    Date { day: 15, .. },
+    Date { day: 21, .. },
+  )
+
+  // A run that's cancelled or reworded is no longer in the way.
+  expect change(brief, booked(), goat(online: "01-21"), on("01-10")).online.size == 2
+  reworded = Ad { ..goat(online: "01-15 01-18"), text: "Goat" }
+  expect change(brief, booked(), reworded, on("01-10")).online.size == 3
+}
+
+test "a day can't be before the last change, even one that cost nothing" {
+  same = change(card(), booked(), goat(), on("01-14"))
+  expect same.payments == booked().payments and same.refunds == []
+  expect stop(card(), same, on("01-13")) fails :backdated(_, Date { day: 14, .. })
+  expect change(card(), same, goat(), on("01-13")) fails :backdated(_, _)
+}
+
+test "a shorter notice opens a run again, but the same ad still costs nothing" {
+  var prompt = card()
+  prompt.print.notice_days = 0
+  ad = each(Ad { ..goat(), regions: ["Ogun"] }, goat(print: "01-22"))
+  changed = change(card(), booked(), ad, on("01-14"))
+  expect change(prompt, changed, ad, on("01-14")) == changed
+  expect stop(prompt, changed, on("01-14")).print.size == 1
+}
+
+test "a total that's too large is refused, though each quote fits" {
+  var dearest = card()
+  dearest.online.per_word = money.Naira.units(Int.max_value() / 15)
+  order = book(dearest, goat("01-08", ""), on("01-06"))
+  expect change(dearest, order, goat("01-15", ""), on("01-10")) fails :too_large
 }

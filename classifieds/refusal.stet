@@ -17,6 +17,7 @@ pub type Refusal =
   | still_online(first: Date, second: Date)
   | too_large
   | closed(outlet: Outlet, date: Date, last_day: Date?)  // none if that's before the year 0
+  | backdated(day: Date, order_day: Date)
 
 pub Refusal is Shown {
   fn text(self) -> Text {
@@ -33,6 +34,8 @@ pub Refusal is Shown {
       :still_online(first, second) => "the online run from {first} is still showing on {second}"
       :too_large => "the price is too large to work out"
       :closed(outlet, date, last_day) => describe_closed(outlet, date, last_day)
+      :backdated(day, order_day) =>
+        "{day} is before the order's last booking, change or stop, on {order_day}"
     }
   }
 }

@@ -39,18 +39,47 @@ pub fn Terms.has_closed(self, date: Date) -> Bool {
   schedule.has_closed(date, @notice_days, @today)
 }
 
-pub fn book(wanted: Wanted?, terms: Terms) -> List<BookedRun> {
-  var runs = List<BookedRun>()
-  Wanted { placement, dates } = wanted else return runs
+// Returns the run on `date`, of runs that are in date order.
+pub fn run_on(booked: [BookedRun], date: Date) -> read BookedRun? {
+  run = try booked.get(booked.partition_point(other => other.date < date))
+  if run.date == date { run } else { none }
+}
+
+// Returns the closed runs as they are, and then a run for each open date that's wanted.
+pub fn revise(booked: [BookedRun], wanted: Wanted?, terms: Terms) -> List<BookedRun> {
+  var revised = copy booked[..booked.partition_point(run => terms.has_closed(run.date))]
+  Wanted { placement, dates } = wanted else return revised
   for date in dates {
+    before = run_on(booked, date)
     if terms.has_closed(date) {
+      if before is not none { continue }
       fail Refusal.closed(terms.outlet, date, schedule.last_day(date, terms.notice_days))
     }
 
-    runs.push(terms.priced(date, runs.size + 1, placement))
+    // The run before may be closed or kept, and so be longer than the card now says.
+    if revised.last() is some(last) and last.is_showing_on(date) {
+      fail Refusal.still_online(last.date, date)
+    }
+
+    number = revised.size + 1
+    revised.push(
+      if before is some(run) and run.placement.wording == placement.wording {
+        terms.renumbered(run, number)
+      } else {
+        terms.priced(date, number, placement)
+      }
+    )
   }
 
-  runs
+  revised
+}
+
+fn BookedRun.is_showing_on(self, later: Date) -> Bool {
+  time.days_between(@date, later) < @placement.layout.days()
+}
+
+fn Terms.renumbered(self, run: BookedRun, number: RunNumber) -> BookedRun {
+  if number == run.number { run } else { @priced(run.date, number, run.placement) }
 }
 
 fn Terms.priced(self, date: Date, number: RunNumber, take placement: Placement) -> BookedRun {

@@ -39,6 +39,13 @@ pub fn card() -> RateCard {
   }
 }
 
+// The single column has gone up to ₦500 a line.
+pub fn dearer() -> RateCard {
+  var raised = card()
+  raised.print.columns["single"].per_line = 500
+  raised
+}
+
 // Takes a month and a day, such as "01-08".
 pub fn on(day: Str) -> Date { Date.read("2027-{day}") else panic("no such day") }
 
