@@ -21,6 +21,7 @@ import ./runs
 import ./schedule
 import ./sheet
 import ./site
+import ./statements
 import ./typeset
 import ./wording { Wording }
 
@@ -79,18 +80,18 @@ pub fn quote(card: RateCard, ad: Ad) -> Quote fails Refusal {
   Quote { words: words.word_count(), online, print, total }
 }
 
-pub fn book(card: RateCard, ad: Ad, today: Date) -> Order fails Refusal {
+pub fn book(card: RateCard, ad: Ad, today: Date) -> Statement fails Refusal {
   change(card, Order.empty(today), ad, today)
 }
 
 // Rewords, renews or shortens an order. `ad` is what's now wanted.
-pub fn change(card: RateCard, order: Order, ad: Ad, today: Date) -> Order fails Refusal {
-  order.changed(card, ad, quote(card, ad), today)
+pub fn change(card: RateCard, order: Order, ad: Ad, today: Date) -> Statement fails Refusal {
+  Statement.of(card, order, order.changed(card, ad, quote(card, ad), today))
 }
 
 // Cancels all of an order's open runs. It can still be renewed by `change`.
-pub fn stop(card: RateCard, order: Order, today: Date) -> Order fails Refusal {
-  order.stopped(card, today)
+pub fn stop(card: RateCard, order: Order, today: Date) -> Statement fails Refusal {
+  Statement.of(card, order, order.stopped(card, today))
 }
 
 // The parts of a RateCard.
@@ -130,6 +131,14 @@ pub type Content = placements.Content
 pub type Layout = placements.Layout
 pub type OnlineLayout = placements.OnlineLayout
 pub type PrintLayout = placements.PrintLayout
+
+// A Statement and its parts.
+pub type Statement = statements.Statement
+pub type Section = statements.Section
+pub type Entry = statements.Entry
+pub type Status = statements.Status
+pub type Group = statements.Group
+pub type Due = statements.Due
 
 pub type Days = schedule.Days
 pub type MinimumLines = sheet.MinimumLines

@@ -82,12 +82,12 @@ fn Order.settled(
 
 fn total_of(booked: [BookedRun]) -> Price { money.add_up(booked.map(run => run.price)) }
 
-fn online_terms(card: RateCard, today: Date) -> Terms {
+internal fn online_terms(card: RateCard, today: Date) -> Terms {
   rates = card.online
   Terms { outlet: :online, notice_days: rates.notice_days, discounts: rates.discounts, today }
 }
 
-fn print_terms(card: RateCard, today: Date) -> Terms {
+internal fn print_terms(card: RateCard, today: Date) -> Terms {
   rates = card.print
   Terms { outlet: :print, notice_days: rates.notice_days, discounts: rates.discounts, today }
 }

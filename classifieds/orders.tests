@@ -1,7 +1,7 @@
 import ./classifieds { Discount, Extras, PrintBooking, book, change, stop }
 import ./samples { card, dearer, goat, on }
 
-fn booked() -> Order { book(card(), goat(), on("01-06")) }
+fn booked() -> Order { book(card(), goat(), on("01-06")).order }
 
 fn prices(booked_runs: [BookedRun]) -> List<Price> { booked_runs.map(run => run.price) }
 
@@ -17,7 +17,7 @@ test "a run can't be booked after its last day" {
   expect book(card(), goat(), on("01-07")) fails :closed(:print, date, last_day)
     and date == on("01-08")
     and last_day == on("01-06")
-  expect book(card(), goat(print: ""), on("01-08")).total == 1387.50
+  expect book(card(), goat(print: ""), on("01-08")).order.total == 1387.50
   expect book(card(), goat(print: ""), on("01-09")) fails :closed(:online, _, _)
 }
 
@@ -63,29 +63,29 @@ test "a stop refunds the open runs, and leaves the closed ones as they were" {
     ("01-16", 2, 2, Price(3877.50)),
   )
   order = booked()
-  stopped = stop(card(), order, on(day))
+  stopped = stop(card(), order, on(day)).order
   expect stopped.online == order.online[..online] and stopped.print == order.print[..print]
   expect stopped.refunds == [Payment { day: on(day), amount: refund }]
 }
 
 test "a stopped order is renewed from the number that it had reached" {
-  stopped = stop(card(), booked(), on("01-13"))
-  expect change(card(), stopped, goat(), on("01-13")).print == booked().print
-  expect prices(change(card(), stopped, goat("", "03-05"), on("03-01")).print) == [2350, 2115]
+  stopped = stop(card(), booked(), on("01-13")).order
+  expect change(card(), stopped, goat(), on("01-13")).order.print == booked().print
+  expect prices(change(card(), stopped, goat("", "03-05"), on("03-01")).order.print) == [2350, 2115]
 }
 
 test "a kept run's discount only changes with its number" {
   var generous = card()
   generous.print.discounts = [Discount { from_run: 1, percent: 50 }]
-  shorter = change(generous, booked(), goat(print: "01-15 01-29"), on("01-13"))
+  shorter = change(generous, booked(), goat(print: "01-15 01-29"), on("01-13")).order
   expect shorter.print.map(run => (run.number, run.percent_off)) == [(1, 0), (2, 10), (3, 50)]
 }
 
 test "a run is kept whatever the order of its regions, or the way that its accents are typed" {
   first = Ad { ..goat(), text: "caf\u{e9}", regions: ["Lagos", "Ogun"] }
-  order = book(card(), first, on("01-06"))
+  order = book(card(), first, on("01-06")).order
   again = Ad { ..goat(), text: "cafe\u{301}", regions: ["Ogun", "Lagos", "Ogun"] }
-  changed = change(dearer(), order, again, on("01-06"))
+  changed = change(dearer(), order, again, on("01-06")).order
   expect changed.online == order.online and changed.print == order.print
 }
 
@@ -97,8 +97,9 @@ test "a run is priced anew if its text, regions, extras or column differ" {
     Ad { ..goat(), print: PrintBooking { ..print, extras: Extras { photos: 1 } } },
     Ad { ..goat(), print: PrintBooking { ..print, column: "double" } },
   )
-  changed = change(dearer(), booked(), ad, on("01-06"))
-  expect changed.print == book(dearer(), ad, on("01-06")).print and changed.print != booked().print
+  changed = change(dearer(), booked(), ad, on("01-06")).order
+  expect changed.print == book(dearer(), ad, on("01-06")).order.print
+    and changed.print != booked().print
 }
 
 test "a closed date can be listed only where it's already a run" {
@@ -108,7 +109,7 @@ test "a closed date can be listed only where it's already a run" {
     _,
   )
 
-  online_only = book(card(), goat(print: ""), on("01-06"))
+  online_only = book(card(), goat(print: ""), on("01-06")).order
   expect change(card(), online_only, goat(), on("01-10")) fails :closed(:print, _, _)
 }
 
@@ -125,13 +126,13 @@ test "an online run can't overlap a closed or a kept one, at the length that it 
   )
 
   // A run that's cancelled or reworded is no longer in the way.
-  expect change(brief, booked(), goat(online: "01-21"), on("01-10")).online.size == 2
+  expect change(brief, booked(), goat(online: "01-21"), on("01-10")).order.online.size == 2
   reworded = Ad { ..goat(online: "01-15 01-18"), text: "Goat" }
-  expect change(brief, booked(), reworded, on("01-10")).online.size == 3
+  expect change(brief, booked(), reworded, on("01-10")).order.online.size == 3
 }
 
 test "a day can't be before the last change, even one that cost nothing" {
-  same = change(card(), booked(), goat(), on("01-14"))
+  same = change(card(), booked(), goat(), on("01-14")).order
   expect same.payments == booked().payments and same.refunds == []
   expect stop(card(), same, on("01-13")) fails :backdated(_, Date { day: 14, .. })
   expect change(card(), same, goat(), on("01-13")) fails :backdated(_, _)
@@ -141,14 +142,14 @@ test "a shorter notice opens a run again, but the same ad still costs nothing" {
   var prompt = card()
   prompt.print.notice_days = 0
   ad = each(Ad { ..goat(), regions: ["Ogun"] }, goat(print: "01-22"))
-  changed = change(card(), booked(), ad, on("01-14"))
-  expect change(prompt, changed, ad, on("01-14")) == changed
-  expect stop(prompt, changed, on("01-14")).print.size == 1
+  changed = change(card(), booked(), ad, on("01-14")).order
+  expect change(prompt, changed, ad, on("01-14")).order == changed
+  expect stop(prompt, changed, on("01-14")).order.print.size == 1
 }
 
 test "a total that's too large is refused, though each quote fits" {
   var dearest = card()
   dearest.online.per_word = money.Naira.units(Int.max_value() / 15)
-  order = book(dearest, goat("01-08", ""), on("01-06"))
+  order = book(dearest, goat("01-08", ""), on("01-06")).order
   expect change(dearest, order, goat("01-15", ""), on("01-10")) fails :too_large
 }
