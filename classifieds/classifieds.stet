@@ -86,12 +86,13 @@ pub fn book(card: RateCard, ad: Ad, today: Date) -> Statement fails Refusal {
 
 // Rewords, renews or shortens an order. `ad` is what's now wanted.
 pub fn change(card: RateCard, order: Order, ad: Ad, today: Date) -> Statement fails Refusal {
-  Statement.of(card, order, order.changed(card, ad, quote(card, ad), today))
+  quoted = quote(card, ad)
+  Statement.of(card, order, order.changed(card, ad, quoted, today), quoted)
 }
 
 // Cancels all of an order's open runs. It can still be renewed by `change`.
 pub fn stop(card: RateCard, order: Order, today: Date) -> Statement fails Refusal {
-  Statement.of(card, order, order.stopped(card, today))
+  Statement.of(card, order, order.stopped(card, today), none)
 }
 
 // The parts of a RateCard.

@@ -74,6 +74,19 @@ pub fn revise(booked: [BookedRun], wanted: Wanted?, terms: Terms) -> List<Booked
   revised
 }
 
+// How many kobo less the open runs would cost if each were priced anew, at `run_price` before its
+// discount. That's negative if they'd cost more.
+pub fn Terms.saving_at(self, booked: [BookedRun], run_price: Price) -> i128 {
+  var saving: i128 = 0
+  for run in booked {
+    if @has_closed(run.date) { continue }
+    price = money.reduced(run_price, bills.best_discount(@discounts, run.number))
+    saving += run.price.units - price.units
+  }
+
+  saving
+}
+
 fn BookedRun.is_showing_on(self, later: Date) -> Bool {
   time.days_between(@date, later) < @placement.layout.days()
 }

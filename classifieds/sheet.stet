@@ -139,7 +139,7 @@ internal spec fn Quote.flags_each_costly_line(self, percent: Int) -> Bool {
     and every flag in @short_lines { flag.saving.units == @line_saving() }
 }
 
-fn flag_short_lines(
+internal fn flag_short_lines(
   preview: [Line],
   column: Column,
   percent: Percent,

@@ -2,11 +2,12 @@
 
 import time { Date }
 import ./bills { RunNumber }
-import ./classifieds { RateCard }
+import ./classifieds { Quote, RateCard }
 import ./money { Percent, Price }
 import ./orders { Order, online_terms, print_terms }
 import ./placements { Placement }
 import ./runs { BookedRun, Terms, run_on }
+import ./sheet { ShortLine }
 
 // `order` is the new order, for the caller to keep.
 pub data Statement { order: Order, online: Section, print: Section, paid_before: Price, due: Due }
@@ -19,14 +20,38 @@ pub data Section { entries: List<Entry>, groups: List<Group> }
 pub data Entry { status: Status, date: Date, number: RunNumber, percent_off: Percent, price: Price }
 pub type Status = closed | kept | changed | added | cancelled
 
-// The open runs that share a placement.
-pub data Group { numbers: List<RunNumber>, placement: Placement }
+// The open runs that share a placement. Lines are only flagged if one of them was priced anew.
+pub data Group { numbers: List<RunNumber>, placement: Placement, short_lines: List<ShortLine> = [] }
 
-internal fn Statement.of(card: RateCard, before: Order, take order: Order) -> Statement {
-  online = Section.of(before.online, order.online, online_terms(card, order.day))
-  print = Section.of(before.print, order.print, print_terms(card, order.day))
+// `quoted` is the quote of the ad that's now wanted, or none for a stop.
+internal fn Statement.of(
+  card: RateCard,
+  before: Order,
+  take order: Order,
+  quoted: Quote?,
+) -> Statement {
+  short_lines = if quoted is some(quote) { costly_lines(card, order, quote) } else { [] }
+  online = Section.of(before.online, order.online, online_terms(card, order.day), [])
+  print = Section.of(before.print, order.print, print_terms(card, order.day), short_lines)
   due = Due.between(before.total, order.total)
   Statement { order, online, print, paid_before: before.total, due }
+}
+
+// Cutting a line rewords the ad, so no open run would be kept, in the sheet or on the site. The
+// saving allows for what each of them would then cost.
+fn costly_lines(card: RateCard, order: Order, quoted: Quote) -> List<ShortLine> {
+  print = quoted.print else return []
+  if print.preview.size <= print.column.minimum_lines { return [] }
+
+  shorter = print.bill.run_price - print.column.per_line
+  var saving = print_terms(card, order.day).saving_at(order.print, shorter)
+  if quoted.online is some(online) {
+    saving += online_terms(card, order.day).saving_at(order.online, online.bill.run_price)
+  }
+
+  if saving <= 0 { return [] }
+  percent = card.print.short_line_percent
+  sheet.flag_short_lines(print.preview, print.column, percent, money.Naira.units(Int(saving)))
 }
 
 fn Due.between(paid: Price, total: Price) -> Due {
@@ -34,12 +59,22 @@ fn Due.between(paid: Price, total: Price) -> Due {
   if total < paid { :refund(paid - total) } else { :nothing }
 }
 
-fn Section.of(before: [BookedRun], after: [BookedRun], terms: Terms) -> Section {
+fn Section.of(
+  before: [BookedRun],
+  after: [BookedRun],
+  terms: Terms,
+  short_lines: [ShortLine],
+) -> Section {
   var entries = List<Entry>(), groups = List<Group>()
   for run in after {
     status = status_of(run, before, terms)
     entries.push(Entry.of(run, status))
-    if status is not :closed { add_to_group(edit groups, run) }
+    if status is :closed { continue }
+
+    at = groups.find_where(group => group.placement == run.placement) else groups.size
+    if at == groups.size { groups.push(Group { numbers: [], placement: run.placement }) }
+    groups[at].numbers.push(run.number)
+    if status is :changed | :added { groups[at].short_lines = copy short_lines }
   }
 
   for run in before {
@@ -63,13 +98,5 @@ fn Entry.of(run: BookedRun, status: Status) -> Entry {
     number: run.number,
     percent_off: run.percent_off,
     price: run.price,
-  }
-}
-
-fn add_to_group(edit groups: List<Group>, run: BookedRun) {
-  if edit groups.last_where(group => group.placement == run.placement) is some(group) {
-    group.numbers.push(run.number)
-  } else {
-    groups.push(Group { numbers: [run.number], placement: run.placement })
   }
 }

@@ -41,3 +41,51 @@ test "a stop leaves no open runs to show" {
   expect statement.online.groups == [] and statement.print.groups == []
   expect stop(card(), statement.order, on("01-13")).due == :nothing
 }
+
+// The second of its four lines is short.
+fn long_ad(print: Str = "01-08 01-15 01-22 01-29") -> Ad {
+  Ad { ..goat(print: print), text: "Goat for sale.\nVery fat.\nFree delivery.\nCall 0803 123 4567" }
+}
+
+fn flags(statement: Statement) -> List<List<ShortLine>> {
+  statement.print.groups.map(group => group.short_lines)
+}
+
+test "a booking flags what its quote does" {
+  print = classifieds.quote(card(), long_ad()).print else panic("it's booked")
+  expect print.short_lines.size == 1
+  expect flags(book(card(), long_ad(), on("01-06"))) == [print.short_lines]
+}
+
+test "a saving leaves out the closed runs" {
+  expect flags(change(card(), booked(), long_ad(), on("01-14")))
+    == [[ShortLine { line: 2, saving: 742.50 }]]
+}
+
+test "nothing is flagged if no run is priced anew, or the minimum is billed" {
+  expect flags(change(card(), booked(long_ad()), long_ad("01-29"), on("01-14"))) == [[]]
+  expect flags(change(card(), booked(), Ad { ..goat(), text: "Goat" }, on("01-14"))) == [[]]
+}
+
+test "a renewal's saving is what cutting the line really saves, kept runs and all" {
+  var dearer_site = card()
+  dearer_site.online.per_word = 30
+  (rates, saving) =
+    each((card(), Price(1080)), (dearer(), Price(870)), (dearer_site, Price(1037.50)))
+  renewal = long_ad("01-22 01-29 02-05")
+  statement = change(rates, booked(long_ad()), renewal, on("01-14"))
+  expect flags(statement).last() == [ShortLine { line: 2, saving }]
+
+  cut = Ad { ..renewal, text: renewal.text.replace("\nVery", " Very") }
+  expect change(rates, booked(long_ad()), cut, on("01-14")).order.total
+    == statement.order.total - saving
+}
+
+test "a kept preview isn't flagged, and nor is a line whose cutting would cost more" {
+  renewal = long_ad("01-22 01-29 02-05")
+  expect flags(change(dearer(), booked(long_ad()), renewal, on("01-14")))[0] == []
+
+  var dearest = card()
+  dearest.print.columns["single"].per_line = 5000
+  expect flags(change(dearest, booked(long_ad()), renewal, on("01-14"))) == [[], []]
+}
