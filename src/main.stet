@@ -1,22 +1,37 @@
 // adquote CARD [AD] [--json]
+// adquote CARD [AD] --on DAY [--order FILE] [--json]
+// adquote CARD --on DAY --order FILE --stop [--json]
 //
 // Drives the classifieds library. It exits with 1 if the ad is refused, with 2 if an input can't be
 // read, and with 3 if output was lost.
-import classifieds { Ad, RateCard }
+import classifieds { Ad, Order, RateCard, Refusal, Statement }
 import cli
 import io
 import json { Json }
 import system
+import time { Date }
 import ./report
 
-// Quotes a classified ad.
+// Quotes a classified ad, or books, changes or stops an order for one.
 data Options {
-  card: cli.File,  // the rate card, as JSON
-  ad: cli.File?,   // the ad, as JSON, or else it's read from standard input
-  as_json: Bool,   // print the quote as JSON
+  card: cli.File,    // the rate card, as JSON
+  ad: cli.File?,     // the ad, as JSON, or else it's read from standard input
+  today: Date?,      // book the ad on this day, such as 2027-01-06
+  order: cli.File?,  // change this order, as --json printed it, to what the ad now asks for
+  stop: Bool,        // cancel the order's open runs, and read no ad
+  as_json: Bool,     // print the quote, or the new order, as JSON
 }
+  where today is not none or (order is none and not stop), "--order and --stop need --on",
+    order is not none or not stop, "--stop needs --order",
+    ad is none or not stop, "--stop reads no ad"
 
-Options is cli.Cli { card as "CARD", ad as "AD", as_json as "--json" }
+Options is cli.Cli {
+  card as "CARD"
+  ad as "AD"
+  today as "--on DAY"
+  order as "--order FILE"
+  as_json as "--json"
+}
 
 data Failure { exit_code: u8, message: Text }
 
@@ -33,11 +48,28 @@ fn load<T: Json + Owned>(what: Str, file: cli.File?) -> T {
   }
 }
 
-fn run(options: Options) {
+fn pretty_json<T: Json>(value: T) -> Text { "{json.pretty(json.encode(value))}\n" }
+
+fn statement_for(card: RateCard, today: Date, options: Options) -> Statement {
+  file = options.order else return classifieds.book(card, load<Ad>("the ad", options.ad), today)
+  order = load<Order>("the order", file)
+  if options.stop { return classifieds.stop(card, order, today) }
+  classifieds.change(card, order, load<Ad>("the ad", options.ad), today)
+}
+
+fn output_for(options: Options) -> Text {
   card = load<RateCard>("the rate card", options.card)
-  ad = load<Ad>("the ad", options.ad)
-  quote = classifieds.quote(card, ad) catch e { fail Failure { exit_code: 1, message: "{e}" } }
-  output = if options.as_json { "{json.pretty(json.encode(quote))}\n" } else { report.text(quote) }
+  if options.today is some(today) {
+    statement = statement_for(card, today, options)
+    return if options.as_json { pretty_json(statement.order) } else { report.statement(statement) }
+  }
+
+  quote = classifieds.quote(card, load<Ad>("the ad", options.ad))
+  if options.as_json { pretty_json(quote) } else { report.text(quote) }
+}
+
+fn run(options: Options) {
+  output = output_for(options) catch Refusal(e) { fail Failure { exit_code: 1, message: "{e}" } }
   io.with_stdout(add => add(output)) catch e {
     fail Failure { exit_code: 3, message: "the output is incomplete: {e}" }
   }

@@ -153,3 +153,115 @@ test "bold type ends with the comma of the last bold word" {
     == [("Fridge,freezer,cooker", 7, 9950)]
   expect print.bill.total == 2400
 }
+
+// Writes the file "goat". Each of `online` and `print` lists dates in 2027, or is empty if it isn't
+// booked.
+fn write_goat(
+  online: Str = "01-08 01-15",
+  print: Str = "01-08 01-15 01-22 01-29",
+  text: Str = "Goat for sale. Call 0803 123 4567",
+  regions: List<Text> = ["Lagos"],
+) {
+  var ad = Ad { text, regions }
+  if online != "" {
+    ad.online = classifieds.OnlineBooking { dates: dates_in(online) }
+  }
+
+  if print != "" {
+    ad.print = classifieds.PrintBooking { column: "single", dates: dates_in(print) }
+  }
+
+  scenarios.write_file("goat", json.encode(ad))
+}
+
+fn dates_in(days: Str) -> List<Date> {
+  days.words().map(day => Date.read("2027-{day}") else panic("no such day"))
+}
+
+// Runs a command for its statement, and again to save the new order in the file `to`.
+fn statement_of(arguments: Str, to: Str = "new") -> Text {
+  shown = run_command("card {arguments}")
+  saved = run_command("card {arguments} --json")
+  expect shown.exit_code == 0 and saved.exit_code == 0
+  scenarios.write_file("{to}", saved.stdout)
+  shown.stdout
+}
+
+// Starts with the goat booked on 01-06, in the file "order".
+fn with_order(scene: fn()) {
+  with_tool(() => {
+    write_goat()
+    _ = statement_of("goat --on 2027-01-06", to: "order")
+    scene()
+  })
+}
+
+test "a booking's statement is laid out in full" with scenarios {
+  with_order(() => {
+    expect statement_of("goat --on 2027-01-06") == """
+      ONLINE
+
+      Run 1  2027-01-08  added           ₦750.00
+      Run 2  2027-01-15  added  15% off  ₦637.50
+
+      Runs 1, 2: 5 words (minimum 10), 7 days a run
+
+      Words    10 × ₦25.00  ₦250.00
+      Lagos                 ₦500.00
+      One run               ₦750.00
+
+      PRINT
+
+      Run 1  2027-01-08  added           ₦2,350.00
+      Run 2  2027-01-15  added  10% off  ₦2,115.00
+      Run 3  2027-01-22  added  10% off  ₦2,115.00
+      Run 4  2027-01-29  added  25% off  ₦1,762.50
+
+      Runs 1, 2, 3, 4: 2 lines (minimum 3)
+
+      1 | Goat for sale. Call
+      2 | 0803 123 4567
+
+      Lines    3 × ₦450.00  ₦1,350.00
+      Lagos                 ₦1,000.00
+      One run               ₦2,350.00
+
+      TOTAL ₦9,730.00
+      PAID BEFORE ₦0.00
+      TO PAY ₦9,730.00
+
+      """
+  })
+}
+
+test "a booking that's too late is refused, with the run's last day" with scenarios {
+  with_order(() => {
+    expect run_command("card goat --on 2027-01-07") == CommandResult {
+      exit_code: 1,
+      stderr: "adquote: it's too late for the sheet of 2027-01-08: its last day was 2027-01-06\n",
+    }
+  })
+}
+
+test "a change can read its ad from standard input, and a stop reads none" with scenarios {
+  with_order(() => {
+    changing = "card --on 2027-01-06 --order order"
+    expect run_command(changing, input: ad_json) == run_command("{changing} ad")
+    expect run_command("{changing} --stop", input: "not an ad").stdout.ends_with("₦9,730.00\n")
+  })
+}
+
+test "options that don't go together are usage errors" with scenarios {
+  (arguments, reason) = each(
+    ("goat --order order", "need --on"),
+    ("--stop", "need --on"),
+    ("--order order --stop", "need --on"),
+    ("--on 2027-01-06 --stop", "--stop needs --order"),
+    ("goat --on 2027-01-06 --order order --stop", "--stop reads no ad"),
+    ("goat --on 2027-02-30", "--on"),
+  )
+  with_order(() => {
+    result = run_command("card {arguments}")
+    expect result.exit_code == 2 and result.stdout == "" and result.stderr.contains(reason)
+  })
+}

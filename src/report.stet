@@ -1,6 +1,9 @@
-// Lays a quote out for a person to read.
+// Lays a quote or a statement out for a person to read.
 
-import classifieds { Bill, Charge, Line, OnlineQuote, Price, PrintQuote, Quote, ShortLine }
+import classifieds {
+  Bill, Charge, Charges, Days, Entry, Group, Line, OnlineQuote, Percent, Price, PrintQuote, Quote,
+  Section, ShortLine, Statement,
+}
 import unicode
 
 pub fn text(quote: Quote) -> Text {
@@ -11,20 +14,63 @@ pub fn text(quote: Quote) -> Text {
   sections.join("\n")
 }
 
+pub fn statement(shown: Statement) -> Text {
+  due = match shown.due {
+    :to_pay(amount) => "TO PAY {naira(amount)}"
+    :refund(amount) => "REFUND {naira(amount)}"
+    :nothing => "NOTHING TO PAY"
+  }
+
+  var parts = order_section("ONLINE", shown.online) + order_section("PRINT", shown.print)
+  parts.push("TOTAL {naira(shown.order.total)}\nPAID BEFORE {naira(shown.paid_before)}\n{due}\n")
+  parts.join("\n")
+}
+
+fn order_section(title: Str, section: Section) -> List<Text> {
+  if section.entries.is_empty() { return [] }
+  rows = section.entries.map(entry_row)
+  listing = unicode.format_table(rows, [:left, :left, :left, :right, :right])
+  ["{title}\n\n{listing}"] + section.groups.map(group_details)
+}
+
+fn entry_row(entry: Entry) -> List<Text> {
+  Entry { status, date, number, percent_off, price } = entry
+  ["Run {number}", "{date}", "{status.name}", discount(percent_off), naira(price)]
+}
+
+fn group_details(group: Group) -> Text {
+  placement = group.placement
+  (layout, text_label) = match placement.layout {
+    :online(online) => (online_layout(online.words, online.minimum_words, online.run_days), "Words")
+    :print(print) => (print_layout(print.preview, print.minimum_lines, group.short_lines), "Lines")
+  }
+
+  noun = if group.numbers.size == 1 { "Run" } else { "Runs" }
+  rows = charge_rows(placement.charges, placement.run_price, text_label)
+  "{noun} {group.numbers.map(number => "{number}").join(", ")}: {layout}\n{price_table(rows)}"
+}
+
 fn online_section(online: OnlineQuote, words: Size) -> Text {
-  counted = "{words.with_noun("word", "words")} (minimum {online.minimum_words})"
-  "ONLINE: {counted}, {online.run_days.with_noun("day", "days")} a run\n\n"
-    + bill_table(online.bill, "Words")
+  layout = online_layout(words, online.minimum_words, online.run_days)
+  "ONLINE: {layout}\n{bill_table(online.bill, "Words")}"
 }
 
 fn print_section(print: PrintQuote) -> Text {
-  lines = print.preview.size.with_noun("line", "lines")
+  layout = print_layout(print.preview, print.column.minimum_lines, print.short_lines)
+  "PRINT: {layout}\n{bill_table(print.bill, "Lines")}"
+}
+
+fn online_layout(words: Size, minimum: Size, run_days: Days) -> Text {
+  counted = "{words.with_noun("word", "words")} (minimum {minimum})"
+  "{counted}, {run_days.with_noun("day", "days")} a run\n"
+}
+
+fn print_layout(lines: [Line], minimum: Size, short_lines: [ShortLine]) -> Text {
   var parts: List<Text> = [
-    "PRINT: {lines} (minimum {print.column.minimum_lines})\n",
-    preview(print.preview),
+    "{lines.size.with_noun("line", "lines")} (minimum {minimum})\n",
+    preview(lines),
   ]
-  if not print.short_lines.is_empty() { parts.push(print.short_lines.map(warning).join("")) }
-  parts.push(bill_table(print.bill, "Lines"))
+  if not short_lines.is_empty() { parts.push(short_lines.map(warning).join("")) }
   parts.join("\n")
 }
 
@@ -49,23 +95,31 @@ fn with_bold_marked(line: Line) -> Text {
 }
 
 fn bill_table(bill: Bill, text_label: Str) -> Text {
-  charges = bill.charges
+  var rows = charge_rows(bill.charges, bill.run_price, text_label)
+  rows.push([])
+  for run in bill.runs {
+    rows.push(["{run.date}", discount(run.percent_off), naira(run.price)])
+  }
+
+  rows.push(["All runs", "", naira(bill.total)])
+  price_table(rows)
+}
+
+fn charge_rows(charges: Charges, run_price: Price, text_label: Str) -> List<List<Text>> {
   var rows = List<List<Text>>()
   add_charge(edit rows, text_label, charges.text)
   add_charge(edit rows, "Bold words", charges.bold)
   add_charge(edit rows, "Photos", charges.photos)
   add_charge(edit rows, "Featured", charges.featured)
   for fee in charges.areas { rows.push([fee.area, "", naira(fee.amount)]) }
-  rows.push(["One run", "", naira(bill.run_price)])
-  rows.push([])
+  rows.push(["One run", "", naira(run_price)])
+  rows
+}
 
-  for run in bill.runs {
-    discount = if run.percent_off > 0 { "{run.percent_off}% off" } else { "" }
-    rows.push(["{run.date}", discount, naira(run.price)])
-  }
+fn price_table(rows: [List<Text>]) -> Text { unicode.format_table(rows, [:left, :right, :right]) }
 
-  rows.push(["All runs", "", naira(bill.total)])
-  unicode.format_table(rows, [:left, :right, :right])
+fn discount(percent_off: Percent) -> Text {
+  if percent_off > 0 { "{percent_off}% off" } else { "" }
 }
 
 fn add_charge(edit rows: List<List<Text>>, label: Str, charge: Charge) {
