@@ -33,7 +33,7 @@ pub type Order {
   claim @payments.all(paid => paid.day <= @day) and @refunds.all(paid => paid.day <= @day),
     "a payment or a refund is dated after the order's day"
 
-pub Order is Json
+pub Order is Json { is_saved = true }
 pub Order is Equal
 
 // What a first booking starts from.
