@@ -43,3 +43,36 @@ expect_total "" "fridge,cooker,table," 100000 ₦1,300,000.00
 code=0
 echo '{"text": "goat", "regions": ["Lagos"]}' | "$PROGRAM" card.json 2> err || code=$?
 [ "$code" = 1 ] || { echo "expected a refusal, but got $code: $(cat err)"; exit 1; }
+
+# Writes an ad that runs online every 7 days of the first 28 of each month, for $2 years from 2028.
+write_long_ad() {
+  awk -v text="$1" -v years="$2" 'BEGIN {
+    printf "{\"text\": \"%s\", \"regions\": [\"Lagos\"], \"online\": {\"dates\": [", text
+    for (run = 0; run < 48 * years; run++) {
+      month = int(run / 4)
+      printf "%s\"%d-%02d-%02d\"", run ? "," : "", 2028 + month / 12, month % 12 + 1, run % 4 * 7 + 1
+    }
+    printf "]}}"
+  }' > ad.json
+}
+
+expect_due() {
+  due=$1
+  shift
+  "$PROGRAM" card.json "$@" > out
+  [ "$(tail -n 1 out)" = "$due" ] || { echo "expected $due: $(tail -n 1 out)"; exit 1; }
+}
+
+# An order of 48,000 runs is booked, reworded with half of them closed, and stopped.
+write_long_ad goat 1000
+"$PROGRAM" card.json ad.json --on 2027-01-06 --json > order.json
+write_long_ad "fat goat" 1000
+expect_due "TO PAY ₦24,000.00" ad.json --on 2528-01-01 --order order.json
+expect_due "REFUND ₦24,000.00" --on 2528-01-01 --order order.json --stop
+
+# So is an order for a huge ad, which is one line longer when it's reworded.
+expect_total "" "call 0803 123 4567 " 100000 ₦1,200,000.00
+"$PROGRAM" card.json ad.json --on 2027-01-06 --json > order.json
+expect_total "" "call 0803 123 4567 " 100001 ₦1,200,012.00
+expect_due "TO PAY ₦12.00" ad.json --on 2027-01-08 --order order.json
+expect_due "REFUND ₦1,200,000.00" --on 2027-01-08 --order order.json --stop
