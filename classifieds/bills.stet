@@ -78,10 +78,25 @@ internal spec fn Charge.is_for(self, quantity: Int, rate: Price) -> Bool {
   @quantity == quantity and @rate == rate and @amount.units == quantity * rate.units
 }
 
-internal spec fn Charges.multiply_out(self) -> Bool {
-  [@text, @bold, @photos, @featured].all(charge => {
-    charge.amount.units == charge.quantity * charge.rate.units
-  })
+internal spec fn Charge.multiplies_out(self) -> Bool { @amount.units == @quantity * @rate.units }
+
+internal spec fn Charges.add_up_to(self, run_price: Price) -> Bool {
+  @text.multiplies_out()
+    and @bold.multiplies_out()
+    and @photos.multiplies_out()
+    and @featured.multiplies_out()
+    and @sum() == run_price.units
+}
+
+internal spec fn Charges.has_each_area_once(self) -> Bool {
+  every area: Text { @areas.map(fee => fee.area).count_of(area) <= 1 }
+}
+
+// Whether this bills `quantity` words or lines, its charges add up, and its runs are in date order.
+internal spec fn Bill.is_for(self, quantity: Int) -> Bool {
+  @charges.text.quantity == quantity
+    and @charges.add_up_to(@run_price)
+    and every at in 1..@runs.size { @runs[at - 1].date < @runs[at].date }
 }
 
 // Whether these are the charges for `extras`, in an ad of `words` words.

@@ -36,6 +36,18 @@ pub type Order {
 pub Order is Json { is_saved = true }
 pub Order is Equal
 
+// Whether each of a quote's bills can be made into runs.
+pub spec fn is_bookable(quoted: Quote) -> Bool {
+  (if quoted.online is some(online) {
+    online.bill.charges.has_each_area_once()
+      and online.bill.is_for(max(quoted.words, online.minimum_words))
+  })
+    and if quoted.print is some(print) {
+      print.bill.charges.has_each_area_once()
+        and print.bill.is_for(max(print.preview.size, print.column.minimum_lines))
+    }
+}
+
 // What a first booking starts from.
 internal fn Order.empty(day: Date) -> Order {
   Order { day, ad: none, online: [], print: [], total: 0, payments: [], refunds: [] }
@@ -43,6 +55,8 @@ internal fn Order.empty(day: Date) -> Order {
 
 // `quoted` is the ad's quote by this card.
 internal fn Order.changed(self, card: RateCard, ad: Ad, quoted: Quote, today: Date) -> Order {
+  proved require is_bookable(quoted)
+
   @check_day(today)
 
   // A shorter notice can open a run again that this ad came too late to reword or cancel. Sending
@@ -73,6 +87,10 @@ fn Order.settled(
   take online: List<BookedRun>,
   take print: List<BookedRun>,
 ) -> Order {
+  proved require are_in_sequence(online) and online.all(run => run.placement.layout is :online(_))
+  proved require are_in_sequence(print) and print.all(run => run.placement.layout is :print(_))
+  proved require @day <= day
+
   total = money.add_up([total_of(online), total_of(print)])
   var payments = copy @payments, refunds = copy @refunds
   if total > @total { payments.push(Payment { day, amount: total - @total }) }
@@ -93,6 +111,8 @@ internal fn print_terms(card: RateCard, today: Date) -> Terms {
 }
 
 fn wanted_online(ad: Ad, quoted: Quote) -> Wanted? {
+  proved require is_bookable(quoted)
+
   booking = try ad.online
   online = try quoted.online
   placement = Placement.online(Content.of(ad, booking.extras, none), quoted.words, online)
@@ -100,6 +120,8 @@ fn wanted_online(ad: Ad, quoted: Quote) -> Wanted? {
 }
 
 fn wanted_in_print(ad: Ad, quoted: Quote) -> Wanted? {
+  proved require is_bookable(quoted)
+
   booking = try ad.print
   print = try quoted.print
   placement = Placement.print(Content.of(ad, booking.extras, booking.column), print)

@@ -23,11 +23,12 @@ pub type Placement {
   pub readonly charges: Charges,
   pub readonly run_price: Price,
 }
+  where Set.of(charges.areas.map(fee => fee.area)).size == charges.areas.size,
+    "an area is charged twice"
+  claim @charges.has_each_area_once()  // A reader can't test this, so it relies on the `where`.
   claim @charges.text.quantity == @layout.quantity(),
     "the words or lines that are billed aren't those of the run"
-  claim Set.of(@charges.areas.map(fee => fee.area)).size == @charges.areas.size,
-    "an area is charged twice"
-  claim @charges.multiply_out() and @run_price.units == @charges.sum(), "the charges don't add up"
+  claim @charges.add_up_to(@run_price), "the charges don't add up"
 
 pub Placement is Json
 pub Placement is Equal
@@ -58,12 +59,18 @@ internal fn Content.of(ad: Ad, extras: Extras, column: Text?) -> Content {
 }
 
 internal fn Placement.online(take wording: Content, words: Size, quoted: site.Quote) -> Placement {
+  proved require quoted.bill.charges.has_each_area_once()
+  proved require quoted.bill.is_for(max(words, quoted.minimum_words))
+
   site.Quote { minimum_words, run_days, bill } = quoted
   layout = Layout.online(OnlineLayout { words, minimum_words, run_days })
   Placement { wording, layout, charges: bill.charges, run_price: bill.run_price }
 }
 
 internal fn Placement.print(take wording: Content, quoted: sheet.Quote) -> Placement {
+  proved require quoted.bill.charges.has_each_area_once()
+  proved require quoted.bill.is_for(max(quoted.preview.size, quoted.column.minimum_lines))
+
   sheet.Quote { column, preview, bill, .. } = quoted
   layout = Layout.print(PrintLayout { preview, minimum_lines: column.minimum_lines })
   Placement { wording, layout, charges: bill.charges, run_price: bill.run_price }

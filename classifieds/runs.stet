@@ -35,18 +35,50 @@ pub spec fn are_in_sequence(runs: [BookedRun]) -> Bool {
   }
 }
 
+pub proof fn runs_are_apart(runs: [BookedRun]) {
+  require are_in_sequence(runs)
+  claim every later in 0..runs.size {
+    every earlier in 0..later {
+      runs[earlier].date.day_number() + runs[earlier].placement.layout.days()
+        <= runs[later].date.day_number()
+    }
+  }
+
+  if runs.size > 1 { runs_are_apart(runs[..runs.size - 1]) }
+}
+
 pub fn Terms.has_closed(self, date: Date) -> Bool {
   schedule.has_closed(date, @notice_days, @today)
 }
 
 // Returns the run on `date`, of runs that are in date order.
 pub fn run_on(booked: [BookedRun], date: Date) -> read BookedRun? {
+  proved require are_in_sequence(booked)
+  claim if result is some(run) { run.date == date and booked.get(run.number - 1) == run }
+  claim if result is none {
+    every run in booked { run.date != date }
+  }
+
+  proof runs_are_apart(booked)
   run = try booked.get(booked.partition_point(other => other.date < date))
   if run.date == date { run } else { none }
 }
 
 // Returns the closed runs as they are, and then a run for each open date that's wanted.
 pub fn revise(booked: [BookedRun], wanted: Wanted?, terms: Terms) -> List<BookedRun> {
+  proved require are_in_sequence(booked)
+  proved require if wanted is some(asked) {
+    every at in 1..asked.dates.size { asked.dates[at - 1] < asked.dates[at] }
+  }
+
+  claim if succeeds { are_in_sequence(result) }
+  claim if succeeds {
+    every run in result {
+      (any earlier in booked { earlier.placement == run.placement })
+        or wanted?.placement == run.placement
+    }
+  }
+
   var revised = copy booked[..booked.partition_point(run => terms.has_closed(run.date))]
   Wanted { placement, dates } = wanted else return revised
   for date in dates {

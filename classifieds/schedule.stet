@@ -93,6 +93,8 @@ pub fn last_day(date: Date, notice_days: Size) -> Date? { date.plus_days(-notice
 
 // A run is open through its last day, and closed afterwards.
 pub fn has_closed(date: Date, notice_days: Size, today: Date) -> Bool {
+  claim result == (today.day_number() > date.day_number() - notice_days)
+
   last = last_day(date, notice_days) else return true
   today > last
 }

@@ -73,6 +73,10 @@ pub fn quote(rates: Rates, booking: Booking, words: Wording, areas: List<AreaFee
     result.bill.charges.areas == areas and result.bill.never_gets_dearer()
   }
 
+  claim if succeeds {
+    result.bill.is_for(max(result.preview.size, result.column.minimum_lines))
+  }
+
   claim if fails refusal {
     if refusal is :too_large {
       ceiling > Int.max_value()

@@ -52,6 +52,10 @@ pub fn quote(rates: Rates, booking: Booking, words: Wording, areas: List<AreaFee
     result.bill.charges.areas == areas and result.bill.never_gets_dearer()
   }
 
+  claim if succeeds {
+    result.bill.is_for(max(words.word_count(), result.minimum_words))
+  }
+
   claim if fails refusal {
     if refusal is :too_large {
       ceiling > Int.max_value()

@@ -6,7 +6,7 @@ import ./classifieds { Quote, RateCard }
 import ./money { Percent, Price }
 import ./orders { Order, online_terms, print_terms }
 import ./placements { Placement }
-import ./runs { BookedRun, Terms, run_on }
+import ./runs { BookedRun, Terms, are_in_sequence, run_on }
 import ./sheet { ShortLine }
 
 // `order` is the new order, for the caller to keep.
@@ -65,6 +65,8 @@ fn Section.of(
   terms: Terms,
   short_lines: [ShortLine],
 ) -> Section {
+  proved require are_in_sequence(before) and are_in_sequence(after)
+
   var entries = List<Entry>(), groups = List<Group>()
   for run in after {
     status = status_of(run, before, terms)
@@ -86,6 +88,8 @@ fn Section.of(
 }
 
 fn status_of(run: BookedRun, before: [BookedRun], terms: Terms) -> Status {
+  proved require are_in_sequence(before)
+
   if terms.has_closed(run.date) { return :closed }
   earlier = run_on(before, run.date) else return :added
   if earlier.placement.wording == run.placement.wording { :kept } else { :changed }
