@@ -48,6 +48,20 @@ pub spec fn is_bookable(quoted: Quote) -> Bool {
     }
 }
 
+// Whether `quoted` has a bill for just what's booked, with the card's discounts, and adds them up.
+pub spec fn is_quote_of(quoted: Quote, card: RateCard, ad: Ad) -> Bool {
+  (quoted.online is none) == (ad.online is none)
+    and (quoted.print is none) == (ad.print is none)
+    and (if quoted.online is some(online) {
+      online.bill.adds_up() and online.bill.gives(card.online.discounts)
+    })
+    and (if quoted.print is some(print) {
+      print.bill.adds_up() and print.bill.gives(card.print.discounts)
+    })
+    and quoted.total.units
+      == (quoted.online?.bill.total.units else 0) + (quoted.print?.bill.total.units else 0)
+}
+
 // What a first booking starts from.
 internal fn Order.empty(day: Date) -> Order {
   Order { day, ad: none, online: [], print: [], total: 0, payments: [], refunds: [] }
@@ -56,6 +70,9 @@ internal fn Order.empty(day: Date) -> Order {
 // `quoted` is the ad's quote by this card.
 internal fn Order.changed(self, card: RateCard, ad: Ad, quoted: Quote, today: Date) -> Order {
   proved require is_bookable(quoted)
+  spec is_first =
+    @ad is none and @online.is_empty() and @print.is_empty() and is_quote_of(quoted, card, ad)
+  claim if succeeds and is_first { result.total == quoted.total }
 
   @check_day(today)
 
@@ -65,6 +82,14 @@ internal fn Order.changed(self, card: RateCard, ad: Ad, quoted: Quote, today: Da
 
   online = runs.revise(@online, wanted_online(ad, quoted), online_terms(card, today))
   print = runs.revise(@print, wanted_in_print(ad, quoted), print_terms(card, today))
+  prove if is_first and quoted.online?.bill is some(bill) {
+    online.map(run => run.price.units) == bill.runs.map(run => run.price.units)
+  }
+
+  prove if is_first and quoted.print?.bill is some(bill) {
+    print.map(run => run.price.units) == bill.runs.map(run => run.price.units)
+  }
+
   @settled(today, ad, online, print)
 }
 
@@ -110,8 +135,14 @@ internal fn print_terms(card: RateCard, today: Date) -> Terms {
   Terms { outlet: :print, notice_days: rates.notice_days, discounts: rates.discounts, today }
 }
 
-fn wanted_online(ad: Ad, quoted: Quote) -> Wanted? {
+internal fn wanted_online(ad: Ad, quoted: Quote) -> Wanted? {
   proved require is_bookable(quoted)
+  claim (result is none) == (ad.online is none or quoted.online is none)
+  claim if result is some(wanted) and quoted.online is some(online) {
+    wanted.dates == online.bill.runs.map(run => run.date)
+      and wanted.placement.charges == online.bill.charges
+      and wanted.placement.layout.days() == online.run_days
+  }
 
   booking = try ad.online
   online = try quoted.online
@@ -119,8 +150,16 @@ fn wanted_online(ad: Ad, quoted: Quote) -> Wanted? {
   Wanted { placement, dates: online.bill.runs.map(run => run.date) }
 }
 
-fn wanted_in_print(ad: Ad, quoted: Quote) -> Wanted? {
+internal fn wanted_in_print(ad: Ad, quoted: Quote) -> Wanted? {
   proved require is_bookable(quoted)
+  claim (result is none) == (ad.print is none or quoted.print is none)
+  claim if result is some(wanted) and quoted.print is some(print) {
+    wanted.dates == print.bill.runs.map(run => run.date)
+      and wanted.placement.charges == print.bill.charges
+      and wanted.placement.layout is :print(layout)
+      and layout.preview == print.preview
+      and layout.minimum_lines == print.column.minimum_lines
+  }
 
   booking = try ad.print
   print = try quoted.print

@@ -1,12 +1,14 @@
 // The runs of an order on the site or in the sheet. Both follow the same rules.
 
+part run_rules
+
 import json { Json }
 import time { Date }
-import ./bills { Discount, RunNumber }
+import ./bills { Discount, RunNumber, discount_earned }
 import ./money { Percent, Price }
 import ./placements { Placement }
 import ./refusal { Outlet, Refusal }
-import ./schedule
+import ./schedule { is_closed }
 
 pub type BookedRun {
   pub readonly date: Date,
@@ -26,26 +28,6 @@ pub data Terms { outlet: Outlet, notice_days: Size, discounts: List<Discount>, t
 
 // What an ad asks of the site or the sheet, as it was quoted. The dates are in order.
 pub data Wanted { placement: Placement, dates: List<Date> }
-
-// Whether the runs are numbered from 1, and each is over before the next begins.
-pub spec fn are_in_sequence(runs: [BookedRun]) -> Bool {
-  (every at, run in runs { run.number == at + 1 }) and every at in 1..runs.size {
-    runs[at - 1].date.day_number() + runs[at - 1].placement.layout.days()
-      <= runs[at].date.day_number()
-  }
-}
-
-pub proof fn runs_are_apart(runs: [BookedRun]) {
-  require are_in_sequence(runs)
-  claim every later in 0..runs.size {
-    every earlier in 0..later {
-      runs[earlier].date.day_number() + runs[earlier].placement.layout.days()
-        <= runs[later].date.day_number()
-    }
-  }
-
-  if runs.size > 1 { runs_are_apart(runs[..runs.size - 1]) }
-}
 
 pub fn Terms.has_closed(self, date: Date) -> Bool {
   schedule.has_closed(date, @notice_days, @today)
@@ -79,9 +61,27 @@ pub fn revise(booked: [BookedRun], wanted: Wanted?, terms: Terms) -> List<Booked
     }
   }
 
+  claim if succeeds {
+    have_the_same_closed(booked, result, terms.notice_days, terms.today)
+  }
+
+  claim if succeeds { are_as_wanted(result, booked, wanted, terms) }
+  claim if succeeds and booked.is_empty() {
+    result.size == (wanted?.dates.size else 0) and every at, run in result {
+      wanted?.placement == run.placement
+        and run.percent_off == discount_earned(terms.discounts, at + 1)
+    }
+  }
+
+  proof runs_are_apart(booked)
   var revised = copy booked[..booked.partition_point(run => terms.has_closed(run.date))]
   Wanted { placement, dates } = wanted else return revised
   for date in dates {
+    invariant every run in revised {
+      is_closed(run.date, terms.notice_days, terms.today)
+        or (dates.has(run.date) and is_kept_or_new(run, booked, placement, terms.discounts))
+    }
+
     before = run_on(booked, date)
     if terms.has_closed(date) {
       if before is not none { continue }

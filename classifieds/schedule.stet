@@ -42,6 +42,10 @@ pub spec fn overlap(first: Date, second: Date, run_days: Days) -> Bool {
   first.day_number() < second.day_number() < first.day_number() + run_days
 }
 
+pub spec fn is_closed(date: Date, notice_days: Int, today: Date) -> Bool {
+  today.day_number() > date.day_number() - notice_days
+}
+
 // A date with no issue is refused, since moving it could print an ad after its event.
 pub fn print_runs(dates: [Date], issue_day: Weekday) -> List<Date> {
   claim if succeeds { are_runs_for(result, dates) }
@@ -93,7 +97,7 @@ pub fn last_day(date: Date, notice_days: Size) -> Date? { date.plus_days(-notice
 
 // A run is open through its last day, and closed afterwards.
 pub fn has_closed(date: Date, notice_days: Size, today: Date) -> Bool {
-  claim result == (today.day_number() > date.day_number() - notice_days)
+  claim result == is_closed(date, notice_days, today)
 
   last = last_day(date, notice_days) else return true
   today > last

@@ -1,0 +1,130 @@
+// The rules for orders in NOTES.md, proved of the statement that a caller gets.
+
+import time { Date }
+import ./classifieds { Ad, Order, Payment, RateCard, Statement, book, change, quote, stop }
+import ./orders { online_terms, print_terms, wanted_in_print, wanted_online }
+import ./runs { are_as_wanted, have_the_same_closed }
+import ./schedule { is_closed }
+
+// Every order that's made or read meets these first three.
+pub proof fn i_have_paid_for_just_my_runs(order: Order) {
+  claim order.payments.sum(paid => paid.amount.units) - order.refunds.sum(paid => paid.amount.units)
+    == order.online.sum(run => run.price.units) + order.print.sum(run => run.price.units)
+}
+
+pub proof fn no_date_is_paid_for_twice(order: Order) {
+  claim every at, run in order.print {
+    every other_at, other in order.print { at == other_at or run.date != other.date }
+  }
+
+  claim every at, run in order.online {
+    every other_at, other in order.online {
+      run.placement.layout is :online(online)
+        and (at == other_at
+          or not (0 <= other.date.day_number() - run.date.day_number() < online.run_days))
+    }
+  }
+
+  runs.runs_are_apart(order.online)
+  runs.runs_are_apart(order.print)
+}
+
+pub proof fn every_run_pays_for_its_lines_and_each_area_once(order: Order) {
+  claim every run in order.print {
+    run.placement.layout is :print(print)
+      and run.placement.charges.text.amount.units
+        == run.placement.charges.text.rate.units * max(print.preview.size, print.minimum_lines)
+  }
+
+  claim every run in order.online + order.print { run.placement.charges.has_each_area_once() }
+}
+
+// Whether what's due is the new total less the old, and is all that's added to the order's record.
+spec fn settles(statement: Statement, before: Order, today: Date) -> Bool {
+  after = statement.order
+  difference = after.total.units - before.total.units
+  statement.paid_before == before.total and after.day == today and match statement.due {
+    :to_pay(amount) => 0 < amount.units == difference
+      and after.payments == before.payments + [Payment { day: today, amount }]
+      and after.refunds == before.refunds
+    :refund(amount) => 0 < amount.units == -difference
+      and after.payments == before.payments
+      and after.refunds == before.refunds + [Payment { day: today, amount }]
+    :nothing =>
+      difference == 0 and after.payments == before.payments and after.refunds == before.refunds
+  }
+}
+
+pub proof fn just_the_difference_is_due(card: RateCard, order: Order, ad: Ad, today: Date) {
+  claim if change(card, order, ad, today) returns statement { settles(statement, order, today) }
+  claim if stop(card, order, today) returns statement { settles(statement, order, today) }
+}
+
+pub proof fn closed_runs_stay_as_they_were(card: RateCard, order: Order, ad: Ad, today: Date) {
+  claim if change(card, order, ad, today) returns statement {
+    have_the_same_closed(order.online, statement.order.online, card.online.notice_days, today)
+      and have_the_same_closed(order.print, statement.order.print, card.print.notice_days, today)
+  }
+
+  claim if stop(card, order, today) returns statement {
+    have_the_same_closed(order.online, statement.order.online, card.online.notice_days, today)
+      and have_the_same_closed(order.print, statement.order.print, card.print.notice_days, today)
+  }
+}
+
+// That's on any later day, and by any card.
+pub proof fn the_same_ad_again_costs_nothing(
+  card: RateCard,
+  order: Order,
+  ad: Ad,
+  today: Date,
+  later_card: RateCard,
+  later: Date,
+) {
+  claim if change(card, order, ad, today) returns first
+      and change(later_card, first.order, ad, later) returns again {
+    again.due is :nothing
+      and again.order.online == first.order.online
+      and again.order.print == first.order.print
+  }
+}
+
+pub proof fn a_booking_costs_what_its_quote_does(card: RateCard, ad: Ad, today: Date) {
+  claim if book(card, ad, today) returns statement and quote(card, ad) returns quoted {
+    statement.order.total == quoted.total and statement.paid_before == 0
+  }
+
+  prove if quote(card, ad) returns quoted { orders.is_quote_of(quoted, card, ad) }
+}
+
+// The same ad again is left out, since it changes nothing.
+pub proof fn the_open_runs_are_the_ads(card: RateCard, order: Order, ad: Ad, today: Date) {
+  require order.ad != ad
+
+  claim if change(card, order, ad, today) returns statement and quote(card, ad) returns quoted {
+    are_as_wanted(
+      statement.order.online,
+      order.online,
+      wanted_online(ad, quoted),
+      online_terms(card, today),
+    )
+      and are_as_wanted(
+        statement.order.print,
+        order.print,
+        wanted_in_print(ad, quoted),
+        print_terms(card, today),
+      )
+  }
+}
+
+pub proof fn a_stop_leaves_no_open_run(card: RateCard, order: Order, today: Date) {
+  claim if stop(card, order, today) returns statement {
+    (every run in statement.order.online { is_closed(run.date, card.online.notice_days, today) })
+      and every run in statement.order.print { is_closed(run.date, card.print.notice_days, today) }
+  }
+}
+
+pub proof fn an_order_is_never_backdated(card: RateCard, order: Order, ad: Ad, today: Date) {
+  claim if change(card, order, ad, today) returns _ { order.day <= today }
+  claim if stop(card, order, today) returns _ { order.day <= today }
+}

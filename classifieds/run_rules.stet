@@ -1,0 +1,77 @@
+// Says what an order's runs have to be, before and after a change, for claims.
+
+part of runs
+
+// Whether the runs are numbered from 1, and each is over before the next begins.
+pub spec fn are_in_sequence(runs: [BookedRun]) -> Bool {
+  (every at, run in runs { run.number == at + 1 }) and every at in 1..runs.size {
+    runs[at - 1].date.day_number() + runs[at - 1].placement.layout.days()
+      <= runs[at].date.day_number()
+  }
+}
+
+pub proof fn runs_are_apart(runs: [BookedRun]) {
+  require are_in_sequence(runs)
+  claim every later in 0..runs.size {
+    every earlier in 0..later {
+      runs[earlier].date.day_number() + runs[earlier].placement.layout.days()
+        <= runs[later].date.day_number()
+    }
+  }
+
+  if runs.size > 1 { runs_are_apart(runs[..runs.size - 1]) }
+}
+
+// Whether each closed run of either list is in the other, at the same place and just the same.
+pub spec fn have_the_same_closed(
+  before: [BookedRun],
+  after: [BookedRun],
+  notice_days: Int,
+  today: Date,
+) -> Bool {
+  (every at, run in before {
+    if is_closed(run.date, notice_days, today) { after.get(at) == run }
+  })
+    and every at, run in after {
+      if is_closed(run.date, notice_days, today) { before.get(at) == run }
+    }
+}
+
+// Whether an open run is kept if it has the wording of `wanted` already, and else is priced anew.
+pub spec fn is_kept_or_new(
+  run: BookedRun,
+  before: [BookedRun],
+  wanted: Placement,
+  discounts: [Discount],
+) -> Bool {
+  earned = discount_earned(discounts, run.number)
+  (every earlier in before {
+    if earlier.date == run.date and earlier.placement.wording == wanted.wording {
+      run.placement == earlier.placement
+        and run.percent_off
+          == if run.number == earlier.number { earlier.percent_off } else { earned }
+    }
+  })
+    and ((any earlier in before {
+      earlier.date == run.date and earlier.placement.wording == wanted.wording
+    }) or (run.placement == wanted and run.percent_off == earned))
+}
+
+// Whether each date that's wanted has a run, and each open run is wanted and rightly priced.
+pub spec fn are_as_wanted(
+  after: [BookedRun],
+  before: [BookedRun],
+  wanted: Wanted?,
+  terms: Terms,
+) -> Bool {
+  asked = wanted
+    else return every run in after { is_closed(run.date, terms.notice_days, terms.today) }
+  (every date in asked.dates {
+    any run in after { run.date == date }
+  })
+    and every run in after {
+      is_closed(run.date, terms.notice_days, terms.today)
+        or (asked.dates.has(run.date)
+          and is_kept_or_new(run, before, asked.placement, terms.discounts))
+    }
+}
