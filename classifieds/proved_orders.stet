@@ -3,7 +3,7 @@
 import time { Date }
 import ./classifieds { Ad, Order, Payment, RateCard, Statement, book, change, quote, stop }
 import ./orders { online_terms, print_terms, wanted_in_print, wanted_online }
-import ./runs { are_as_wanted, have_the_same_closed }
+import ./runs { are_as_wanted, finds_fault, have_the_same_closed }
 import ./schedule { is_closed }
 
 // Every order that's made or read meets these first three.
@@ -127,4 +127,22 @@ pub proof fn a_stop_leaves_no_open_run(card: RateCard, order: Order, today: Date
 pub proof fn an_order_is_never_backdated(card: RateCard, order: Order, ad: Ad, today: Date) {
   claim if change(card, order, ad, today) returns _ { order.day <= today }
   claim if stop(card, order, today) returns _ { order.day <= today }
+}
+
+// A total that's too large is left out.
+pub proof fn every_refusal_of_an_order_is_true(card: RateCard, order: Order, ad: Ad, today: Date) {
+  claim if change(card, order, ad, today) fails refusal and quote(card, ad) returns quoted {
+    match refusal {
+      :too_large => true
+      :backdated(_, _) => today < order.day
+      else => finds_fault(
+        order.online,
+        wanted_online(ad, quoted),
+        online_terms(card, today),
+        refusal,
+      ) or finds_fault(order.print, wanted_in_print(ad, quoted), print_terms(card, today), refusal)
+    }
+  }
+
+  claim if stop(card, order, today) fails _ { today < order.day }
 }

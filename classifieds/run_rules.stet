@@ -75,3 +75,28 @@ pub spec fn are_as_wanted(
           and is_kept_or_new(run, before, asked.placement, terms.discounts))
     }
 }
+
+// Whether a refusal names a fault in the dates that are wanted, given the runs that are booked.
+pub spec fn finds_fault(
+  booked: [BookedRun],
+  wanted: Wanted?,
+  terms: Terms,
+  refusal: Refusal,
+) -> Bool {
+  asked = wanted else return false
+  match refusal {
+    :closed(_, date, _) => asked.dates.has(date)
+      and is_closed(date, terms.notice_days, terms.today)
+      and every run in booked { run.date != date }
+    :still_online(first, second) => asked.dates.has(second)
+      and ((asked.dates.has(first)
+          and schedule.overlap(first, second, asked.placement.layout.days()))
+        or any run in booked {
+          run.date == first
+            and (is_closed(first, terms.notice_days, terms.today)
+              or (asked.dates.has(first) and run.placement.wording == asked.placement.wording))
+            and schedule.overlap(first, second, run.placement.layout.days())
+        })
+    else => false
+  }
+}

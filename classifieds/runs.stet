@@ -66,17 +66,32 @@ pub fn revise(booked: [BookedRun], wanted: Wanted?, terms: Terms) -> List<Booked
   }
 
   claim if succeeds { are_as_wanted(result, booked, wanted, terms) }
+  claim if fails refusal { finds_fault(booked, wanted, terms, refusal) }
+  claim if succeeds and wanted is none {
+    result.sum(run => run.price.units) <= booked.sum(run => run.price.units)
+  }
+
   claim if succeeds and booked.is_empty() {
-    result.size == (wanted?.dates.size else 0) and every at, run in result {
+    result.size == (wanted?.dates.size else 0) and every run in result {
       wanted?.placement == run.placement
-        and run.percent_off == discount_earned(terms.discounts, at + 1)
+        and run.percent_off == discount_earned(terms.discounts, run.number)
     }
   }
 
   proof runs_are_apart(booked)
   var revised = copy booked[..booked.partition_point(run => terms.has_closed(run.date))]
   Wanted { placement, dates } = wanted else return revised
-  for date in dates {
+  for at, date in dates {
+    invariant every done in dates[..at] {
+      any run in revised { run.date == done }
+    }
+
+    invariant if revised.last() is some(last) {
+      is_closed(last.date, terms.notice_days, terms.today)
+        or (at > 0 and last.date == dates[at - 1])
+    }
+
+    invariant have_the_same_closed(booked, revised, terms.notice_days, terms.today)
     invariant every run in revised {
       is_closed(run.date, terms.notice_days, terms.today)
         or (dates.has(run.date) and is_kept_or_new(run, booked, placement, terms.discounts))
@@ -90,6 +105,15 @@ pub fn revise(booked: [BookedRun], wanted: Wanted?, terms: Terms) -> List<Booked
 
     // The run before may be closed or kept, and so be longer than the card now says.
     if revised.last() is some(last) and last.is_showing_on(date) {
+      prove if is_closed(last.date, terms.notice_days, terms.today) {
+        booked.get(revised.size - 1) == last
+      }
+
+      prove if not is_closed(last.date, terms.notice_days, terms.today) {
+        dates.has(last.date) and is_kept_or_new(last, booked, placement, terms.discounts)
+      }
+
+      prove schedule.overlap(last.date, date, last.placement.layout.days())
       fail Refusal.still_online(last.date, date)
     }
 
