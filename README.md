@@ -1,6 +1,6 @@
 # Classified ad pricing
 
-A Stet library, and a small command, that price a classified ad in naira for a site and its weekly printed sheet. The site charges by the word, and the sheet by the wrapped line. Both add bold type, photos, featured placement and a fee for each area, and then take off repeat discounts. A quote has a line-by-line preview, and flags short final lines that cost a full line.
+A Stet library, and a small command, that price a classified ad in naira for a site and its weekly printed sheet. The site charges by the word, and the sheet by the wrapped line. Both add bold type, photos, featured placement and a fee for each area, and then take off repeat discounts. A quote has a line-by-line preview, and flags short final lines that cost a full line. An ad can then be booked as an order, and changed, renewed or stopped.
 
 ## The command
 
@@ -19,11 +19,60 @@ The first run prints [demo/quote.txt](demo/quote.txt). Its preview marks bold ty
 
     Line 4 is short but costs a full line. One line fewer saves ₦855.00.
 
-It exits with 1 if the ad is refused, 2 if an input can't be read, and 3 if output was lost.
+It exits with 1 if the ad, change or stop is refused, 2 for a usage error or an input that can't be read, and 3 if output was lost.
+
+## Orders
+
+`--on DAY` books the ad. It prints a statement, or with `--json` the order, which you keep:
+
+    tmp/main demo/card.json demo/ad.json --on 2027-01-06
+    tmp/main demo/card.json demo/ad.json --on 2027-01-06 --json > tmp/booked.json
+
+That statement ends `TO PAY ₦15,163.75`, as the quote does. To change the order, give it with the ad that's now wanted. [demo/renewal.json](demo/renewal.json) is the same ad for the next two weeks:
+
+    tmp/main demo/card.json demo/renewal.json --on 2027-01-20 --order tmp/booked.json
+    tmp/main demo/card.json demo/renewal.json --on 2027-01-20 --order tmp/booked.json --json > tmp/renewed.json
+
+They're runs 3 and 4, so it ends `TO PAY ₦13,502.50`. A statement lists the runs, and shows the charges and previews of the open ones. A stop cancels all of those, so it has none to show:
+
+    tmp/main demo/card.json --on 2027-01-25 --order tmp/renewed.json --stop
+
+That prints:
+
+    ONLINE
+
+    Run 1  2027-01-08  closed              ₦3,575.00
+    Run 2  2027-01-15  closed     15% off  ₦3,038.75
+    Run 3  2027-01-22  closed     15% off  ₦3,038.75
+    Run 4  2027-01-29  cancelled  15% off  ₦3,038.75
+
+    PRINT
+
+    Run 1  2027-01-08  closed              ₦4,500.00
+    Run 2  2027-01-15  closed     10% off  ₦4,050.00
+    Run 3  2027-01-22  closed     10% off  ₦4,050.00
+    Run 4  2027-01-29  cancelled  25% off  ₦3,375.00
+
+    TOTAL ₦22,252.50
+    PAID BEFORE ₦28,666.25
+    REFUND ₦6,413.75
+
+A run is open until its date less the card's `notice_days`, and after that it can't be changed or refunded. The ad's open dates replace the order's open runs, so list every one that's still wanted. A run that's as before keeps its charges, even if the card has changed.
+
+The command never writes to the order's file. Save the new order under another name, since the shell would empty the old one before it's read.
 
 ## The library
 
-The package in classifieds/ has one call, `classifieds.quote(card, ad)`, which returns a `Quote` or fails with a `Refusal`. It reads no files and no clock. [demo/goat.stet](demo/goat.stet) is a whole program to start from:
+The package in classifieds/ has four calls, each of which may fail with a `Refusal`. It reads no files and no clock.
+
+| Call | Returns |
+|-|-|
+| `classifieds.quote(card, ad)` | A `Quote` |
+| `classifieds.book(card, ad, today)` | A `Statement`, whose `order` is the one to keep and whose `due` is what's to pay or refund |
+| `classifieds.change(card, order, ad, today)` | The same |
+| `classifieds.stop(card, order, today)` | The same |
+
+An `Order` can be saved as JSON, and reading one that doesn't add up fails. [demo/goat.stet](demo/goat.stet) is a whole program to start from:
 
     stet build demo/goat.stet -o tmp/goat
     tmp/goat
@@ -34,6 +83,7 @@ A rate card and an ad can be built in code or read from JSON, as [demo/card.json
 |-|-|
 | `coverage` | `areas` have fees. `regions` are named lists of one or more areas, and may overlap |
 | `run_days`, `issue_day` | How long an online run lasts, and the day that the sheet comes out |
+| `notice_days` | For the site and for the sheet, how many days before its date a run can last be booked, changed or stopped (0 by default) |
 | `per_word`, `minimum_words` | The site's rate, and the fewest words billed (0 by default) |
 | `columns` | Each one's `width`, `per_line` rate and `minimum_lines` (1 by default) |
 | `fonts` | Regular and bold widths, in the columns' unit. Each key lists characters of one width |
@@ -60,7 +110,7 @@ Other figures that stand together can still be misread, and a comma and a space 
 
 ## What's proved
 
-These hold for every rate card and ad, whenever the library returns a quote or a refusal ([classifieds/proved.stet](classifieds/proved.stet)). They take the text with its accents composed (NFC), and rely on Stet's Unicode tables and calendar.
+These hold for every rate card and ad, whenever the library returns a quote or a refusal ([classifieds/proved.stet](classifieds/proved.stet)). Only the last group is about orders. They take the text with its accents composed (NFC), and rely on Stet's Unicode tables and calendar.
 
 **Words**
 - The count is of the words that have a letter or a digit. Whitespace parts words, except inside what's taken for a phone number. A comma parts them just as is said above, whatever invisible characters are beside it. So a letter after a comma begins a word that's counted, with or without a space.
@@ -86,6 +136,15 @@ These hold for every rate card and ad, whenever the library returns a quote or a
 - An ad is refused only for a fault that it really has ([classifieds/faults.stet](classifieds/faults.stet)), so a good ad is never refused. "Too large" is only proved to mean that the price would pass about ₦92 million billion with no discount, a run for every date listed and a line for every character.
 - An ad with no booking, word, region or date, or with an unknown region or column, is never quoted.
 
+**Orders** ([classifieds/proved_orders.stet](classifieds/proved_orders.stet))
+- In every order that's made or read, the payments less the refunds are exactly the prices of its runs, and each price is the run's charges less its discount. The runs are numbered in date order. No two in the sheet have the same date, and no two online overlap.
+- Every printed run bills exactly the lines in its preview, or its minimum if that's more. No run has two fees for one area.
+- What's to pay or refund is the new total less the old, and it's all that's added to the payments or refunds. A first booking costs what its quote does.
+- A run that's closed by the given card is never added, altered or refunded. A stop leaves no open run.
+- Sending the last ad again, if it's accepted, changes no run and costs nothing, on any day and by any card.
+- After any other ad, each of its dates has a run, and every open run is on one of its dates. One whose wording is as before keeps its charges, preview and length, and its discount unless its number changes. Any other has the charges, preview and length of the ad's quote, and the discount that its number has reached. Telling whether the wording is as before is only tested.
+- A day before the order's last one is never accepted, and a stop is refused for nothing else. An ad that can be quoted is only refused for that, for a closed date that isn't a run, for an overlap that it really has, or as too large. When it's too large is only tested.
+
 ## What's only tested
 
 - The rest of how a run of figures is read: which reading wins, that a closing mobile number takes in its 234 or 00234, and how the figures before it are read.
@@ -93,6 +152,7 @@ These hold for every rate card and ad, whenever the library returns a quote or a
 - Which unusual signs, such as keycaps, minus signs and full-width brackets, can be part of a number.
 - Where lines break: that each takes all the words that fit, and that a word or a number is only broken if it's wider than the column. The proofs would allow a break anywhere.
 - Which words are set in bold, and which accents can't be parted from their letter. A refusal for a character's width depends on both.
+- A statement's list of runs, how it groups them, and its flags and savings. These and the rules above are tried against a plain model, and the savings against really cutting the line.
 - That every call ends, and none panics.
 - The wording of refusals, and the command's text and JSON.
 

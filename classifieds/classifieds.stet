@@ -1,8 +1,9 @@
-// Prices a classified ad for a site and its weekly printed sheet.
+// Prices a classified ad for a site and its weekly printed sheet, and books it as an order.
 //
 //     card = json.decode_strict<classifieds.RateCard>(card_json)
 //     ad = json.decode_strict<classifieds.Ad>(ad_json)
 //     quote = classifieds.quote(card, ad)
+//     order = classifieds.book(card, ad, today).order
 
 pub module
 
@@ -80,6 +81,7 @@ pub fn quote(card: RateCard, ad: Ad) -> Quote fails Refusal {
   Quote { words: words.word_count(), online, print, total }
 }
 
+// The caller keeps the statement's order, to pass to `change` or `stop`.
 pub fn book(card: RateCard, ad: Ad, today: Date) -> Statement fails Refusal {
   change(card, Order.empty(today), ad, today)
 }

@@ -2,8 +2,8 @@
 // adquote CARD [AD] --on DAY [--order FILE] [--json]
 // adquote CARD --on DAY --order FILE --stop [--json]
 //
-// Drives the classifieds library. It exits with 1 if the ad is refused, with 2 if an input can't be
-// read, and with 3 if output was lost.
+// Drives the classifieds library. It exits with 1 if the ad, change or stop is refused, with 2 if
+// an input can't be read, and with 3 if output was lost.
 import classifieds { Ad, Order, RateCard, Refusal, Statement }
 import cli
 import io
