@@ -421,3 +421,14 @@ test "an order whose price was edited can't be read" with scenarios {
     }
   })
 }
+
+test "a damaged order is changed or refused, with no panic" (position: u16, byte: u8) {
+  card = json.decode_strict<RateCard>(card_json)
+  ad = json.decode_strict<Ad>(ad_json)
+  today = Date { year: 2027, month: 1, day: 6 }
+  var bytes = json.encode(classifieds.book(card, ad, today).order).into_bytes()
+  bytes[Int(position) % bytes.size] = byte
+  order = json.decode_strict<Order>(bytes) catch _ { return }
+  _ = report.statement(classifieds.change(card, order, ad, today) catch _ { return })
+  _ = report.statement(classifieds.stop(card, order, today))
+}
