@@ -1,7 +1,7 @@
 # Notes
 
 ## Open question
-- Should a run open again when the card's notice is shortened? The ticket goes by the card that's given, so it does. But the same ad, sent again, would then reword or cancel that run, and the ticket says that this must cost nothing. For now, an ad that's exactly the last one sent changes no run, and any other change or a stop treats the run as open.
+- Should a phone number's groups of digits be parts? By the ticket's words they are, so `+234 (0) 803 123 4567` would count as five words by the demo card. But SPEC.md and rule 4 say that a number is one word however it's spaced, and the ticket doesn't name that rule. For now, nothing inside a phone number ends a part. So `Call.Ade.0803.123.4567` has three parts, as `Call.Ade.08031234567` has.
 
 ## Rules that always hold
 1. I pay for exactly the printed lines in my preview, or for the column's minimum if I have fewer.
@@ -17,6 +17,7 @@
 11. However often I change my order, my payments less my refunds are exactly the prices of its runs, and no date is paid for twice on the site or in the sheet.
 12. A closed run is never added, altered or refunded, and sending the same ad again, if it's accepted, costs nothing.
 13. Rules 1 and 5 hold for every run of my order, and a first booking costs what its quote does.
+14. `most_parts` never lowers my count, and never changes a quote's print preview or print price. By a card without it, each of my words counts as one.
 
 ## Other rules
 - A word is chargeable if it has a letter or a digit. An ad with no such word is refused.
@@ -32,6 +33,9 @@
 - Where the two halves of rule 4 clash, the mobile number that ends the run wins. So `0802 070 1234 2015` is read as `0802` and `070 1234 2015`.
 - A date or a time may read as a number, and a line break doesn't end a number. A count that's a little short is better than charging twice for an oddly spaced number.
 - A number shares a word with text that it touches, as in `Tel:0803 123 4567`, but two numbers are always two words. After a comma that ends a word, as in `Ade,0803 123 4567`, it's a word of its own. A comma before `+` or `(` doesn't end one, so `Ade,+234 803 123 4567` is one word.
+- In a part, any combining mark is taken for an accent, even a vowel sign or a keycap's frame. One that stands on no letter or digit makes no part.
+- A sign is between two letters or two digits even if the first has accents, or invisible characters are beside it. So `Ọ̀yọ́'s` is one part.
+- Whatever is read as a phone number lies within one part, even a date or a time. Slashes aren't spacing, so `0803/123/4567` has three.
 - In print, a run of spaces is one space. Blank lines and invisible characters, such as a zero-width space or what's left of an emoji, are neither printed nor billed.
 - A word or a phone number is broken only if it's wider than the column. It then starts on a new line, breaks at its own spaces if it has any, and gets no hyphen. A word that holds a number, such as `Tel:0803 123 4567`, breaks beside the number first. An opening bracket that touches a number stays with it.
 - A tone mark that Unicode can't join to its letter takes no room. So `ẹ́` is as wide as `ẹ`, and a font that lists one has listed both.
@@ -49,15 +53,16 @@
 - No line is flagged if one line fewer would save nothing. Each flag gives the saving for one line, so they don't add up past the minimum.
 
 ## Other rules for orders
-- A run's last day is its date less the `notice_days` on the card that's given. It's open through that day, and closed afterwards.
+- A run's last day is its date less the `notice_days` on the card that's given. It's open through that day, and closed afterwards, so a shorter notice opens a run again.
+- An ad that's exactly the last one sent changes no run, even one that has opened again. Any other change, or a stop, treats that run as open.
 - Closed runs stay, whether the ad lists them or not. The ad's open dates replace the open runs, so leaving out the site or the sheet cancels its open runs.
 - The site and the sheet each number their runs in date order, counting closed ones and not cancelled ones. A statement lists a cancelled run with the number and price that it had.
-- An open run is kept if its date, text, regions, extras and column are as before. It keeps its charges, preview and length. It keeps its discount too, unless its number changes, and then it gets the given card's. Any other open run is priced anew by the given card.
+- An open run is kept if its date, text, regions, extras and column are as before. It keeps its charges, word count, preview and length. It keeps its discount too, unless its number changes, and then it gets the given card's. Any other open run is priced anew by the given card.
 - Text is as before if only the way that its accents were typed differs. Regions are as before if they have the same names, in any order and however often. Other names for the same areas are a change.
 - The whole ad has to be one that the given card would quote, even its closed dates.
 - A closed date that isn't already a run there is refused. So is an online run that overlaps another, each taken at its own length, and a day before the last booking, change or stop, even one that cost nothing.
-- Cutting a line rewords the ad, so every open run would be priced anew, on the site too. A flag's saving allows for that, taking the words to be as many as before. So it counts the kept runs, and what they'd lose or gain by a change of rates. If that leaves no saving, nothing is flagged.
-- Open runs are shown together if they have the same charges, preview, minimum and length.
+- Cutting a line rewords the ad, so every open run would be priced anew, on the site too. A flag's saving allows for that, taking the words to be as many as before. So it counts the kept runs, and what they'd lose or gain by a change of rates or of `most_parts`. If that leaves no saving, nothing is flagged.
+- Open runs are shown together if they have the same charges, word count, preview, minimum and length.
 - A change that costs nothing records no payment.
 - An order is checked for adding up, and isn't signed. An edit that leaves it adding up isn't noticed.
 - `--stop` needs `--order`, and it's a usage error to name an ad with it.
