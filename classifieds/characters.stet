@@ -16,6 +16,13 @@ pub fn is_invisible(char: Char) -> Bool {
   not is_blank(char) and unicode.is_default_ignorable(char)
 }
 
+pub fn is_alphanumeric(char: Char) -> Bool { unicode.is_letter(char) or unicode.is_digit(char) }
+
+// An accent, a tone mark or anything else that's set on the character before it.
+pub fn is_combining(char: Char) -> Bool {
+  unicode.category(char) is :nonspacing_mark | :spacing_mark | :enclosing_mark
+}
+
 pub fn is_line_break(char: Char) -> Bool {
   char is '\n'..='\r' | '\u{85}' | '\u{2028}' | '\u{2029}'
 }

@@ -3,7 +3,9 @@
 part proofs/wording
 
 import unicode
-import ./characters { as_dialled, is_blank, is_invisible, is_line_break, is_visible }
+import ./characters {
+  as_dialled, is_alphanumeric, is_blank, is_invisible, is_line_break, is_visible,
+}
 import ./phone_rules { dialled }
 import ./phones { Phone, are_numbers_in }
 import ./text_rules {
@@ -26,7 +28,11 @@ pub table Joint | gap: Gap    | looseness: Int {
 }
 
 // A character that shows on paper. Whitespace is kept only as joints.
-pub data Mark { char: Char, joint: Joint }
+pub data Mark {
+  char: Char,
+  joint: Joint,
+  is_inside_number: Bool,  // whether it's in a phone number, after the first character
+}
 
 pub type Wording {
   pub readonly marks: List<Mark>,
@@ -54,14 +60,19 @@ pub fn Wording.of(text: Str) -> Wording {
   var joints = find_joints(text, chars)
   bind_phones(chars, numbers, edit joints)
 
-  var marks = List<Mark>()
+  var marks = List<Mark>(), numbers_passed = 0
   for at, char in chars {
     invariant letters_of(marks) == letters(chars, at)
     invariant words_in(marks) == words_until(chars, numbers, at)
     invariant ends_unpaid(marks) == is_unpaid(chars, numbers, at)
     invariant every mark in marks { is_ink(mark.char) and chars[..at].has(mark.char) }
 
-    if is_visible(char) { marks.push(Mark { char, joint: joints[at] }) }
+    is_inside_number = numbers.get(numbers_passed) is some(number) and number.start < at
+    if is_visible(char) {
+      marks.push(Mark { char, joint: joints[at], is_inside_number })
+    }
+
+    if numbers.get(numbers_passed)?.end == at + 1 { numbers_passed += 1 }
   }
 
   proof first_letter_is_counted(chars, numbers, chars.size)
@@ -207,9 +218,7 @@ fn chargeable_words(marks: [Mark]) -> List<Size> {
   starts
 }
 
-fn is_alphanumeric(char: Char) -> Bool { unicode.is_letter(char) or unicode.is_digit(char) }
-
-fn Joint.starts_word(self) -> Bool { self is :paragraph | :space | :comma | :next_number }
+pub fn Joint.starts_word(self) -> Bool { self is :paragraph | :space | :comma | :next_number }
 
 // A line break is printed even here, since the figures around it may only look like one number.
 fn Joint.inside_number(self) -> Joint {

@@ -1,0 +1,58 @@
+import ./wording { Wording }
+
+// How many parts each word has.
+fn parts_of(text: Str) -> List<Size> { in_each_word(Wording.of(text).marks) }
+
+test "each chargeable word has its own parts" {
+  expect parts_of("") == []
+  expect parts_of("3-bedroom flat, A/C, see www.shop.com.ng") == [2, 1, 2, 1, 4]
+  expect parts_of("bed/fan_table--chairs...TV! *-*-*-*-*-*") == [5]
+  expect parts_of("bed.fan.table,chairs.rug.TV") == [3, 3]
+  expect parts_of("(4x4) - ade@example.com") == [1, 3]
+}
+
+test "any other sign ends a part" {
+  sign = each("-", "/", "_", "…", "₦", "‘", "`", "．", "，", "²", "🐐", "\u{1f3fe}", "\u{1}")
+  expect parts_of("{sign}a{sign}b{sign}1{sign}2{sign}") == [4]
+}
+
+test "accents and invisible characters neither end a part nor make one" {
+  unseen = each("\u{301}", "\u{323}\u{300}", "\u{93e}", "\u{200b}", "\u{ad}", "\u{200b}\u{301}")
+  expect parts_of("a{unseen}b") == [1]
+  expect parts_of("{unseen}-a-{unseen}-b-{unseen}") == [2]
+}
+
+test "a comma or a full stop only keeps a part going between two digits" {
+  unseen = each("", "\u{200b}")
+  digit = each("1", "𝟏", "١", "1\u{fe0f}\u{20e3}")
+  expect parts_of("{digit}{unseen},{unseen}{digit}{unseen}.{unseen}{digit}") == [1]
+  expect parts_of("a.{digit}.b") == [3]
+  expect parts_of("{digit}.{unseen}.{digit}") == [2]
+  expect parts_of("{digit},.{digit}. {digit}") == [2, 1]
+}
+
+test "an apostrophe only keeps a part going between two letters" {
+  unseen = each("", "\u{200b}")
+  mark = "{unseen}{each("'", "’")}{unseen}"
+  expect parts_of("Ade{mark}s Ọ̀yọ\u{301}{mark}s {mark}a{mark}") == [1, 1, 1]
+  expect parts_of("5{mark}6 80{mark}s a{mark}6 a{mark}{mark}b a{mark}\u{301}b") == [2, 2, 2, 2, 2]
+}
+
+test "a phone number is one part however it's spaced" {
+  number = each(
+    "08031234567",
+    "0803.123.4567",
+    "0-8-0-3-1-2-3-4-5-6-7",
+    "080 31 23\n45 67",
+    "+234 (0) 803 123 4567",
+    "(+33) 1 23 45 67 89",
+  )
+  expect parts_of(number) == [1]
+  expect parts_of("Call.Ade.{number}.now") == [4]
+  expect parts_of("Tel:{number}/{number}/Ade") == [2, 2]
+}
+
+test "figures that aren't a phone number have their parts" {
+  expect parts_of("0803/123/4567 sizes 38-39-40-41-42") == [3, 1, 5]
+  expect parts_of("38-39-40-0803-123-4567") == [4]
+}
