@@ -15,6 +15,7 @@ import ./faults
 import ./fonts
 import ./money
 import ./orders
+import ./parts
 import ./placements
 import ./refusal
 import ./regions
@@ -145,6 +146,7 @@ pub type Due = statements.Due
 
 pub type Days = schedule.Days
 pub type MinimumLines = sheet.MinimumLines
+pub type MostParts = parts.MostParts
 pub type RunNumber = bills.RunNumber
 pub type Percent = money.Percent
 pub type Naira = money.Naira

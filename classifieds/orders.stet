@@ -40,7 +40,7 @@ pub Order is Equal
 pub spec fn is_bookable(quoted: Quote) -> Bool {
   (if quoted.online is some(online) {
     online.bill.charges.has_each_area_once()
-      and online.bill.is_for(max(quoted.words, online.minimum_words))
+      and online.bill.is_for(max(online.words, online.minimum_words))
   })
     and if quoted.print is some(print) {
       print.bill.charges.has_each_area_once()
@@ -146,7 +146,7 @@ internal fn wanted_online(ad: Ad, quoted: Quote) -> Wanted? {
 
   booking = try ad.online
   online = try quoted.online
-  placement = Placement.online(Content.of(ad, booking.extras, none), quoted.words, online)
+  placement = Placement.online(Content.of(ad, booking.extras, none), online)
   Wanted { placement, dates: online.bill.runs.map(run => run.date) }
 }
 

@@ -2,7 +2,15 @@
 
 import unicode
 import ./characters { is_alphanumeric, is_combining }
-import ./wording { Mark }
+import ./wording { Mark, Wording }
+
+pub type MostParts = Int where it >= 1
+
+// A word with more than `most_parts` parts counts as one word for each of them.
+pub fn word_count(words: Wording, most_parts: MostParts?) -> Size {
+  most = most_parts else return words.word_count()
+  in_each_word(words.marks).sum(count => if count > most { count } else { 1 })
+}
 
 // Returns how many parts each chargeable word has. A part is counted at its first letter or digit.
 pub fn in_each_word(marks: [Mark]) -> List<Size> {

@@ -58,11 +58,11 @@ internal fn Content.of(ad: Ad, extras: Extras, column: Text?) -> Content {
   }
 }
 
-internal fn Placement.online(take wording: Content, words: Size, quoted: site.Quote) -> Placement {
+internal fn Placement.online(take wording: Content, quoted: site.Quote) -> Placement {
   proved require quoted.bill.charges.has_each_area_once()
-  proved require quoted.bill.is_for(max(words, quoted.minimum_words))
+  proved require quoted.bill.is_for(max(quoted.words, quoted.minimum_words))
 
-  site.Quote { minimum_words, run_days, bill } = quoted
+  site.Quote { words, minimum_words, run_days, bill } = quoted
   layout = Layout.online(OnlineLayout { words, minimum_words, run_days })
   Placement { wording, layout, charges: bill.charges, run_price: bill.run_price }
 }

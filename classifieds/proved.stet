@@ -182,7 +182,7 @@ pub proof fn the_site_charges_its_rates(card: RateCard, ad: Ad) {
       and online.minimum_words == card.online.minimum_words
       and online.run_days == card.online.run_days
       and online.bill.charges.text.is_for(
-        max(quoted.words, online.minimum_words),
+        max(online.words, online.minimum_words),
         card.online.per_word,
       )
       and online.bill.charges.are_for(booking.extras, quoted.words, card.online.extras)

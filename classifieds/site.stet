@@ -4,6 +4,7 @@ import json { Json }
 import time { Date }
 import ./bills { AreaFee, Bill, Charge, Charges, Discount, ExtraRates, Extras }
 import ./money { Price }
+import ./parts { MostParts }
 import ./refusal { Refusal }
 import ./schedule
 import ./wording { Wording }
@@ -12,6 +13,7 @@ pub data Rates {
   run_days: schedule.Days,  // how long one run stays on the site
   per_word: Price,
   minimum_words: Size = 0,
+  most_parts: MostParts? = none,  // a word with more parts than this is charged for each
   extras: ExtraRates,
   discounts: List<Discount> = [],
   notice_days: Size = 0,  // how long before its date a run can last be booked, changed or stopped
@@ -20,7 +22,8 @@ pub data Rates {
 // Each date is the first day of a run.
 pub data Booking { dates: List<Date>, extras: Extras = Extras {} }
 
-pub data Quote { minimum_words: Size, run_days: schedule.Days, bill: Bill }
+// `words` is the site's own count, which allows for `most_parts`.
+pub data Quote { words: Size, minimum_words: Size, run_days: schedule.Days, bill: Bill }
 
 pub Rates is Json
 pub Booking is Json
@@ -52,9 +55,7 @@ pub fn quote(rates: Rates, booking: Booking, words: Wording, areas: List<AreaFee
     result.bill.charges.areas == areas and result.bill.never_gets_dearer()
   }
 
-  claim if succeeds {
-    result.bill.is_for(max(words.word_count(), result.minimum_words))
-  }
+  claim if succeeds { result.bill.is_for(max(result.words, result.minimum_words)) }
 
   claim if fails refusal {
     if refusal is :too_large {
@@ -65,8 +66,11 @@ pub fn quote(rates: Rates, booking: Booking, words: Wording, areas: List<AreaFee
   }
 
   dates = schedule.online_runs(booking.dates, rates.run_days)
-  text = Charge.of(max(words.word_count(), rates.minimum_words), rates.per_word)
+  counted = parts.word_count(words, rates.most_parts)
+  text = Charge.of(max(counted, rates.minimum_words), rates.per_word)
+
+  // A word that's strung together is still one bold word.
   charges = Charges.of(text, words.word_count(), booking.extras, rates.extras, areas)
   bill = Bill.of(charges, dates, rates.discounts)
-  Quote { minimum_words: rates.minimum_words, run_days: rates.run_days, bill }
+  Quote { words: counted, minimum_words: rates.minimum_words, run_days: rates.run_days, bill }
 }

@@ -21,6 +21,7 @@
     "run_days": 7,
     "per_word": 25,
     "minimum_words": 10,
+    "most_parts": 4,
     "extras": {"bold_word": 10, "photo": 150, "featured": 1500},
     "discounts": [{"from_run": 2, "percent": 15}]
   },

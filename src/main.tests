@@ -432,3 +432,100 @@ test "a damaged order is changed or refused, with no panic" (position: u16, byte
   _ = report.statement(classifieds.change(card, order, ad, today) catch _ { return })
   _ = report.statement(classifieds.stop(card, order, today))
 }
+
+const fridge = "Selling.my.fridge.and.freezer.both.very.clean.come.and.see.them.in.Ikeja"
+
+fn card_without_most_parts() -> Text { card_json.replace(`"most_parts": 4,`, "") }
+
+test "words that are strung together cost what they do with spaces" with scenarios {
+  with_tool(() => {
+    write_goat("01-08", "", fridge)
+    shown = run_command("card goat").stdout
+    expect shown.starts_with("ONLINE: 14 words (minimum 10)") and shown.ends_with("TOTAL ₦850.00\n")
+
+    quote = json.decode_strict<classifieds.Quote>(run_command("card goat --json").stdout)
+    expect quote.online?.words == 14 and quote.words == 1
+
+    write_goat("01-08", "", fridge.replace(".", " "))
+    expect run_command("card goat").stdout == shown
+  })
+}
+
+test "they're one word by a card without most_parts" with scenarios {
+  with_tool(() => {
+    scenarios.write_file("card", card_without_most_parts())
+    write_goat("01-08", "", fridge)
+    shown = run_command("card goat").stdout
+    expect shown.starts_with("ONLINE: 1 word (minimum 10)") and shown.ends_with("TOTAL ₦750.00\n")
+  })
+}
+
+test "only a word with more than most_parts parts is counted by its parts" {
+  (text, words) = each(
+    ("3-bedroom flat, A/C, see www.shop.com.ng", 5),
+    ("3-bedroom flat, A/C, see www.shop.com.ng/flats", 9),
+    ("bed/fan_table--chairs...TV! *-*-*-*-*-*", 5),
+    ("bed.fan.table,chairs.rug.TV", 2),
+    ("Ade's.car.₦1,500,000.50.only", 1),
+    ("Ade's.red.car.₦1,500,000.50.only", 5),
+    ("Ọ̀yọ́-Ìbàdàn-Ẹ̀pẹ́-Ìkẹjà", 1),
+    ("Ọ̀yọ́-Ìbà\u{200b}dàn-Ẹ̀pẹ́-Ìkẹjà", 1),
+    ("Ọ̀yọ́-Ìbàdàn-Ẹ̀pẹ́-Ìkẹjà-Kano", 5),
+    ("Ọ̀yọ́-Ìbà\u{200b}dàn-Ẹ̀pẹ́-Ìkẹjà-Kano", 5),
+    ("ade.bello@shop.com.ng", 5),
+    ("+234 (0) 803 123 4567", 1),
+    ("Call.Ade.0803-123-4567", 1),
+    ("Fat.goat.call.Ade.0803-123-4567", 5),
+  )
+  online = quote_text(text).online else panic("it's booked")
+  expect online.words == words and online.bill.total == 750
+}
+
+test "a strung word is one bold word, and is printed as before" {
+  dates = dates_in("01-08")
+  ad = Ad {
+    text: fridge,
+    regions: ["Lagos"],
+    online: classifieds.OnlineBooking { dates, extras: classifieds.Extras { bold_words: 3 } },
+    print: classifieds.PrintBooking { column: "single", dates },
+  }
+
+  quote = classifieds.quote(json.decode_strict<RateCard>(card_json), ad)
+  bill = quote.online?.bill else panic("it's booked")
+  expect bill.charges.text.quantity == 14 and bill.charges.bold.quantity == 1 and bill.total == 860
+  expect quote.print?.preview.size == 3 and quote.print?.bill.total == 2350
+
+  before = classifieds.quote(json.decode_strict<RateCard>(card_without_most_parts()), ad)
+  expect quote.print == before.print
+}
+
+test "most_parts has to be a whole number of 1 or more" with scenarios {
+  most = each("0", "-1", "2.5")
+  with_tool(() => {
+    scenarios.write_file("card", card_json.replace(`"most_parts": 4`, "\"most_parts\": {most}"))
+    result = run_command("card ad")
+    expect result.exit_code == 2 and result.stderr.contains("online.most_parts")
+  })
+}
+
+test "closed and kept runs keep their counts when the card gains most_parts" with scenarios {
+  with_tool(() => {
+    scenarios.write_file("card", card_without_most_parts())
+    write_goat("01-08 01-15", "", fridge)
+    expect statement_of("goat --on 2027-01-06", to: "order").ends_with("TO PAY ₦1,387.50\n")
+
+    scenarios.write_file("card", card_json)
+    expect changed_on("01-10").ends_with("NOTHING TO PAY\n")
+
+    write_goat("01-08 01-15 01-22", "", fridge)
+    renewed = changed_on("01-10")
+    expect lists(renewed, "Run 1 2027-01-08 closed ₦750.00")
+    expect lists(renewed, "Run 2 2027-01-15 kept 15% off ₦637.50")
+    expect lists(renewed, "Run 3 2027-01-22 added 15% off ₦722.50")
+    expect renewed.contains("Run 2: 1 word (") and renewed.contains("Run 3: 14 words (")
+    expect renewed.ends_with("TO PAY ₦722.50\n")
+    for at, run in saved_order().online {
+      expect run.placement.layout is :online(online) and online.words == [1, 1, 14][at]
+    }
+  })
+}

@@ -8,7 +8,7 @@ import unicode
 
 pub fn text(quote: Quote) -> Text {
   var sections = List<Text>()
-  if quote.online is some(online) { sections.push(online_section(online, quote.words)) }
+  if quote.online is some(online) { sections.push(online_section(online)) }
   if quote.print is some(print) { sections.push(print_section(print)) }
   sections.push("TOTAL {naira(quote.total)}\n")
   sections.join("\n")
@@ -50,8 +50,8 @@ fn group_details(group: Group) -> Text {
   "{noun} {group.numbers.map(number => "{number}").join(", ")}: {layout}\n{price_table(rows)}"
 }
 
-fn online_section(online: OnlineQuote, words: Size) -> Text {
-  layout = online_layout(words, online.minimum_words, online.run_days)
+fn online_section(online: OnlineQuote) -> Text {
+  layout = online_layout(online.words, online.minimum_words, online.run_days)
   "ONLINE: {layout}\n{bill_table(online.bill, "Words")}"
 }
 
