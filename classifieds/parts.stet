@@ -1,28 +1,31 @@
 // Counts the parts of words that are strung together. "Ade's.car.₦1,500" has three.
 
 import unicode
-import ./characters { is_alphanumeric, is_combining }
-import ./wording { Mark, Wording }
+import ./characters { as_dialled, is_alphanumeric, is_combining, is_invisible, is_visible }
+import ./phones
+import ./wording { Wording }
 
 pub type MostParts = Int where it >= 1
 
 // A word with more than `most_parts` parts counts as one word for each of them.
 pub fn word_count(words: Wording, most_parts: MostParts?) -> Size {
   most = most_parts else return words.word_count()
-  in_each_word(words.marks).sum(count => if count > most { count } else { 1 })
+  in_each_word(words).sum(count => if count > most { count } else { 1 })
 }
 
 // Returns how many parts each chargeable word has. A part is counted at its first letter or digit.
-pub fn in_each_word(marks: [Mark]) -> List<Size> {
-  var counts = List<Size>(), is_new_word = true, is_new_part = true
-  for at, mark in marks {
-    if mark.joint.starts_word() { is_new_word = true }
-    if is_alphanumeric(mark.char) {
-      if is_new_word { counts.push(1) } else if is_new_part { counts[counts.size - 1] += 1 }
+pub fn in_each_word(words: Wording) -> List<Size> {
+  // Nothing inside a phone number ends a part, since it has to be one word however it's spaced.
+  is_in_number = phones.possible_insides(words.chars.map(as_dialled))
 
+  var counts = List<Size>(), is_new_word = true, is_new_part = true
+  for at, char in words.chars {
+    if words.joints[at].starts_word() { is_new_word = true }
+    if is_visible(char) and is_alphanumeric(char) {
+      if is_new_word { counts.push(1) } else if is_new_part { counts[counts.size - 1] += 1 }
       is_new_word = false
       is_new_part = false
-    } else if ends_part(marks, at) {
+    } else if not is_in_number[at] and not keeps_part_going(words.chars, at) {
       is_new_part = true
     }
   }
@@ -30,20 +33,19 @@ pub fn in_each_word(marks: [Mark]) -> List<Size> {
   counts
 }
 
-// Whether `marks[at]`, which is no letter or digit, ends a part. Nothing inside a phone number
-// does, since it has to be one word however it's spaced.
-fn ends_part(marks: [Mark], at: Size) -> Bool {
-  if marks[at].is_inside_number { return false }
-  match marks[at].char {
-    ',' | '.' => not stands_between(marks, at, unicode.is_digit)
-    '\'' | '’' => not stands_between(marks, at, unicode.is_letter)
-    else => not is_combining(marks[at].char)
+fn keeps_part_going(chars: [Char], at: Size) -> Bool {
+  match chars[at] {
+    ',' | '.' => stands_between(chars, at, unicode.is_digit)
+    '\'' | '’' => stands_between(chars, at, unicode.is_letter)
+    else => is_passed_over(chars[at])
   }
 }
 
-// Looks past the accents of the character before, as in "Ọ̀yọ́'s".
-fn stands_between(marks: [Mark], at: Size, is_wanted: pure fn(Char) -> Bool) -> Bool {
-  before = marks[..at].last_where(mark => not is_combining(mark.char)) else return false
-  after = marks.get(at + 1) else return false
-  is_wanted(before.char) and is_wanted(after.char)
+// Looks past invisible characters, and the accents of the character before, as in "Ọ̀yọ́'s".
+fn stands_between(chars: [Char], at: Size, is_wanted: pure fn(Char) -> Bool) -> Bool {
+  before = chars[..at].last_where(char => not is_passed_over(char)) else return false
+  after = chars[at + 1..].first_where(char => not is_invisible(char)) else return false
+  is_wanted(before) and is_wanted(after)
 }
+
+fn is_passed_over(char: Char) -> Bool { is_combining(char) or is_invisible(char) }

@@ -1,7 +1,7 @@
 import ./wording { Wording }
 
 // How many parts each word has.
-fn parts_of(text: Str) -> List<Size> { in_each_word(Wording.of(text).marks) }
+fn parts_of(text: Str) -> List<Size> { in_each_word(Wording.of(text)) }
 
 test "each chargeable word has its own parts" {
   expect parts_of("") == []
@@ -54,5 +54,11 @@ test "a phone number is one part however it's spaced" {
 
 test "figures that aren't a phone number have their parts" {
   expect parts_of("0803/123/4567 sizes 38-39-40-41-42") == [3, 1, 5]
-  expect parts_of("38-39-40-0803-123-4567") == [4]
+  expect parts_of("38-39-40-0803-123-4567-24") == [5]
+  expect parts_of("Open-08.00-17.00 0803-123-4567") == [3, 1]
+}
+
+test "a number that's misread with the figures before it is still one part" {
+  expect parts_of("Closes 07-01-2027 020-1-234-56-78") == [1, 1]
+  expect parts_of("Closes 07-01-2027 080-31-23-45-67 24 hours") == [1, 1, 1, 1]
 }

@@ -113,6 +113,21 @@ pub fn find(chars: [Char]) -> List<Phone> {
   phones
 }
 
+// Returns whether each of `chars` could be inside a number, after its first character. That takes
+// in the readings that lose in `find`, which sees just the date and the "020" as a number in
+// "07-01-2027 020-1-234-56-78".
+pub fn possible_insides(chars: [Char]) -> List<Bool> {
+  groups = with_mobiles_apart(chars, digit_groups(chars))
+  var insides = List.filled(chars.size, false)
+  for first in 0..groups.size {
+    for number in candidates(chars, groups, first) {
+      for at in number.phone.start + 1..number.phone.end { insides[at] = true }
+    }
+  }
+
+  insides
+}
+
 // The digits of "07-01-2027 080 3123 4567 24" can be read in two ways, and taking the first match
 // would join the date to the "080". So this works back from the end, and picks the reading that
 // saves the most words.

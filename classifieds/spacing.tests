@@ -3,6 +3,7 @@
 
 import unicode
 import ./fonts { Font }
+import ./parts
 import ./typeset { Fonts }
 import ./wording { Wording }
 
@@ -101,6 +102,7 @@ const zeros: List<Char> = List
 
 fn pick(texts: [Text], choice: u8) -> Str { texts[choice % texts.size] }
 fn words(text: Str) -> Int { Wording.of(text).word_count() }
+fn all_parts(text: Str) -> Int { parts.word_count(Wording.of(text), 1) }
 
 // Every character is 1 wide.
 fn lines(text: Str, width: Size) -> List<Text> {
@@ -113,6 +115,7 @@ test "a number counts as a single letter would" (number: Number) {
   for before in openings {
     for after in endings {
       expect words("{before}{number.typed()}{after}") == words("{before}x{after}")
+      expect all_parts("{before}{number.typed()}{after}") == all_parts("{before}x{after}")
     }
   }
 }
@@ -167,6 +170,7 @@ test "beside other figures, a number only costs more than a letter if it reads a
     wording = Wording.of("{before}{number.typed()}{after}")
     touching_numbers = wording.marks.count(mark => mark.joint is :next_number)
     expect wording.word_count() - touching_numbers <= words("{before}x{after}")
+    expect parts.word_count(wording, 1) - touching_numbers <= all_parts("{before}x{after}")
   }
 }
 

@@ -28,16 +28,15 @@ pub table Joint | gap: Gap    | looseness: Int {
 }
 
 // A character that shows on paper. Whitespace is kept only as joints.
-pub data Mark {
-  char: Char,
-  joint: Joint,
-  is_inside_number: Bool,  // whether it's in a phone number, after the first character
-}
+pub data Mark { char: Char, joint: Joint }
 
 pub type Wording {
+  pub readonly chars: List<Char>,    // the whole text, with its whitespace and invisible characters
+  pub readonly joints: List<Joint>,  // one for each of those
   pub readonly marks: List<Mark>,
   word_starts: List<Size>,  // the first mark of each chargeable word
 }
+  claim @joints.size == @chars.size
   claim every mark in @marks { is_ink(mark.char) }
   claim every start in @word_starts { start < @marks.size }
 
@@ -60,23 +59,18 @@ pub fn Wording.of(text: Str) -> Wording {
   var joints = find_joints(text, chars)
   bind_phones(chars, numbers, edit joints)
 
-  var marks = List<Mark>(), numbers_passed = 0
+  var marks = List<Mark>()
   for at, char in chars {
     invariant letters_of(marks) == letters(chars, at)
     invariant words_in(marks) == words_until(chars, numbers, at)
     invariant ends_unpaid(marks) == is_unpaid(chars, numbers, at)
     invariant every mark in marks { is_ink(mark.char) and chars[..at].has(mark.char) }
 
-    is_inside_number = numbers.get(numbers_passed) is some(number) and number.start < at
-    if is_visible(char) {
-      marks.push(Mark { char, joint: joints[at], is_inside_number })
-    }
-
-    if numbers.get(numbers_passed)?.end == at + 1 { numbers_passed += 1 }
+    if is_visible(char) { marks.push(Mark { char, joint: joints[at] }) }
   }
 
   proof first_letter_is_counted(chars, numbers, chars.size)
-  Wording { word_starts: chargeable_words(marks), marks }
+  Wording { chars, joints, word_starts: chargeable_words(marks), marks }
 }
 
 pub fn Wording.word_count(self) -> Size { @word_starts.size }

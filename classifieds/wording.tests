@@ -58,7 +58,7 @@ test "a phone number is one word however it's spaced" (
   number = "{prefix.text}{digits.map(digit => "{digit}").join("")}"
   spaced = List.filled_by(number.size, at => "{number[at..=at]}{spacings[at].text}").join("")
   expect words(spaced) == 1
-  expect parts.in_each_word(Wording.of(spaced).marks) == [1]
+  expect parts.in_each_word(Wording.of(spaced)) == [1]
   expect words("Flat 2, call {spaced} before 6pm") == 6
 }
 
