@@ -16,13 +16,15 @@ data Request { wording: Choice, online: Weeks, shift: Choice, print: Weeks }
 type Action = send(Request) | send_dates(online: Weeks, print: Weeks) | resend | stop
 data Step { wait: Choice, rates: Choice, action: Action }
 
-const long_text = "Goat for sale.\nVery fat.\nFree delivery.\nCall 0803 123 4567"
+const long_text = "Goat.for.sale.\nVery fat.\nFree delivery.\nCall 0803 123 4567"
 
 fn card_for(rates: Choice) -> RateCard {
   var chosen = card()
   if rates == 1 {
     chosen.print.columns["single"].per_line = 499.99
     chosen.online.per_word = 30
+    chosen.online.minimum_words = 0
+    chosen.online.most_parts = 2
     chosen.online.run_days = 3
   } else if rates == 2 {
     chosen.print.discounts = [Discount { from_run: 3, percent: 33 }]

@@ -62,3 +62,49 @@ test "a number that's misread with the figures before it is still one part" {
   expect parts_of("Closes 07-01-2027 020-1-234-56-78") == [1, 1]
   expect parts_of("Closes 07-01-2027 080-31-23-45-67 24 hours") == [1, 1, 1, 1]
 }
+
+// A shape has "a" for a letter, "1" for a digit, "^" for an accent and "-" for most signs. These
+// pieces make no phone number.
+table Piece  | text: Str           | shape: Str {
+  letter     | "x"                 | "a"
+  toned      | "ọ\u{300}"          | "a^"
+  digit      | "5"                 | "1"
+  keycap     | "7\u{fe0f}\u{20e3}" | "1"
+  accent     | "\u{301}"           | "^"
+  unseen     | "\u{200b}"          | ""
+  space      | " "                 | " "
+  filler     | "\u{3164}"          | " "
+  comma      | ","                 | ","
+  stop       | "."                 | "."
+  apostrophe | "'"                 | "'"
+  curly      | "’"                 | "'"
+  slash      | "/"                 | "-"
+}
+
+// A slow, plain model. Each replacement is made twice, since its matches may overlap.
+fn plain_count(shape: Str, most_parts: Int) -> Int {
+  var text: Text = shape
+  for (from, to) in [("1,1", "11"), (",a", " a"), (",1", " 1")] {
+    text = text.replace(from, to).replace(from, to)
+  }
+
+  while text.contains("a^") or text.contains("1^") {
+    text = text.replace("a^", "a").replace("1^", "1")
+  }
+
+  for (from, to) in [("1.1", "11"), ("a'a", "aa")] {
+    text = text.replace(from, to).replace(from, to)
+  }
+
+  counts =
+    text.words().map(word => word.split_in(ascii_set("^,.'-")).filter(part => part != "").size)
+  counts.sum(count => if count > most_parts { count } else { min(count, 1) })
+}
+
+test "the count agrees with the plain model" (pieces: List<Piece>) {
+  words = Wording.of(pieces.map(piece => piece.text).join(""))
+  shape = pieces.map(piece => piece.shape).join("")
+  for most_parts in 1..=4 {
+    expect word_count(words, most_parts) == plain_count(shape, most_parts)
+  }
+}

@@ -145,6 +145,9 @@ test "leaving out the space after a comma between words of letters doesn't chang
   opening = "{other}{before.map(piece => piece.text).join("")}"
   ending = "{after.map(piece => piece.text).join("")}{other}"
   for word in ["a", "Ọ̀yọ\u{301}", "冰箱", "\u{e33}"] {
-    expect words("{opening}{word},{word}{ending}") == words("{opening}{word}, {word}{ending}")
+    unspaced = Wording.of("{opening}{word},{word}{ending}")
+    spaced = Wording.of("{opening}{word}, {word}{ending}")
+    expect unspaced.word_count() == spaced.word_count()
+    expect parts.in_each_word(unspaced) == parts.in_each_word(spaced)
   }
 }

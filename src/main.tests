@@ -529,3 +529,31 @@ test "closed and kept runs keep their counts when the card gains most_parts" wit
     }
   })
 }
+
+// The release before most_parts wrote this.
+const old_order = `
+  {"day": "2027-01-06",
+  "ad": {"text": "FRIDGE", "regions": ["Lagos"], "online": {"dates": ["2027-01-15"],
+    "extras": {"bold_words": 0, "photos": 0, "featured": false}}},
+  "online": [{"date": "2027-01-15", "number": 1, "percent_off": 0, "price": 750.00, "placement": {
+    "wording": {"text": "FRIDGE", "regions": ["Lagos"],
+      "extras": {"bold_words": 0, "photos": 0, "featured": false}},
+    "layout": {"online": {"words": 1, "minimum_words": 10, "run_days": 7}},
+    "charges": {"text": {"quantity": 10, "rate": 25.00, "amount": 250.00},
+      "bold": {"quantity": 0, "rate": 10.00, "amount": 0.00},
+      "photos": {"quantity": 0, "rate": 150.00, "amount": 0.00},
+      "featured": {"quantity": 0, "rate": 1500.00, "amount": 0.00},
+      "areas": [{"area": "Lagos", "amount": 500.00}]},
+    "run_price": 750.00}}],
+  "print": [], "total": 750.00, "payments": [{"day": "2027-01-06", "amount": 750.00}],
+  "refunds": []}
+  `
+
+test "an order from before most_parts opens, and its run is kept" {
+  card = json.decode_strict<RateCard>(card_json)
+  order = json.decode_strict<Order>(old_order.replace("FRIDGE", fridge))
+  online = classifieds.OnlineBooking { dates: dates_in("01-15 01-22") }
+  renewed =
+    classifieds.change(card, order, Ad { text: fridge, regions: ["Lagos"], online }, order.day)
+  expect renewed.order.online[0] == order.online[0] and renewed.due == :to_pay(722.50)
+}

@@ -2,12 +2,12 @@
 # Runs the built program, $PROGRAM, on a small ad and a huge one. It starts in an empty folder.
 set -eu
 
-font='{"space": 1, "widths": {"abcdefghijklmnopqrstuvwxyz0123456789,": 1}}'
+font='{"space": 1, "widths": {"abcdefghijklmnopqrstuvwxyz0123456789,.": 1}}'
 extras='{"bold_word": 0, "photo": 0, "featured": 0}'
 cat > card.json <<END
 {
   "coverage": {"areas": {"Lagos": {"online": 0, "print": 0}}},
-  "online": {"run_days": 7, "per_word": 1, "extras": $extras},
+  "online": {"run_days": 7, "per_word": 1, "most_parts": 4, "extras": $extras},
   "print": {
     "issue_day": "friday",
     "columns": {"single": {"width": 20, "per_line": 10}},
@@ -39,6 +39,9 @@ expect_total "0800 1700 " "0803 123 4567 " 100000 ₦1,100,012.00
 
 # This has no spaces at all, and is 3 words and 1 line.
 expect_total "" "fridge,cooker,table," 100000 ₦1,300,000.00
+
+# This is all one word, with 3 parts to a line.
+expect_total "" "fridge.cooker.table." 100000 ₦1,300,000.00
 
 code=0
 echo '{"text": "goat", "regions": ["Lagos"]}' | "$PROGRAM" card.json 2> err || code=$?
