@@ -22,7 +22,7 @@ pub spec fn has_fault(card: RateCard, ad: Ad, words: Wording, refusal: Refusal) 
 
 spec fn price_ceiling(card: RateCard, ad: Ad, words: Wording) -> Int {
   online = if ad.online is some(booking) {
-    card.online.ceiling(booking, words.word_count(), online_fees(card, ad))
+    card.online.ceiling(booking, words, online_fees(card, ad))
   } else {
     0
   }

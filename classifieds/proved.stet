@@ -1,12 +1,13 @@
 // The rules in NOTES.md, proved of the quote that a caller gets.
 
 import unicode
-import ./classifieds { Ad, Bill, RateCard, quote }
+import ./classifieds { Ad, Bill, OnlineRates, RateCard, quote }
 import ./faults { has_fault }
+import ./part_rules { parts_until }
 import ./phone_rules {
   dialled, is_closing_mobile, is_number, number_start, reads_as_numbers, stands_apart,
 }
-import ./phones { are_numbers_in }
+import ./phones { are_numbers_in, possible_insides }
 import ./schedule { are_runs_for, falls_on, overlap }
 import ./sheet { is_short_and_final }
 import ./text_rules {
@@ -120,6 +121,37 @@ pub proof fn a_figure_with_commas_is_one_word(chars: List<Char>, comma: Size) {
   spec numbers = numbers_in(chars)
   claim words_until(chars, numbers, comma + 2) == words_until(chars, numbers, comma)
     or any index in 1..numbers.size { numbers[index].start == comma + 1 }
+}
+
+pub proof fn the_site_counts_strung_words_by_their_parts(card: RateCard, ad: Ad) {
+  claim if quote(card, ad) returns quoted and quoted.online is some(online) {
+    chars = unicode.nfc(ad.text).char_list()
+    online.words
+      == if card.online.most_parts is some(most) {
+        counts = parts_until(chars, numbers_in(chars), possible_insides(dialled(chars)), chars.size)
+        counts.sum(count => if count > most { count } else { 1 })
+      } else {
+        quoted.words
+      }
+  }
+}
+
+// `most_parts` never lowers my count, and leaves print and my bold words as they are without it.
+pub proof fn most_parts_only_adds_to_the_sites_count(card: RateCard, plain: RateCard, ad: Ad) {
+  require identical(plain, RateCard {
+    ..card,
+    online: OnlineRates { ..card.online, most_parts: none },
+  })
+
+  claim if quote(card, ad) returns quoted and quote(plain, ad) returns without {
+    quoted.words == without.words
+      and quoted.print == without.print
+      and if quoted.online is some(online) {
+        without.online is some(other)
+          and online.words >= other.words
+          and online.bill.charges.bold == other.bill.charges.bold
+      }
+  }
 }
 
 spec fn charges_each_area_once(bill: Bill, card: RateCard, ad: Ad) -> Bool {

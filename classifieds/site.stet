@@ -30,11 +30,12 @@ pub Booking is Json
 pub Quote is Json
 
 // What a booking would cost, in kobo, with no discount and a run for every date that it lists.
-internal spec fn Rates.ceiling(self, booking: Booking, words: Int, fees: Int) -> Int {
-  claim if words >= 0 and fees >= 0 { result >= 0 }
+internal spec fn Rates.ceiling(self, booking: Booking, words: Wording, fees: Int) -> Int {
+  claim if fees >= 0 { result >= 0 }
 
-  run_price =
-    max(words, @minimum_words) * @per_word.units + @extras.price(booking.extras, words) + fees
+  run_price = max(parts.word_count(words, @most_parts), @minimum_words) * @per_word.units
+    + @extras.price(booking.extras, words.word_count())
+    + fees
   run_price * booking.dates.size
 }
 
@@ -49,7 +50,7 @@ internal spec fn Rates.finds_fault(self, booking: Booking, refusal: Refusal) -> 
 }
 
 pub fn quote(rates: Rates, booking: Booking, words: Wording, areas: List<AreaFee>) -> Quote {
-  spec ceiling = rates.ceiling(booking, words.word_count(), areas.sum(fee => fee.amount.units))
+  spec ceiling = rates.ceiling(booking, words, areas.sum(fee => fee.amount.units))
   claim if succeeds { result.bill.total.units <= ceiling }
   claim if succeeds {
     result.bill.charges.areas == areas and result.bill.never_gets_dearer()

@@ -77,7 +77,7 @@ pub spec fn follows_comma(chars: [Char], at: Int) -> Bool {
       and unicode.is_digit(before))
 }
 
-spec fn takes_space(char: Char) -> Bool { is_ink(char) or is_whitespace(char) }
+pub spec fn takes_space(char: Char) -> Bool { is_ink(char) or is_whitespace(char) }
 
 pub spec fn is_inside(numbers: [Phone], at: Int) -> Bool {
   any number in numbers { number.start < at < number.end }

@@ -33,10 +33,13 @@ pub data Mark { char: Char, joint: Joint }
 pub type Wording {
   pub readonly chars: List<Char>,    // the whole text, with its whitespace and invisible characters
   pub readonly joints: List<Joint>,  // one for each of those
+  pub readonly numbers: List<Phone>,
   pub readonly marks: List<Mark>,
   word_starts: List<Size>,  // the first mark of each chargeable word
 }
   claim @joints.size == @chars.size
+  claim every at, joint in @joints { joint.starts_word() == starts_word(@chars, @numbers, at) }
+  claim @word_starts.size == words_until(@chars, @numbers, @chars.size)
   claim every mark in @marks { is_ink(mark.char) }
   claim every start in @word_starts { start < @marks.size }
 
@@ -46,6 +49,7 @@ pub spec fn letters_of(marks: [Mark]) -> [Letter] {
 
 pub fn Wording.of(text: Str) -> Wording {
   spec typed = text.char_list()
+  claim result.chars == typed and result.numbers == numbers_in(typed)
   claim result.marks.map(mark => mark.char) == ink(typed)
   claim letters_of(result.marks) == letters(typed, typed.size)
   claim if result.word_count() == 0 {
@@ -70,7 +74,7 @@ pub fn Wording.of(text: Str) -> Wording {
   }
 
   proof first_letter_is_counted(chars, numbers, chars.size)
-  Wording { chars, joints, word_starts: chargeable_words(marks), marks }
+  Wording { chars, joints, numbers, word_starts: chargeable_words(marks), marks }
 }
 
 pub fn Wording.word_count(self) -> Size { @word_starts.size }
