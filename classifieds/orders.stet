@@ -142,6 +142,8 @@ internal fn wanted_online(ad: Ad, quoted: Quote) -> Wanted? {
     wanted.dates == online.bill.runs.map(run => run.date)
       and wanted.placement.charges == online.bill.charges
       and wanted.placement.layout.days() == online.run_days
+      and wanted.placement.layout is :online(layout)
+      and layout.words == online.words
   }
 
   booking = try ad.online

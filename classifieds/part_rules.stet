@@ -3,7 +3,7 @@
 
 import unicode
 import ./phones { Phone }
-import ./text_rules { is_chargeable, takes_space, words_until }
+import ./text_rules { is_chargeable, is_unpaid, starts_word, takes_space, words_until }
 
 // Anything ends a part but a letter, a digit, an accent, an invisible character, a sign that joins
 // its neighbors, and whatever is inside a phone number.
@@ -47,4 +47,19 @@ pub spec fn parts_until(chars: [Char], numbers: [Phone], in_number: [Bool], end:
   if not is_chargeable(chars[at]) or is_in_part(chars, in_number, at) { return before }
   last = before.last() else return before
   before[..before.size - 1] + [last + 1]
+}
+
+// Nothing inside a phone number begins a part.
+pub proof fn one_part(chars: [Char], numbers: [Phone], in_number: [Bool], first: Int, end: Int) {
+  require 0 <= first < end <= chars.size, is_chargeable(chars[first])
+  require every at in first + 1..end {
+    in_number.get(at) == true and not starts_word(chars, numbers, at)
+  }
+
+  decreases end - first
+  claim parts_until(chars, numbers, in_number, end)
+    == parts_until(chars, numbers, in_number, first + 1)
+  claim is_in_part(chars, in_number, end) and not is_unpaid(chars, numbers, end)
+
+  if end > first + 1 { one_part(chars, numbers, in_number, first, end - 1) }
 }

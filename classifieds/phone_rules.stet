@@ -132,3 +132,9 @@ spec fn is_national_mobile(digits: [u8]) -> Bool {
 spec fn without_zero(digits: [u8]) -> [u8] {
   if digits.starts_with("0") { digits[1..] } else { digits }
 }
+
+// Whether `chars[first..end]` is a number that no other figures can cause to be misread.
+pub spec fn is_kept_whole(chars: [Char], first: Int, end: Int) -> Bool {
+  (is_number(chars, first, end) and stands_apart(chars, first, end))
+    or (is_closing_mobile(chars, first, end) and not reads_as_numbers(chars, end))
+}

@@ -5,8 +5,8 @@ part proofs/phones
 import unicode
 import ./characters { is_blank, is_visible }
 import ./phone_rules {
-  digits_in, holds_number, is_closing_mobile, is_dialable, is_mobile, is_number, may_begin_number,
-  neighbor_before, number_start, reads_as_numbers, separates, stands_apart,
+  digits_in, holds_number, is_closing_mobile, is_dialable, is_kept_whole, is_mobile, is_number,
+  may_begin_number, neighbor_before, number_start, reads_as_numbers, separates, stands_apart,
 }
 
 // No phone number is longer, by the international standard E.164, but "00" may be dialled first.
@@ -117,12 +117,61 @@ pub fn find(chars: [Char]) -> List<Phone> {
 // in the readings that lose in `find`, which sees just the date and the "020" as a number in
 // "07-01-2027 020-1-234-56-78".
 pub fn possible_insides(chars: [Char]) -> List<Bool> {
-  groups = with_mobiles_apart(chars, digit_groups(chars))
+  claim result.size == chars.size
+  claim every at in 0..chars.size {
+    if result[at] {
+      any start in 0..at {
+        any end in at + 1..=chars.size { holds_number(chars, start, end) }
+      }
+    }
+  }
+
+  claim every first in 0..chars.size {
+    every end in first..=chars.size {
+      if is_kept_whole(chars, first, end) {
+        every at in first + 1..end { result[at] }
+      }
+    }
+  }
+
+  typed = digit_groups(chars)
+  groups = with_mobiles_apart(chars, typed)
+  insides = candidates_insides(chars, groups)
+
+  prove every first in 0..groups.size {
+    every last in first..groups.size {
+      if spans_number(chars, groups, first, last) {
+        holds_number(chars, number_start(chars, groups[first].start), groups[last].end)
+      }
+    }
+  }
+
+  prove every first in 0..chars.size {
+    every end in first..=chars.size {
+      if is_kept_whole(chars, first, end) {
+        every at in first + 1..end { insides[at] }
+      }
+    }
+  } by {
+    lone_number_may_begin(chars, first, end)
+    closing_number_is_whole_groups(chars, typed, first, end)
+  }
+
+  insides
+}
+
+fn candidates_insides(chars: [Char], groups: [Group]) -> List<Bool> {
+  proved require are_groups(chars, groups, chars.size)
+  claim result.size == chars.size
+  claim every at in 0..chars.size { result[at] == is_spanned(chars, groups, groups.size, at) }
+
   var insides = List.filled(chars.size, false)
   for first in 0..groups.size {
-    for number in candidates(chars, groups, first) {
-      for at in number.phone.start + 1..number.phone.end { insides[at] = true }
-    }
+    invariant every at in 0..chars.size { insides[at] == is_spanned(chars, groups, first, at) }
+
+    numbers = candidates(chars, groups, first)
+    longest = numbers.max_by(number => number.phone.end) else continue
+    insides[longest.phone.start + 1..longest.phone.end].fill(true)
   }
 
   insides

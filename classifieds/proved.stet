@@ -5,7 +5,8 @@ import ./classifieds { Ad, Bill, OnlineRates, RateCard, quote }
 import ./faults { has_fault }
 import ./part_rules { parts_until }
 import ./phone_rules {
-  dialled, is_closing_mobile, is_number, number_start, reads_as_numbers, stands_apart,
+  dialled, is_closing_mobile, is_kept_whole, is_number, number_start, reads_as_numbers,
+  stands_apart,
 }
 import ./phones { are_numbers_in, possible_insides }
 import ./schedule { are_runs_for, falls_on, overlap }
@@ -134,6 +135,18 @@ pub proof fn the_site_counts_strung_words_by_their_parts(card: RateCard, ad: Ad)
         quoted.words
       }
   }
+}
+
+// However I space my number, all of it adds no more words or parts than its first digit does.
+pub proof fn a_phone_number_is_one_part(chars: List<Char>, first: Size, end: Size) {
+  require is_kept_whole(dialled(chars), first, end)
+
+  spec numbers = numbers_in(chars)
+  spec in_number = possible_insides(dialled(chars))
+  claim parts_until(chars, numbers, in_number, end)
+    == parts_until(chars, numbers, in_number, first + 1)
+
+  part_rules.one_part(chars, numbers, in_number, first, end)
 }
 
 // `most_parts` never lowers my count, and leaves print and my bold words as they are without it.

@@ -92,6 +92,16 @@ spec fn spans_number(chars: [Char], groups: [Group], first: Int, last: Int) -> B
     and every inner in first + 1..=last { groups[inner].is_joined }
 }
 
+// Whether `chars[at]` is inside a number that could begin at one of the groups before `next`.
+spec fn is_spanned(chars: [Char], groups: [Group], next: Int, at: Int) -> Bool {
+  any first in 0..next {
+    any last in first..groups.size {
+      spans_number(chars, groups, first, last)
+        and number_start(chars, groups[first].start) < at < groups[last].end
+    }
+  }
+}
+
 spec fn spans_mobile(chars: [Char], groups: [Group], first: Int, last: Int) -> Bool {
   spans_number(chars, groups, first, last)
     and groups[first].start <= groups[last].end <= chars.size
