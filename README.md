@@ -85,6 +85,7 @@ A rate card and an ad can be built in code or read from JSON, as [demo/card.json
 | `run_days`, `issue_day` | How long an online run lasts, and the day that the sheet comes out |
 | `notice_days` | For the site and for the sheet, how many days before its date a run can last be booked, changed or stopped (0 by default) |
 | `per_word`, `minimum_words` | The site's rate, and the fewest words billed (0 by default) |
+| `most_parts` | Optional, and 1 or more. On the site, a word with more parts than this is [charged for each](#words-that-are-strung-together) |
 | `columns` | Each one's `width`, `per_line` rate and `minimum_lines` (1 by default) |
 | `fonts` | Regular and bold widths, in the columns' unit. Each key lists characters of one width |
 | `short_line_percent` | A final line is short if it fills no more of its column than this (25 by default) |
@@ -102,11 +103,32 @@ A rate card and an ad can be built in code or read from JSON, as [demo/card.json
 
 ## Words and phone numbers
 
-Whitespace parts words, and so does a comma before a letter, a digit or `₦`, unless it's between two digits. So `fridge,freezer,cooker` is three words and `₦1,500,000` is one. Words that are joined by other signs count as one, as in `A/C`, `3-bedroom`, `Selling.my.fridge` and web addresses.
+Whitespace parts words, and so does a comma before a letter, a digit or `₦`, unless it's between two digits. So `fridge,freezer,cooker` is three words and `₦1,500,000` is one. Words that are joined by other signs count as one, as in `A/C` and `3-bedroom`, unless the site charges for their parts (see below).
 
 A phone number is one word however it's spaced. A Nigerian mobile number that ends a run of figures, as in `Open 08.00 - 17.00 0803 123 4567`, is taken whole, unless the whole run reads as phone numbers.
 
 Other figures that stand together can still be misread, and a comma and a space between them prevent it. `Auction 09-01-2027 9am` counts as two words, and `0802 070 1234 2015` is read as `0802` and the mobile number `070 1234 2015`. `Auction 09-01-2027, 9am` and `0802 070 1234, 2015` are read as they're meant.
+
+## Words that are strung together
+
+If the site's rates give `most_parts`, a word with more parts than that counts on the site as one word for each part. The site bills that count, or its minimum if that's more, and shows it in quotes, statements and orders. In a quote's JSON it's the `words` under `online`, while the `words` at the top counts each word once. Print is unchanged, and a strung word is still one bold word.
+
+A part is an unbroken stretch of letters and digits, with their accents and tone marks. Invisible characters don't end a part. Nor does a comma or a full stop between two digits, or an apostrophe (`'` or `’`) between two letters. Anything else does, unless it's inside figures that could be read as a phone number, since a number is one word however it's spaced.
+
+A long web or email address is charged by its parts too. By the demo card, whose `most_parts` is 4:
+
+| Text | Parts | Words on the site |
+|-|-|-|
+| `3-bedroom` | 2 | 1 |
+| `Ade's.car.₦1,500,000.50.only` | 4 | 1 |
+| `Selling.my.fridge.and.freezer` | 5 | 5 |
+| `www.shop.com.ng` | 4 | 1 |
+| `www.shop.com.ng/flats` | 5 | 5 |
+| `ade.bello@shop.com.ng` | 5 | 5 |
+| `+234 (0) 803 123 4567` | 1 | 1 |
+| `Fat.goat.call.Ade.0803-123-4567` | 5 | 5 |
+
+An order's closed and kept runs keep their counts and charges when `most_parts` changes.
 
 ## What's proved
 
@@ -117,6 +139,11 @@ These hold for every rate card and ad, whenever the library returns a quote or a
 - A phone number is one word however it's spaced, or shares the word that it touches. The proof covers a number that stands apart from other figures: it stops where only spaces, dashes, dots or brackets lie between the number and another digit, and where a number begins with the zeros of a time such as 18:00.
 - A mobile number that ends a run of figures is never split between words, unless the whole run can be read as phone numbers.
 - Whatever is taken for a number has the digits of one ([classifieds/phone_rules.stet](classifieds/phone_rules.stet)), and no word holds two that were found. A date or a time can have such digits too, and is then counted short.
+
+**Parts** ([classifieds/part_rules.stet](classifieds/part_rules.stet))
+- The site counts a word with more than `most_parts` parts once for each part, and any other word once. Parts end just as is said above. Without `most_parts`, the site's count is the plain one.
+- `most_parts` never lowers the count. An ad that's quoted with it and without it has the same print preview, the same print price and the same charge for bold words.
+- A phone number that stands apart, or a closing mobile number that's never split (both as above), lies within one part however it's spaced. Only figures that have the digits of a number are spared in this way. That other numbers beside figures cost no extra parts is only tested.
 
 **Print**
 - The lines billed are those in the preview, or the booked column's minimum if that's more, at that column's rate. No line is blank.
@@ -142,7 +169,7 @@ These hold for every rate card and ad, whenever the library returns a quote or a
 - What's to pay or refund is the new total less the old, and it's all that's added to the payments or refunds. A first booking costs what its quote does.
 - A run that's closed by the given card is never added, altered or refunded. A stop leaves no open run.
 - Sending the last ad again, if it's accepted, changes no run and costs nothing, on any day and by any card.
-- After any other ad, each of its dates has a run, and every open run is on one of its dates. One whose wording is as before keeps its charges, preview and length, and its discount unless its number changes. Any other has the charges, preview and length of the ad's quote, and the discount that its number has reached. Telling whether the wording is as before is only tested.
+- After any other ad, each of its dates has a run, and every open run is on one of its dates. One whose wording is as before keeps its charges, word count, preview and length, and its discount unless its number changes. Any other has the charges, word count, preview and length of the ad's quote, and the discount that its number has reached. Telling whether the wording is as before is only tested.
 - A day before the order's last one is never accepted, and a stop is refused for nothing else. An ad that can be quoted is only refused for that, for a closed date that isn't a run, for an overlap that it really has, or as too large. When it's too large is only tested.
 
 ## What's only tested
