@@ -136,14 +136,20 @@ These hold for every rate card and ad, whenever the library returns a quote or a
 
 **Words**
 - The count is of the words that have a letter or a digit. Whitespace parts words, except inside what's taken for a phone number. A comma parts them just as is said above, whatever invisible characters are beside it. So a letter after a comma begins a word that's counted, with or without a space.
-- A phone number is one word however it's spaced, or shares the word that it touches. The proof covers a number that stands apart from other figures: it stops where only spaces, dashes, dots or brackets lie between the number and another digit, and where a number begins with the zeros of a time such as 18:00.
-- A mobile number that ends a run of figures is never split between words, unless the whole run can be read as phone numbers.
-- Whatever is taken for a number has the digits of one ([classifieds/phone_rules.stet](classifieds/phone_rules.stet)), and no word holds two that were found. A date or a time can have such digits too, and is then counted short.
 
 **Parts** ([classifieds/part_rules.stet](classifieds/part_rules.stet))
-- The site counts a word with more than `most_parts` parts once for each part, and any other word once. Parts end just as is said above. Without `most_parts`, the site's count is the plain one.
+- The site counts a word with more than `most_parts` parts once for each part, and any other word once. Without `most_parts`, it counts every word once.
+- Parts end just as is said above. That none ends inside a phone number is only proved for the two cases below.
 - `most_parts` never lowers the count. An ad that's quoted with it and without it has the same print preview, the same print price and the same charge for bold words.
-- A phone number that stands apart, or a closing mobile number that's never split (both as above), lies within one part however it's spaced. Only figures that have the digits of a number are spared in this way. That other numbers beside figures cost no extra parts is only tested.
+
+**Phone numbers** ([classifieds/phone_rules.stet](classifieds/phone_rules.stet))
+
+Spacing means whitespace, dashes, dots and round brackets. A run of figures is digits with only spacing between them.
+- A phone number is one word and one part however it's spaced, though it may share them with text that it touches. This is proved for a number that's a whole run of figures, unless it begins with the zeros of a time such as 18:00.
+- A Nigerian mobile number that ends a longer run is never split between words or parts, unless the whole run can be read as phone numbers.
+- Whatever is taken for a number has the digits of one, and no word holds two that were found.
+
+Nothing proves that any other run of figures is read as it's meant, and some aren't. A number can be split between words, parts or lines. A date or a time can be taken for a number, which joins two words into one that has the parts of both. So a misreading can raise the price as well as lower it. [REVIEWS.md](REVIEWS.md) has cases.
 
 **Print**
 - The lines billed are those in the preview, or the booked column's minimum if that's more, at that column's rate. No line is blank.
@@ -169,8 +175,12 @@ These hold for every rate card and ad, whenever the library returns a quote or a
 - What's to pay or refund is the new total less the old, and it's all that's added to the payments or refunds. A first booking costs what its quote does.
 - A run that's closed by the given card is never added, altered or refunded. A stop leaves no open run.
 - Sending the last ad again, if it's accepted, changes no run and costs nothing, on any day and by any card.
-- After any other ad, each of its dates has a run, and every open run is on one of its dates. One whose wording is as before keeps its charges, word count, preview and length, and its discount unless its number changes. Any other has the charges, word count, preview and length of the ad's quote, and the discount that its number has reached. Telling whether the wording is as before is only tested.
-- A day before the order's last one is never accepted, and a stop is refused for nothing else. An ad that can be quoted is only refused for that, for a closed date that isn't a run, for an overlap that it really has, or as too large. When it's too large is only tested.
+- After any other ad, each of its dates has a run, and every open run is on one of its dates.
+- An open run that's as before keeps its charges, word count, preview and length, and its discount unless its number changes. Any other open run has the charges, word count, preview and length of the ad's quote, and the discount that its number has reached. "As before" means the same date, text, regions, extras and column. Recording and comparing the last four is only tested.
+- A change or a stop that's dated before the order's last booking, change or stop is always refused. A stop is refused for nothing else.
+- If the given card would quote an ad, booking it or changing to it is only refused for being backdated, for a closed date that isn't a run, for an overlap that it really has, or as too large. When it's too large is only tested. That quote covers all of the ad's dates, so a new card can refuse an ad for runs that are already booked.
+
+These show that an order adds up, and not that it's genuine or the latest. An old copy, or one that was edited and still adds up, is accepted and can be refunded.
 
 ## What's only tested
 
@@ -180,6 +190,7 @@ These hold for every rate card and ad, whenever the library returns a quote or a
 - Where lines break: that each takes all the words that fit, and that a word or a number is only broken if it's wider than the column. The proofs would allow a break anywhere.
 - Which words are set in bold, and which accents can't be parted from their letter. A refusal for a character's width depends on both.
 - A statement's list of runs, how it groups them, and its flags and savings. These and the rules above are tried against a plain model, and the savings against really cutting the line.
+- That a saved order reads back as it was.
 - That every call ends, and none panics.
 - The wording of refusals, and the command's text and JSON.
 
