@@ -48,3 +48,50 @@ All of this went through the built command, and found nothing more.
 - Cards and ads with odd or huge numbers, repeated keys, bad dates, and the years 0 and 9999.
 - Orders that were cut short, doubled, empty, reached through a link or piped from one run to the next, and output to a full disk.
 - 18 awkward texts of 200,000 repeats (each took 0.2 s at most), an order of 20,000 runs, and one of 431 MB (2 s to book and change).
+
+## 2027-01-08, again, at 351c1b0
+
+This review looked mostly at print and at statements. It found two bugs, of which the second is cosmetic. Everything is by demo/card.json and in Lagos, unless it says otherwise, and dates are in 2027.
+
+### Bug 3: a price after a phone number is printed in two pieces, and costs an extra line
+
+Each ad is in print only, in the single column, on 01-08, with no extras. Its text is three typed lines: `TO LET: 2-bedroom flat in Ikeja`, `Borehole and prepaid meter`, and the one that's shown. ⏎ marks the end of a printed line.
+
+| Third line | Right | The program |
+|-|-|-|
+| `Call +971 50 123 4567. 2,500,000/annum` | `Call +971 50 123 4567.` ⏎ `2,500,000/annum`, ₦2,800.00 | `Call` ⏎ `+971 50 123 4567. 2` ⏎ `,500,000/annum`, **₦3,250.00** |
+| `Call 0700 732 6850. 2,500,000/annum` | `Call 0700 732 6850.` ⏎ `2,500,000/annum`, ₦2,800.00 | `Call` ⏎ `0700 732 6850. 2` ⏎ `,500,000/annum`, **₦3,250.00** |
+| `Viewing:09-01-2027 9:00am-5:00pm` | `Viewing:09-01-2027` ⏎ `9:00am-5:00pm`, ₦2,800.00 | `Viewing:09-01-2027 9` ⏎ `:00am-5:00pm`, ₦2,800.00 |
+| `Call 0803 732 6850. 2,500,000/annum`, to compare | `Call 0803 732 6850.` ⏎ `2,500,000/annum`, ₦2,800.00 | The same |
+
+NOTES.md says that a word is broken only if it's wider than the column, and `2,500,000/annum` fills little more than half of it. Readers would take the rent for 500,000. README.md does warn that figures can be misread as a number, and these readings follow NOTES.md, but no owner would want a price printed this way. No line is flagged. It happens without `most_parts` too, and did before the last ticket. Numbers that begin 0800, +27 and +86 do the same.
+
+### Bug 4: a statement shows the same charges twice
+
+Book `Goat for sale. Call 0803 123 4567` on 01-06, online for 01-15 and 01-22, with the site's `notice_days` at 5. On 01-12, change `Goat` to `Ram`. That day, send the same ad again by the demo card.
+
+The statement should have one block, headed `Runs 1, 2:`, since NOTES.md shows open runs together "if they have the same charges, word count, preview, minimum and length". It has two, `Run 1:` and `Run 2:`, that are otherwise identical. Renewing a Greater Lagos ad, by a card that only lists its areas in another order, gives two blocks as well. The money is right.
+
+### For the owner to decide
+
+These follow the written rules, but could hurt someone.
+
+- **The site can be had for nothing.** With no `notice_days`, which is the default and the demo's, a run can be stopped for a full refund on the day that it's showing. A featured ad was booked and stopped on each of seven days running, and cost ₦0.00.
+- **A correction that's too late isn't refused.** Book the sheet of 01-08, and on 01-07 correct the phone number. It exits with 0 and `NOTHING TO PAY`. Only the word `closed` hints that the old number will be printed.
+- **An edit that changes nothing loses the old rate.** Book the goat ad in Greater Lagos for the sheets of 01-15 and 01-22, and raise the line to ₦500. Adding a space at the text's end, or the region Lagos, which it already reaches, gives `TO PAY ₦285.00`.
+- **A mistyped year locks an order.** The same ad, sent `--on 2072-01-07`, is accepted. The order that it returns can't be changed or stopped until 2072, so only an older copy can undo that.
+- **A new `issue_day` blocks online renewals too.** If the ad still lists a closed sheet of Friday 01-08, it's refused with "there's no sheet on 2027-01-08: it comes out every Saturday".
+- **Typed stars look like bold type.** `**SALE** now` with no bold has the same text preview as `SALE now` with one bold word.
+- **A stray tone mark costs a line.** U+0301, alone on a typed line, is billed ₦450.00.
+- **A plus sign makes a list of figures one word.** `Sizes 36 + 38 40 42 44 46 48 50` counts as 3, and not 9.
+
+### What else was tried
+
+None of this found anything more.
+
+- 3,000 ads against a separate model of bold type, widths, wrapping, flags, savings, overlapping regions and tied discounts. Each text preview and total was compared with the JSON.
+- The same ads booked without `most_parts` by the build from before the last ticket (891086e). The orders were byte for byte the same. They opened with their keys reordered, and kept their runs when the ad's accents were retyped and its regions repeated.
+- Orders whose text was every Unicode character, or another order, saved and read back.
+- Orders booked, renewed and stopped by cards with widths, minimums and days up to 2⁶³ − 1.
+- A caller of the library that made 20,000 quotes and renewed an order weekly for ten years, saving it and trying a stop each week (0.5 s).
+- Texts of 400,000 unsorted accents, flags or joined emoji, and a year's order across 9,000 areas in 40 overlapping regions (0.4 s at most).
