@@ -557,3 +557,45 @@ test "an order from before most_parts opens, and its run is kept" {
     classifieds.change(card, order, Ad { text: fridge, regions: ["Lagos"], online }, order.day)
   expect renewed.order.online[0] == order.online[0] and renewed.due == :to_pay(722.50)
 }
+
+test "a price or a time is printed whole after a phone number or a date" {
+  (first, second, words) = each(
+    ("Call +971 50 123 4567.", "2,500,000/annum", 13),
+    ("Call 0700 732 6850.", "2,500,000/annum", 13),
+    ("Viewing:09-01-2027", "9:00am-5:00pm", 12),
+  )
+  opening = "TO LET: 2-bedroom flat in Ikeja\nBorehole and prepaid meter"
+  quote = quote_text("{opening}\n{first} {second}")
+  print = quote.print else panic("it's booked")
+  expect print.preview.map(line => line.text).join("\n") == "{opening}\n{first}\n{second}"
+  expect quote.words == words and print.bill.total == 2800
+}
+
+test "a mobile number before a price ends its run, and is taken whole" {
+  expect words_and_lines("Open 08.00 - 17.00 0803 123 4567 2,500,000")
+    == (5, ["Open 08.00 - 17.00", "0803 123 4567 2,500,000"])
+}
+
+test "a price is a word of its own, but a number's last digits don't begin one" {
+  (text, words) = each(
+    ("Auction 09-01-2027 2,500,000", 3),
+    ("Call 0803 1234 567,100% genuine", 3),
+    ("Call 0201 2345 678,080 3123 4567", 3),
+    ("Auction 09-01-2027 9am", 2),
+  )
+  quote = quote_text(text)
+  expect quote.words == words and quote.online?.words == words
+}
+
+const ten_words = "Auction of clean used office chairs and tables in Ikeja"
+
+test "a time isn't strung together with the date or the number before it" {
+  last_words = each(
+    "Date:09-01-2027 9:00am-5:00pm",
+    "Date:16-01-2027 9:00am-5:00pm",
+    "Date:09-01-2027\n9:00am-5:00pm",
+    "Tel:+971501234567 9:00am-5:00pm",
+  )
+  online = quote_text("{ten_words} {last_words}").online else panic("it's booked")
+  expect online.words == 12 and online.bill.total == 800
+}
