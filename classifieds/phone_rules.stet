@@ -2,7 +2,7 @@
 
 import unicode
 import ./characters { as_dialled }
-import ./text_rules { is_whitespace }
+import ./text_rules { is_whitespace, takes_space }
 
 // The text with its fancy digits and signs made plain, which is how the rules below take it.
 pub spec fn dialled(typed: [Char]) -> [Char] { typed.map(as_dialled) }
@@ -79,6 +79,69 @@ pub spec fn may_begin_number(chars: [Char], first: Int) -> Bool {
       and chars[first] == '0'
       and chars[first + 1] == '0'
       and not (chars.get(first + 2) is some(next) and next.is_digit()))
+}
+
+// Whether `chars[first..end]` could be read as a phone number, whichever reading wins.
+pub spec fn could_be_number(chars: [Char], first: Int, end: Int) -> Bool {
+  is_number_of_groups(chars, first, end)
+    and every at in first + 1..end { not ends_run_before(chars, at) }
+}
+
+pub spec fn is_number_of_groups(chars: [Char], first: Int, end: Int) -> Bool {
+  is_number(chars, first, end)
+    and may_begin_number(chars, first)
+    and not (chars.get(end) is some(next) and next.is_digit())
+}
+
+// A run of figures ends before a price or a time, unless its first group completes a mobile number,
+// or a number could begin straight after its comma or colon.
+pub spec fn ends_run_before(chars: [Char], at: Int) -> Bool {
+  decreases chars.size - at
+
+  if not begins_price_or_time(chars, at) { return false }
+  sign = end_of_digits(chars, at)
+  not follows_mobile(chars, sign) and not any first in sign + 1..chars.size {
+    any end in first..=chars.size {
+      is_unseen(chars, sign + 1, first)
+        and is_number_of_groups(chars, first, end)
+        and every inner in first + 1..end { not ends_run_before(chars, inner) }
+    }
+  }
+}
+
+// A price begins with one to three digits, a comma and just three digits, and a time with one or
+// two digits, a colon and just two. Invisible characters make no difference.
+pub spec fn begins_price_or_time(chars: [Char], at: Int) -> Bool {
+  if not (chars.get(at) is some(char) and char.is_digit()) { return false }
+  if chars[..at].last_where(takes_space) is some(before) and before.is_digit() { return false }
+  sign = end_of_digits(chars, at)
+  if sign == chars.size { return false }
+  leading = chars[at..sign].count(other => other.is_digit())
+  trailing = chars[sign + 1..end_of_digits(chars, sign + 1)].count(other => other.is_digit())
+  (chars[sign] == ',' and leading <= 3 and trailing == 3)
+    or (chars[sign] == ':' and leading <= 2 and trailing == 2)
+}
+
+// Where the digits that a reader sees from `start` on come to an end.
+pub spec fn end_of_digits(chars: [Char], start: Int) -> Int {
+  require 0 <= start <= chars.size
+
+  size = chars[start..].find_where(char => takes_space(char) and not char.is_digit())
+  start + (size else chars.size - start)
+}
+
+pub spec fn follows_mobile(chars: [Char], sign: Int) -> Bool {
+  any first in 0..sign {
+    any end in first..=sign {
+      is_number_of_groups(chars, first, end)
+        and is_mobile(digits_in(chars[first..end]))
+        and is_unseen(chars, end, sign)
+    }
+  }
+}
+
+pub spec fn is_unseen(chars: [Char], start: Int, end: Int) -> Bool {
+  0 <= start <= end <= chars.size and every at in start..end { not takes_space(chars[at]) }
 }
 
 pub spec fn separates(char: Char) -> Bool {

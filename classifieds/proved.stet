@@ -5,8 +5,8 @@ import ./classifieds { Ad, Bill, OnlineRates, RateCard, quote }
 import ./faults { has_fault }
 import ./part_rules { parts_until }
 import ./phone_rules {
-  dialled, is_closing_mobile, is_kept_whole, is_number, number_start, reads_as_numbers,
-  stands_apart,
+  dialled, ends_run_before, is_closing_mobile, is_kept_whole, is_number, number_start,
+  reads_as_numbers, stands_apart,
 }
 import ./phones { are_numbers_in, possible_insides }
 import ./schedule { are_runs_for, falls_on, overlap }
@@ -87,6 +87,15 @@ pub proof fn a_closing_mobile_is_never_split(chars: List<Char>, first: Size, end
   spec numbers = numbers_in(chars)
   claim any number in numbers { number.start <= first and number.end == end }
   claim every at in first + 1..end { not starts_word(chars, numbers, at) }
+}
+
+// No phone number takes in the start of my price or time, or strings it to the word before.
+pub proof fn a_price_or_time_is_never_torn(chars: List<Char>, at: Size) {
+  require ends_run_before(dialled(chars), at)
+
+  spec numbers = numbers_in(chars)
+  claim every number in numbers { number.end <= at or at < number.start }
+  claim if follows_whitespace(chars, at) { starts_word(chars, numbers, at) }
 }
 
 pub proof fn two_numbers_are_two_words(chars: List<Char>) {

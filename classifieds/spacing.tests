@@ -174,6 +174,39 @@ test "beside other figures, a number only costs more than a letter if it reads a
   }
 }
 
+// Each digit after the comma or colon is drawn, so some begin with 0. None is long enough to begin
+// a phone number.
+data Amount { is_time: Bool, leading: Int where 0 <= it <= 999, trailing: [Digit; 3] }
+
+fn Amount.text(self) -> Text {
+  [a, b, c] = @trailing
+  if @is_time { "{@leading % 100}:{a}{b}am-5pm" } else { "{@leading},{a}{b}{c}/annum" }
+}
+
+test "a price or a time is counted and printed as a word in its place would be" (
+  number: Number,
+  figure: u8,
+  amount: Amount,
+) {
+  text = amount.text()
+  stand_in = Text.from_chars(text.char_list().map(char => if char.is_digit() { 'x' } else { char }))
+    .replace(",", "x")
+  for before in [number.typed(), "09-01-2027", "{pick(figures, figure)} {number.typed()}"] {
+    // This is the rule's own exception, which phones.tests tries.
+    if makes_a_mobile("x {before}", text) { continue }
+
+    for gap in [" ", "\n", " - ", ". ", " (", "-"] {
+      typed = "Tel:{before}{gap}{text}"
+      plain = "Tel:{before}{gap}{stand_in}"
+      expect words(typed) == words(plain) and all_parts(typed) == all_parts(plain)
+      for width in [16, 24, 32] {
+        expect lines(typed, width).map(line => line.size)
+          == lines(plain, width).map(line => line.size)
+      }
+    }
+  }
+}
+
 // README.md gives this limit.
 test "figures that can be read as a different number are read that way" {
   expect words("Plot 234 0803 123 4567") == 2
