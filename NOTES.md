@@ -1,13 +1,14 @@
 # Notes
 
-## Open question
-- Should a phone number's groups of digits be parts? By the ticket's words they are, so `+234 (0) 803 123 4567` would count as five words by the demo card. But SPEC.md and rule 4 say that a number is one word however it's spaced, and the ticket doesn't name that rule. For now, nothing inside a phone number ends a part. So `Call.Ade.0803.123.4567` has three parts, as `Call.Ade.08031234567` has.
+## Open questions
+- Should a landline or a foreign number keep a last group that looks like the start of a price? SPEC.md says that a number is one word however it's spaced, but the rule for prices spares only mobiles. For now the price wins, so `0201 2345 678,100%` is three words.
+- Should the two exceptions to that rule apply to figures that only have a number's digits? For now they do, whichever reading wins. So a price is still torn in `09-01-2027 250,000`, which reads as the mobile `0901 202 7250`, and a time in `09-01-2027 9:05 0803 123 4567`, where `05 0803 123` could be an old landline.
 
 ## Rules that always hold
 1. I pay for exactly the printed lines in my preview, or for the column's minimum if I have fewer.
 2. None of my text is dropped, added to or reordered in print, and nor are its spaces and line breaks, but for the tidying below.
 3. No line of my ad is wider than its column.
-4. My phone number is one word however I space it, and a mobile number that ends a run of figures is never split between words, unless the whole run reads as phone numbers.
+4. My phone number is one word however I space it, and a mobile number that ends a run of figures is never split between words, unless the whole run reads as phone numbers. A number lies within one run, so rule 15 comes first.
 5. I pay once for each area that I reach, however my regions overlap, and for no other. I never pay for an ad that reaches none.
 6. My total is the sum of the charges that I'm shown, and a discount never makes a run dearer or its price negative.
 7. In a quote, or a run that's priced anew, a line is flagged if, and only if, it's short, ends a paragraph and is really billed. The saving shown is true.
@@ -18,6 +19,7 @@
 12. A closed run is never added, altered or refunded, and sending the same ad again, if it's accepted, costs nothing.
 13. Rules 1 and 5 hold for every run of my order, and a first booking costs what its quote does.
 14. `most_parts` never lowers my count, and never changes a quote's print preview or print price. By a card without it, each of my words counts as one.
+15. A phone number never takes in the start of my price or time, unless its first group completes a Nigerian mobile number, or a phone number begins straight after its comma or colon.
 
 ## Other rules
 - A word is chargeable if it has a letter or a digit. An ad with no such word is refused.
@@ -27,7 +29,8 @@
 - A phone number is a Nigerian mobile, landline (old or new) or 0700/0800 number that begins with 0 or 234, or any number that begins with + or 00. `803 123 4567` isn't one, or `80000 - 90000` would be too.
 - Its digits may be those of any script, fancy ones such as `𝟎𝟖𝟎𝟑` (but not circled or raised ones) or keycaps. They may be parted by any whitespace, dashes, minus signs, full stops and round brackets. One that's typed on two lines is one word, but is printed and billed on two lines.
 - Slashes and bullets aren't spacing, so `0803 / 123 / 4567` is three words.
-- A run of figures is digits that are parted only by what may part a number's digits. A number is made of whole groups of digits, and doesn't begin with the `00` of `17.00` or `17:00`.
+- A run of figures is digits that are parted only by what may part a number's digits, up to any price or time that ends it. A number is made of whole groups of digits, and doesn't begin with the `00` of `17.00` or `17:00`.
+- The groups of a price or a time are those that a reader sees, so invisible characters make no difference, and fancy digits and keycaps count. Figures after its comma or colon aren't a phone number if they'd need the start of another price or time.
 - A run of figures gets the reading that joins the most words, and then takes the most digits. But if that leaves a digit over, and the run ends with a Nigerian mobile number, that number is taken whole, with any 234 or 00234 before it. The figures before it are then read by this same rule.
 - It's that one reading that has to leave no digit over. So `+971 50 123 4567 080-3123-4567`, whose first number could take in the `080`, has its mobile number taken whole.
 - Where the two halves of rule 4 clash, the mobile number that ends the run wins. So `0802 070 1234 2015` is read as `0802` and `070 1234 2015`.

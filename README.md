@@ -107,7 +107,13 @@ Whitespace parts words, and so does a comma before a letter, a digit or `₦`, u
 
 A phone number is one word however it's spaced. A Nigerian mobile number that ends a run of figures, as in `Open 08.00 - 17.00 0803 123 4567`, is taken whole, unless the whole run reads as phone numbers.
 
-Other figures that stand together can still be misread, and a comma and a space between them prevent it. `Auction 09-01-2027 9am` counts as two words, and `0802 070 1234 2015` is read as `0802` and the mobile number `070 1234 2015`. `Auction 09-01-2027, 9am` and `0802 070 1234, 2015` are read as they're meant.
+A run of figures ends before a price or a time, for the count, parts, bold type and wrapping alike. So `+971 50 123 4567. 2,500,000` is a number and a price.
+
+- A price begins with a group of one to three digits, a comma, and a group of just three digits.
+- A time begins with a group of one or two digits, a colon, and a group of just two digits.
+- The run doesn't end there if that first group completes a Nigerian mobile number, as in `0803 1234 567,100% genuine`, or if a phone number begins straight after the comma or colon, as in `0201 2345 678,080 3123 4567`.
+
+Other figures, such as `9am` and `10.30am`, can still be misread, and a comma and a space before them prevent it. `Auction 09-01-2027 9am` counts as two words, and `0802 070 1234 2015` is read as `0802` and the mobile number `070 1234 2015`. `Auction 09-01-2027, 9am` and `0802 070 1234, 2015` are read as they're meant. The rule itself can misread too: `09-01-2027 250,000` has the digits of a mobile number up to its comma, and the landline in `0201 2345 678,100% genuine` loses its last group to a price.
 
 ## Words that are strung together
 
@@ -144,12 +150,13 @@ These hold for every rate card and ad, whenever the library returns a quote or a
 
 **Phone numbers** ([classifieds/phone_rules.stet](classifieds/phone_rules.stet))
 
-Spacing means whitespace, dashes, dots and round brackets. A run of figures is digits with only spacing between them.
+Spacing means whitespace, dashes, dots and round brackets. A run of figures is digits with only spacing between them, up to any price or time that ends it.
 - A phone number is one word and one part however it's spaced, though it may share them with text that it touches. This is proved for a number that's a whole run of figures, unless it begins with the zeros of a time such as 18:00.
 - A Nigerian mobile number that ends a longer run is never split between words or parts, unless the whole run can be read as phone numbers.
+- No number takes in the start of a price or a time, but for the two exceptions above. So one that follows whitespace begins a word.
 - Whatever is taken for a number has the digits of one, and no word holds two that were found.
 
-Nothing proves that any other run of figures is read as it's meant, and some aren't. A number can be split between words, parts or lines. A date or a time can be taken for a number, which joins two words into one that has the parts of both. So a misreading can raise the price as well as lower it. [REVIEWS.md](REVIEWS.md) has cases.
+Nothing proves that any other run of figures is read as it's meant, and some aren't. A number can be split between words, parts or lines. A date or a time can be taken for a number, which joins two words into one that has the parts of both. So a misreading can raise the price as well as lower it.
 
 **Print**
 - The lines billed are those in the preview, or the booked column's minimum if that's more, at that column's rate. No line is blank.

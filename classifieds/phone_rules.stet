@@ -32,13 +32,13 @@ pub spec fn holds_number(chars: [Char], start: Int, end: Int) -> Bool {
   }
 }
 
-// Whether no other figure could be read with `chars[first..end]`: separators alone don't lead to
-// another digit on either side, and it doesn't begin with the zeros of a time such as 18:00.
+// Whether no other figure could be read with `chars[first..end]`: it's a whole run of figures, and
+// doesn't begin with the zeros of a time such as 18:00.
 pub spec fn stands_apart(chars: [Char], first: Int, end: Int) -> Bool {
   0 <= first < end <= chars.size
     and not (neighbor_before(chars, first) is some(before) and before.is_digit())
-    and not (chars[end..].first_where(char => not separates(char)) is some(after)
-      and after.is_digit())
+    and (every at in first + 1..end { not ends_run_before(chars, at) })
+    and is_end_of_run(chars, end)
     and not (first >= 2
       and first + 1 < end
       and chars[first - 2].is_digit()
@@ -52,8 +52,15 @@ pub spec fn is_closing_mobile(chars: [Char], first: Int, end: Int) -> Bool {
   is_number(chars, first, end)
     and is_mobile(digits_in(chars[first..end]))
     and may_begin_number(chars, first)
-    and not (chars[end..].first_where(char => not separates(char)) is some(after)
-      and after.is_digit())
+    and is_end_of_run(chars, end)
+}
+
+// Separators alone don't lead from `end` to another digit, or the run ends before that one.
+pub spec fn is_end_of_run(chars: [Char], end: Int) -> Bool {
+  0 <= end <= chars.size
+    and if chars[end..].find_where(char => not separates(char)) is some(skipped) {
+      not chars[end + skipped].is_digit() or ends_run_before(chars, end + skipped)
+    }
 }
 
 // Whether the run of figures up to `end` can be read as phone numbers, with no digit left over.
@@ -83,6 +90,8 @@ pub spec fn may_begin_number(chars: [Char], first: Int) -> Bool {
 
 // Whether `chars[first..end]` could be read as a phone number, whichever reading wins.
 pub spec fn could_be_number(chars: [Char], first: Int, end: Int) -> Bool {
+  decreases 3 * (chars.size - first)
+
   is_number_of_groups(chars, first, end)
     and every at in first + 1..end { not ends_run_before(chars, at) }
 }
@@ -96,17 +105,11 @@ pub spec fn is_number_of_groups(chars: [Char], first: Int, end: Int) -> Bool {
 // A run of figures ends before a price or a time, unless its first group completes a mobile number,
 // or a number could begin straight after its comma or colon.
 pub spec fn ends_run_before(chars: [Char], at: Int) -> Bool {
-  decreases chars.size - at
+  decreases 3 * (chars.size - at) + 2
 
   if not begins_price_or_time(chars, at) { return false }
   sign = end_of_digits(chars, at)
-  not follows_mobile(chars, sign) and not any first in sign + 1..chars.size {
-    any end in first..=chars.size {
-      is_unseen(chars, sign + 1, first)
-        and is_number_of_groups(chars, first, end)
-        and every inner in first + 1..end { not ends_run_before(chars, inner) }
-    }
-  }
+  not follows_mobile(chars, sign) and not precedes_number(chars, sign)
 }
 
 // A price begins with one to three digits, a comma and just three digits, and a time with one or
@@ -136,6 +139,16 @@ pub spec fn follows_mobile(chars: [Char], sign: Int) -> Bool {
       is_number_of_groups(chars, first, end)
         and is_mobile(digits_in(chars[first..end]))
         and is_unseen(chars, end, sign)
+    }
+  }
+}
+
+pub spec fn precedes_number(chars: [Char], sign: Int) -> Bool {
+  decreases 3 * (chars.size - sign) + 1
+
+  any first in sign + 1..chars.size {
+    any end in first..=chars.size {
+      is_unseen(chars, sign + 1, first) and could_be_number(chars, first, end)
     }
   }
 }

@@ -3,11 +3,14 @@
 part proofs/phones
 
 import unicode
-import ./characters { is_blank, is_visible }
+import ./characters { is_blank, is_invisible, is_visible }
 import ./phone_rules {
-  digits_in, holds_number, is_closing_mobile, is_dialable, is_kept_whole, is_mobile, is_number,
-  may_begin_number, neighbor_before, number_start, reads_as_numbers, separates, stands_apart,
+  begins_price_or_time, could_be_number, digits_in, end_of_digits, ends_run_before, follows_mobile,
+  holds_number, is_closing_mobile, is_dialable, is_end_of_run, is_kept_whole, is_mobile, is_number,
+  is_number_of_groups, is_unseen, may_begin_number, neighbor_before, number_start, precedes_number,
+  reads_as_numbers, separates, stands_apart,
 }
+import ./text_rules { takes_space }
 
 // No phone number is longer, by the international standard E.164, but "00" may be dialled first.
 const max_digits = 15 + 2
@@ -65,6 +68,10 @@ pub spec fn are_numbers_in(chars: [Char], phones: [Phone]) -> Bool {
 // Returns the phone numbers in `chars`, in order. Fancy digits have to be made plain first.
 pub fn find(chars: [Char]) -> List<Phone> {
   claim are_numbers_in(chars, result)
+  claim every phone in result {
+    every at in phone.start..phone.end { not ends_run_before(chars, at) }
+  }
+
   claim every first in 0..chars.size {
     every end in first..=chars.size {
       if is_number(chars, first, end) and stands_apart(chars, first, end) {
@@ -83,7 +90,7 @@ pub fn find(chars: [Char]) -> List<Phone> {
     }
   }
 
-  typed = digit_groups(chars)
+  typed = with_prices_apart(chars, digit_groups(chars))
   groups = with_mobiles_apart(chars, typed)
   phones = read_groups(chars, groups)
 
@@ -96,7 +103,7 @@ pub fn find(chars: [Char]) -> List<Phone> {
       }
     }
   } by {
-    lone_number_may_begin(chars, first, end)
+    lone_number_could_be(chars, first, end)
     closing_number_is_whole_groups(chars, typed, first, end)
   }
 
@@ -107,7 +114,25 @@ pub fn find(chars: [Char]) -> List<Phone> {
       }
     }
   } by {
+    closing_mobile_could_be(chars, first, end)
     closing_number_is_whole_groups(chars, typed, first, end)
+    if typed.find_where(group => group.start == first) is some(opening)
+        and typed.find_where(group => group.end == end) is some(last) {
+      prove spans_mobile(chars, typed, opening, last) and ends_run(typed, last)
+      prove any start in 0..=opening { is_lone_number(chars, groups, start, last) }
+    }
+  }
+
+  prove every first in 0..groups.size {
+    every last in first..groups.size {
+      if spans_number(chars, groups, first, last) {
+        every at in number_start(chars, groups[first].start)..groups[last].end {
+          not ends_run_before(chars, at)
+        }
+      }
+    }
+  } by {
+    span_has_no_price(chars, typed, first, last)
   }
 
   phones
@@ -134,7 +159,7 @@ pub fn possible_insides(chars: [Char]) -> List<Bool> {
     }
   }
 
-  typed = digit_groups(chars)
+  typed = with_prices_apart(chars, digit_groups(chars))
   groups = with_mobiles_apart(chars, typed)
   insides = candidates_insides(chars, groups)
 
@@ -153,7 +178,12 @@ pub fn possible_insides(chars: [Char]) -> List<Bool> {
       }
     }
   } by {
-    lone_number_may_begin(chars, first, end)
+    if is_closing_mobile(chars, first, end) {
+      closing_mobile_could_be(chars, first, end)
+    } else {
+      lone_number_could_be(chars, first, end)
+    }
+
     closing_number_is_whole_groups(chars, typed, first, end)
   }
 
@@ -183,6 +213,7 @@ fn candidates_insides(chars: [Char], groups: [Group]) -> List<Bool> {
 fn read_groups(chars: [Char], groups: [Group]) -> List<Phone> {
   proved require are_groups(chars, groups, chars.size)
   claim are_numbers_in(chars, result)
+  claim every phone in result { is_span(chars, groups, phone) }
   claim every first in 0..groups.size {
     every last in first..groups.size {
       if is_lone_number(chars, groups, first, last) {
@@ -213,6 +244,7 @@ fn read_groups(chars: [Char], groups: [Group]) -> List<Phone> {
 
   var phones = List<Phone>(), at = 0
   while at < groups.size {
+    invariant every phone in phones { is_span(chars, groups, phone) }
     invariant every phone in phones { at > 0 and phone.end <= groups[at - 1].end }
     invariant every first in 0..at {
       every last in first..groups.size {
@@ -234,11 +266,11 @@ fn read_groups(chars: [Char], groups: [Group]) -> List<Phone> {
 }
 
 fn digit_groups(chars: [Char]) -> List<Group> {
-  claim are_groups(chars, result, chars.size) and has_whole_runs(chars, result)
+  claim are_groups(chars, result, chars.size) and are_uncut(chars, result)
 
   var groups = List<Group>()
   for at, char in chars {
-    invariant are_groups(chars, groups, at) and has_whole_runs(chars, groups)
+    invariant are_groups(chars, groups, at) and are_uncut(chars, groups)
 
     if not char.is_digit() { continue }
     if at > 0 and chars[at - 1].is_digit() {
@@ -251,6 +283,81 @@ fn digit_groups(chars: [Char]) -> List<Group> {
   }
 
   groups
+}
+
+// Ends a run before a price or a time. Otherwise "0700 732 6850. 2,500,000" would be read as a
+// number that ends with the 2. This works back from the end, since whether a number begins after
+// one comma depends on where its own run ends.
+fn with_prices_apart(chars: [Char], uncut: [Group]) -> List<Group> {
+  proved require are_groups(chars, uncut, chars.size), are_uncut(chars, uncut)
+  claim are_groups(chars, result, chars.size) and has_whole_runs(chars, result)
+
+  var groups = copy uncut
+  for first, group in reverse uncut {
+    invariant are_cut_from(groups, uncut)
+    invariant every at, done in groups {
+      done.is_joined
+        == (uncut[at].is_joined and (at < first or not ends_run_before(chars, done.start)))
+    }
+
+    if not group.is_joined { continue }
+    sign = price_or_time_sign(chars, group.start) else continue
+
+    // Each keycap is a group, so the sign may not come straight after this one.
+    next = uncut.partition_point(other => other.start < sign)
+    proof sign_is_between_groups(chars, uncut, first, next)
+    proof mobile_before_sign(chars, uncut, sign, next)
+    proof number_after_sign(chars, groups, sign, next)
+    if not completes_mobile(chars, uncut, next - 1) and candidates(chars, groups, next).is_empty() {
+      groups[first].is_joined = false
+    }
+  }
+
+  groups
+}
+
+// If a price or a time begins with the digit at `start`, this returns where its comma or colon is.
+fn price_or_time_sign(chars: [Char], start: Size) -> Size? {
+  proved require start < chars.size, chars[start].is_digit()
+  claim (result is not none) == begins_price_or_time(chars, start)
+  claim if result is some(sign) { sign == end_of_digits(chars, start) }
+
+  if chars[..start].last_where(char => not is_invisible(char)) is some(before)
+      and before.is_digit() {
+    return none
+  }
+
+  (leading, sign) = digits_from(chars, start)
+  if chars.get(sign) is not some(',' | ':') { return none }
+  (trailing, _) = digits_from(chars, sign + 1)
+  if (leading, chars[sign], trailing) is (1..=3, ',', 3) | (1..=2, ':', 2) { sign } else { none }
+}
+
+// Returns how many digits a reader sees in a row from `start`, and where they end.
+fn digits_from(chars: [Char], start: Size) -> (Size, Size) {
+  proved require start <= chars.size
+
+  size = chars[start..].find_where(char => not is_invisible(char) and not char.is_digit())
+  end = start + (size else chars.size - start)
+  (chars[start..end].count(char => char.is_digit()), end)
+}
+
+// Whether a mobile number could end with the group `last`.
+fn completes_mobile(chars: [Char], groups: [Group], last: Size) -> Bool {
+  proved require are_groups(chars, groups, chars.size), last < groups.size
+  claim result == any first in 0..=last { spans_mobile(chars, groups, first, last) }
+
+  for first in reverse 0..last + 1 {
+    invariant every tried in first..=last {
+      groups[tried].is_joined and not spans_mobile(chars, groups, tried, last)
+    }
+
+    numbers = candidates(chars, groups, first)
+    if numbers.any(number => number.last_group == last and number.is_mobile) { return true }
+    if not groups[first].is_joined { break }
+  }
+
+  false
 }
 
 // If a run's best reading would leave a digit over, and it ends with a mobile number, this makes

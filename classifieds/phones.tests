@@ -94,6 +94,55 @@ test "the figures before that number are read by the same rule" {
   expect found("+971 50 123 4567 080-3123-4567") == ["+971 50 123 4567", "080-3123-4567"]
 }
 
+test "a run ends before a price or a time" {
+  figure = each("2,500", "25,000/yr", "250,000,000", "2,500.50", "9:30", "10:30pm", "9:30:15")
+  expect found("+971 50 123 4567 {figure}") == ["+971 50 123 4567"]
+}
+
+test "it doesn't end before any other figure" {
+  (first, rest) = each(
+    ("2500", ",000"),
+    ("2", ",50"),
+    ("2", ",5000"),
+    ("2", ", 500"),
+    ("2", ","),
+    ("100", ":30"),
+    ("9", ":3"),
+    ("9", ":300"),
+    ("9", ": 30"),
+    ("9", "am"),
+  )
+  expect found("+27 82 123 4567 {first}{rest}") == ["+27 82 123 4567 {first}"]
+}
+
+test "a price is what a reader sees, whatever invisible characters it has" {
+  unseen = each("\u{200b}", "\u{fe0f}\u{200b}")
+  price = "2{unseen}5{unseen},{unseen}0{unseen}0{unseen}0{unseen}"
+  expect found("+971 50 123 4567 {price}") == ["+971 50 123 4567"]
+  expect found("0803 123 45 {price}") == ["0803 123 45 2{unseen}5"]
+  expect found("0201 234 5{unseen}678,100") == ["0201 234 5{unseen}678"]
+  expect found("0201 2345 678,100{unseen}0") == ["0201 2345 678"]
+}
+
+test "a mobile number keeps its last group, though a price or a time could begin with it" {
+  expect found("0803 1234 567,100%") == ["0803 1234 567"]
+  expect found("2 +234 803 123 45 67:30") == ["+234 803 123 45 67"]
+
+  // README.md gives these limits.
+  expect found("09-01-2027 250,000") == ["09-01-2027 250"]
+  expect found("0201 2345 678,100%").is_empty()
+}
+
+test "any number keeps its last group if another begins after the comma or colon" {
+  expect found("0201 2345 678,080 3123 4567") == ["0201 2345 678", "080 3123 4567"]
+  expect found("0201 234 56 78:01 234 5678") == ["0201 234 56 78", "01 234 5678"]
+  expect found("0201 2345 678,020 12345 678,080 3123 4567").size == 3
+
+  // No number begins there if it would need the start of another time, or the 00 of this one.
+  expect found("0700 732 6850 9:05 10-01-27 9:30") == ["0700 732 6850"]
+  expect found("0700 732 6850 9:00 234 803 123 4567") == ["0700 732 6850", "234 803 123 4567"]
+}
+
 // The rest compares `find` with a plain model of the rule for a run of figures. The two share only
 // `is_phone_number`, which is proved on its own.
 
@@ -217,5 +266,25 @@ test "every run of three figures is read as the model reads it" {
         expect found(run) == modelled(run)
       }
     }
+  }
+}
+
+test "a run before a price or a time is read as if it ended there, unless that spoils a mobile" (
+  run: Run,
+) {
+  for (first, rest) in [
+    ("2", ",500"),
+    ("25", ",000"),
+    ("250", ",000"),
+    ("9", ":30"),
+    ("10", ":00"),
+  ] {
+    longer = "{run.text()}{first}"
+    is_completed = List.filled_by(longer.size, at => at).any(start => {
+      begins_group = longer[start].is_digit() and (start == 0 or not longer[start - 1].is_digit())
+      begins_group and is_one_mobile(longer, Span { start, end: longer.size })
+    })
+
+    expect found("{longer}{rest}") == modelled(if is_completed { longer } else { run.text() })
   }
 }

@@ -37,6 +37,9 @@ expect_total "" "call 0803 123 4567 " 100000 ₦1,200,000.00
 # This is one run of figures, from which each number is taken in turn. It's 1 word and 1 line.
 expect_total "0800 1700 " "0803 123 4567 " 100000 ₦1,100,012.00
 
+# Each price ends the run before it. The phrase is 2 words and 1 line.
+expect_total "" "0700 732 6850 2,500 " 100000 ₦1,200,000.00
+
 # This has no spaces at all, and is 3 words and 1 line.
 expect_total "" "fridge,cooker,table," 100000 ₦1,300,000.00
 

@@ -25,9 +25,18 @@ spec fn touches_previous(chars: [Char], groups: [Group], next: Int) -> Bool {
   }
 }
 
-// Whether each run of figures in the text is one run of `groups`, as it is until any is set apart.
-spec fn has_whole_runs(chars: [Char], groups: [Group]) -> Bool {
+// Whether all groups that separators alone lie between are joined, even before a price or a time.
+spec fn are_uncut(chars: [Char], groups: [Group]) -> Bool {
   every next, group in groups { group.is_joined == touches_previous(chars, groups, next) }
+}
+
+// Whether each run of figures in the text is one run of `groups`, as it is until a mobile number is
+// set apart.
+spec fn has_whole_runs(chars: [Char], groups: [Group]) -> Bool {
+  every next, group in groups {
+    group.is_joined
+      == (touches_previous(chars, groups, next) and not ends_run_before(chars, group.start))
+  }
 }
 
 // Whether `groups` are the `typed` ones, but that some runs may have been cut in two.
@@ -98,6 +107,16 @@ spec fn is_spanned(chars: [Char], groups: [Group], next: Int, at: Int) -> Bool {
     any last in first..groups.size {
       spans_number(chars, groups, first, last)
         and number_start(chars, groups[first].start) < at < groups[last].end
+    }
+  }
+}
+
+spec fn is_span(chars: [Char], groups: [Group], phone: Phone) -> Bool {
+  any first in 0..groups.size {
+    any last in first..groups.size {
+      spans_number(chars, groups, first, last)
+        and phone.start == number_start(chars, groups[first].start)
+        and phone.end == groups[last].end
     }
   }
 }
@@ -224,18 +243,15 @@ proof fn span_size(chars: [Char], groups: [Group], first: Int, last: Int) {
   }
 }
 
-// A group's neighbors in the text are digits just where its run goes on.
+// A group's neighbors in the text are digits wherever its run goes on.
 proof fn neighbors_of_group(chars: [Char], groups: [Group], index: Int) {
   require are_groups(chars, groups, chars.size), has_whole_runs(chars, groups)
   require 0 <= index < groups.size
 
   spec before = chars[..groups[index].start].find_last_where(char => not separates(char))
-  claim groups[index].is_joined == (before is some(at) and chars[at].is_digit())
+  claim touches_previous(chars, groups, index) == (before is some(at) and chars[at].is_digit())
   claim if groups[index].is_joined { before == groups[index - 1].end - 1 }
-  claim if not ends_run(groups, index) {
-    chars[groups[index].end..].first_where(char => not separates(char)) is some(after)
-      and after.is_digit()
-  }
+  claim if not ends_run(groups, index) { not is_end_of_run(chars, groups[index].end) }
 
   if index > 0 { digit_is_no_separator(chars[groups[index - 1].end - 1]) }
   if index + 1 < groups.size { digit_is_no_separator(chars[groups[index + 1].start]) }
@@ -274,6 +290,7 @@ proof fn number_extends_reading(chars: [Char], groups: [Group], first: Int, last
   }
 
   neighbors_of_group(chars, groups, first)
+  price_begins_no_number(chars, groups[first].start, groups[last].end)
 }
 
 proof fn digit_is_no_separator(char: Char) {
@@ -289,11 +306,27 @@ proof fn group_of(chars: [Char], groups: [Group], at: Int, next: Int) {
   if at < groups[next - 1].start { group_of(chars, groups, at, next - 1) }
 }
 
+proof fn number_is_whole_groups(chars: [Char], groups: [Group], start: Int, end: Int) {
+  require are_groups(chars, groups, chars.size), is_number_of_groups(chars, start, end)
+  claim any first in 0..groups.size {
+    any last in first..groups.size {
+      groups[first].start == start
+        and groups[last].end == end
+        and every inner in first + 1..=last { touches_previous(chars, groups, inner) }
+    }
+  }
+
+  group_of(chars, groups, start, groups.size)
+  group_of(chars, groups, end - 1, groups.size)
+  if groups.find_where(group => group.start == start) is some(first)
+      and groups.find_where(group => group.end == end) is some(last) {
+    prove every inner in first + 1..=last { touches_previous(chars, groups, inner) }
+  }
+}
+
 proof fn closing_number_is_whole_groups(chars: [Char], groups: [Group], start: Int, end: Int) {
   require are_groups(chars, groups, chars.size), has_whole_runs(chars, groups)
-  require is_number(chars, start, end), may_begin_number(chars, start)
-  require not (chars[end..].first_where(char => not separates(char)) is some(after)
-    and after.is_digit())
+  require could_be_number(chars, start, end), is_end_of_run(chars, end)
   claim any first in 0..groups.size {
     any last in first..groups.size {
       groups[first].start == start
@@ -304,23 +337,182 @@ proof fn closing_number_is_whole_groups(chars: [Char], groups: [Group], start: I
     }
   }
 
-  group_of(chars, groups, start, groups.size)
-  group_of(chars, groups, end - 1, groups.size)
-  if end < chars.size { digit_is_no_separator(chars[end]) }
+  number_is_whole_groups(chars, groups, start, end)
   if groups.find_where(group => group.start == start) is some(first)
       and groups.find_where(group => group.end == end) is some(last) {
     neighbors_of_group(chars, groups, first)
     neighbors_of_group(chars, groups, last)
     prove every inner in first + 1..=last { touches_previous(chars, groups, inner) }
+    prove every inner in first + 1..=last { start < groups[inner].start < end }
     prove spans_number(chars, groups, first, last)
   }
 }
 
-proof fn lone_number_may_begin(chars: [Char], first: Int, end: Int) {
+proof fn lone_number_could_be(chars: [Char], first: Int, end: Int) {
   require is_number(chars, first, end), stands_apart(chars, first, end)
-  claim may_begin_number(chars, first)
+  claim could_be_number(chars, first, end)
 
   if first > 0 { digit_is_no_separator(chars[first - 1]) }
+  run_ends_with_group(chars, end)
+}
+
+proof fn run_ends_with_group(chars: [Char], end: Int) {
+  require end > 0, is_end_of_run(chars, end), chars[end - 1].is_digit()
+  claim not (chars.get(end) is some(next) and next.is_digit())
+
+  if end < chars.size { digit_is_no_separator(chars[end]) }
+}
+
+// A price or a time that began inside it would complete it, so the run wouldn't end there.
+proof fn closing_mobile_could_be(chars: [Char], first: Int, end: Int) {
+  require is_closing_mobile(chars, first, end)
+  claim could_be_number(chars, first, end)
+
+  run_ends_with_group(chars, end)
+  prove every at in first + 1..end { not ends_run_before(chars, at) } by {
+    if begins_price_or_time(chars, at) { price_completes_number(chars, first, end, at) }
+  }
+}
+
+proof fn price_completes_number(chars: [Char], first: Int, end: Int, at: Int) {
+  require is_number(chars, first, end), is_end_of_run(chars, end)
+  require first < at < end, begins_price_or_time(chars, at)
+
+  spec sign = end_of_digits(chars, at)
+  claim is_unseen(chars, end, sign)
+
+  prove end <= sign
+  if chars[end..sign].find_where(takes_space) is some(skipped) {
+    prove chars[end + skipped].is_digit()
+    digit_is_no_separator(chars[end + skipped])
+    prove chars[end..].find_where(char => not separates(char)) == skipped
+    prove chars[..end + skipped].last_where(takes_space) == chars[end - 1]
+  }
+}
+
+// Its first group is too short.
+proof fn price_begins_no_number(chars: [Char], first: Int, end: Int) {
+  require is_number(chars, first, end)
+  claim not begins_price_or_time(chars, first)
+
+  if begins_price_or_time(chars, first) {
+    sign = end_of_digits(chars, first)
+    prove end <= sign
+    digits_join(chars, first, end, sign)
+    digits_are_counted(chars[first..sign])
+    number_has_eight_digits(digits_in(chars[first..end]), neighbor_before(chars, first) == '+')
+  }
+}
+
+proof fn digits_are_counted(chars: [Char]) {
+  claim digits_in(chars).size == chars.count(char => char.is_digit())
+}
+
+// A price or a time only begins where a group does.
+proof fn span_is_one_run(chars: [Char], groups: [Group], first: Int, last: Int) {
+  require are_groups(chars, groups, chars.size), 0 <= first <= last < groups.size
+  require every inner in first + 1..=last { not ends_run_before(chars, groups[inner].start) }
+  decreases last - first
+  claim every at in groups[first].start + 1..groups[last].end { not ends_run_before(chars, at) }
+
+  if first < last { span_is_one_run(chars, groups, first, last - 1) }
+  prove every at in groups[last].start + 1..groups[last].end { not begins_price_or_time(chars, at) }
+}
+
+// No run ends inside a number that's read from the groups, or at its plus sign or bracket.
+proof fn span_has_no_price(chars: [Char], groups: [Group], first: Int, last: Int) {
+  require are_groups(chars, groups, chars.size), has_whole_runs(chars, groups)
+  require spans_number(chars, groups, first, last)
+  claim could_be_number(chars, groups[first].start, groups[last].end)
+  claim every at in number_start(chars, groups[first].start)..groups[last].end {
+    not ends_run_before(chars, at)
+  }
+
+  span_is_one_run(chars, groups, first, last)
+  price_begins_no_number(chars, groups[first].start, groups[last].end)
+}
+
+// Whether `sign` is all that a reader sees between the group `next` and the one before it.
+spec fn is_between(chars: [Char], groups: [Group], sign: Int, next: Int) -> Bool {
+  0 < next < groups.size
+    and is_unseen(chars, groups[next - 1].end, sign)
+    and is_unseen(chars, sign + 1, groups[next].start)
+    and chars[sign] is ',' | ':'
+}
+
+proof fn sign_is_between_groups(chars: [Char], groups: [Group], first: Int, next: Int) {
+  require are_groups(chars, groups, chars.size), 0 <= first < groups.size, 0 <= next <= groups.size
+  require begins_price_or_time(chars, groups[first].start)
+
+  spec sign = end_of_digits(chars, groups[first].start)
+
+  require every at, group in groups { (at < next) == (group.start < sign) }
+
+  claim first < next and is_between(chars, groups, sign, next)
+
+  prove first < next and groups[next - 1].end <= sign
+  prove is_unseen(chars, groups[next - 1].end, sign)
+  if chars[sign + 1..end_of_digits(chars, sign + 1)].find_where(char => char.is_digit())
+      is some(skipped) {
+    prove next < groups.size and groups[next].start <= sign + 1 + skipped
+  }
+}
+
+proof fn mobile_before_sign(chars: [Char], groups: [Group], sign: Int, next: Int) {
+  require are_groups(chars, groups, chars.size), are_uncut(chars, groups)
+  require is_between(chars, groups, sign, next)
+  claim follows_mobile(chars, sign)
+    == any first in 0..next { spans_mobile(chars, groups, first, next - 1) }
+
+  prove every start in 0..sign {
+    every end in start..=sign {
+      if is_number_of_groups(chars, start, end)
+          and is_mobile(digits_in(chars[start..end]))
+          and is_unseen(chars, end, sign) {
+        any first in 0..next { spans_mobile(chars, groups, first, next - 1) }
+      }
+    }
+  } by {
+    prove end == groups[next - 1].end
+    number_is_whole_groups(chars, groups, start, end)
+  }
+
+  prove every first in 0..next {
+    if spans_mobile(chars, groups, first, next - 1) {
+      is_number_of_groups(chars, groups[first].start, groups[next - 1].end)
+    }
+  }
+}
+
+// The groups after the sign have to be in their final runs.
+proof fn number_after_sign(chars: [Char], groups: [Group], sign: Int, next: Int) {
+  require are_groups(chars, groups, chars.size), is_between(chars, groups, sign, next)
+  require every at in next..groups.size {
+    groups[at].is_joined
+      == (touches_previous(chars, groups, at) and not ends_run_before(chars, groups[at].start))
+  }
+
+  claim precedes_number(chars, sign)
+    == any last in next..groups.size { spans_number(chars, groups, next, last) }
+
+  prove every start in sign + 1..chars.size {
+    every end in start..=chars.size {
+      if is_unseen(chars, sign + 1, start) and could_be_number(chars, start, end) {
+        any last in next..groups.size { spans_number(chars, groups, next, last) }
+      }
+    }
+  } by {
+    prove start == groups[next].start
+    number_is_whole_groups(chars, groups, start, end)
+  }
+
+  prove every last in next..groups.size {
+    if spans_number(chars, groups, next, last) {
+      could_be_number(chars, groups[next].start, groups[last].end)
+    }
+  } by {
+    span_is_one_run(chars, groups, next, last)
+  }
 }
 
 // What's left of a number, after a shorter one that begins it, is too short to be another.
