@@ -599,3 +599,10 @@ test "a time isn't strung together with the date or the number before it" {
   online = quote_text("{ten_words} {last_words}").online else panic("it's booked")
   expect online.words == 12 and online.bill.total == 800
 }
+
+test "a number costs no more for its dashes when its end is read with the next figure" {
+  text = "{ten_words} Call/WhatsApp:+234-802-070-1234 2015"
+  online = quote_text(text).online else panic("it's booked")
+  expect online.words == 11 and online.bill.total == 775
+  expect quote_text("Call/WhatsApp:234-1-090-4998 10.30am").online?.words == 1
+}
