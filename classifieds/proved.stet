@@ -3,10 +3,10 @@
 import unicode
 import ./classifieds { Ad, Bill, OnlineRates, RateCard, quote }
 import ./faults { has_fault }
-import ./part_rules { parts_until }
+import ./part_rules { ends_part, parts_until }
 import ./phone_rules {
-  dialled, ends_run_before, is_closing_mobile, is_kept_whole, is_number, number_start,
-  reads_as_numbers, stands_apart,
+  could_be_number, dialled, ends_run_before, is_closing_mobile, is_kept_whole, is_number,
+  number_start, reads_as_numbers, stands_apart,
 }
 import ./phones { are_numbers_in, possible_insides }
 import ./schedule { are_runs_for, falls_on, overlap }
@@ -156,6 +156,21 @@ pub proof fn a_phone_number_is_one_part(chars: List<Char>, first: Size, end: Siz
     == parts_until(chars, numbers, in_number, first + 1)
 
   part_rules.one_part(chars, numbers, in_number, first, end)
+}
+
+// Whichever reading wins, nothing in figures that could be my number ends a part. So they only add
+// to the count where a word begins.
+pub proof fn no_part_ends_inside_a_possible_number(chars: List<Char>, first: Size, end: Size) {
+  require could_be_number(dialled(chars), first, end)
+
+  spec numbers = numbers_in(chars)
+  spec in_number = possible_insides(dialled(chars))
+  claim every at in first + 1..end { not ends_part(chars, in_number, at) }
+  claim if every at in first + 1..end { not starts_word(chars, numbers, at) } {
+    parts_until(chars, numbers, in_number, end) == parts_until(chars, numbers, in_number, first + 1)
+  } by {
+    part_rules.one_part(chars, numbers, in_number, first, end)
+  }
 }
 
 // `most_parts` never lowers my count, and leaves print and my bold words as they are without it.

@@ -174,6 +174,30 @@ test "beside other figures, a number only costs more than a letter if it reads a
   }
 }
 
+// The number ends with the start of a mobile number, which the figure after it may complete.
+test "a number's dashes never add a part, whatever figure follows it" (
+  prefix: Prefix,
+  digits: [Digit; 11],
+  has_dash: [Bool; 13],
+) {
+  drawn = digits.map(digit => "{digit}").join("")
+  for network in ["070", "081", "090"] {
+    plain = "{prefix.text}{network}{drawn[..4]}"
+    var dashed = ""
+    for at in 0..plain.size {
+      if at == prefix.text.size or (0 < at < 13 and has_dash[at]) { dashed.add("-") }
+      dashed.add(plain[at..=at])
+    }
+
+    for size in 1..=7 {
+      figure = drawn[4..4 + size]
+      wording = Wording.of("Tel:{dashed} {figure}")
+      touching_numbers = wording.marks.count(mark => mark.joint is :next_number)
+      expect parts.word_count(wording, 1) - touching_numbers <= all_parts("Tel:x {figure}")
+    }
+  }
+}
+
 // Each digit after the comma or colon is drawn, so some begin with 0. None is long enough to begin
 // a phone number.
 data Amount { is_time: Bool, leading: Int where 0 <= it <= 999, trailing: [Digit; 3] }
