@@ -38,7 +38,7 @@
 - A number shares a word with text that it touches, as in `Tel:0803 123 4567`, but two numbers are always two words. After a comma that ends a word, as in `Ade,0803 123 4567`, it's a word of its own. A comma before `+` or `(` doesn't end one, so `Ade,+234 803 123 4567` is one word.
 - In a part, any combining mark is taken for an accent, even a vowel sign or a keycap's frame. One that stands on no letter or digit makes no part.
 - A sign is between two letters or two digits even if the first has accents, or invisible characters are beside it. So `Ọ̀yọ́'s` is one part.
-- No part ends inside figures that could be read as a phone number, even if they're a date or a time, or another reading wins. But a mobile number that's taken whole shares no digits with the figures before it. Slashes aren't spacing, so `0803/123/4567` has three.
+- No part ends inside figures that could be read as a phone number, even if they're a date or a time, or another reading wins. A word that begins among them is still a word. Slashes aren't spacing, so `0803/123/4567` has three.
 - In print, a run of spaces is one space. Blank lines and invisible characters, such as a zero-width space or what's left of an emoji, are neither printed nor billed.
 - A word or a phone number is broken only if it's wider than the column. It then starts on a new line, breaks at its own spaces if it has any, and gets no hyphen. A word that holds a number, such as `Tel:0803 123 4567`, breaks beside the number first. An opening bracket that touches a number stays with it.
 - A tone mark that Unicode can't join to its letter takes no room. So `ẹ́` is as wide as `ẹ`, and a font that lists one has listed both.

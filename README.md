@@ -119,7 +119,7 @@ Other figures, such as `9am` and `10.30am`, can still be misread, and a comma an
 
 If the site's rates give `most_parts`, a word with more parts than that counts on the site as one word for each part. The site bills that count, or its minimum if that's more, and shows it in quotes, statements and orders. In a quote's JSON it's the `words` under `online`, while the `words` at the top counts each word once. Print is unchanged, and a strung word is still one bold word.
 
-A part is an unbroken stretch of letters and digits, with their accents and tone marks. Invisible characters don't end a part. Nor does a comma or a full stop between two digits, or an apostrophe (`'` or `’`) between two letters. Anything else does, unless it's inside figures that could be read as a phone number, since a number is one word however it's spaced.
+A part is an unbroken stretch of letters and digits, with their accents and tone marks. Invisible characters don't end a part. Nor does a comma or a full stop between two digits, or an apostrophe (`'` or `’`) between two letters. Anything else does, unless it's inside figures that could be read as a phone number, whichever reading wins, since a number is one word however it's spaced.
 
 A long web or email address is charged by its parts too. By the demo card, whose `most_parts` is 4:
 
@@ -145,7 +145,7 @@ These hold for every rate card and ad, whenever the library returns a quote or a
 
 **Parts** ([classifieds/part_rules.stet](classifieds/part_rules.stet))
 - The site counts a word with more than `most_parts` parts once for each part, and any other word once. Without `most_parts`, it counts every word once.
-- Parts end just as is said above. That none ends inside a phone number is only proved for the two cases below.
+- Parts end just as is said above. No sign or space ends one inside figures that could be read as a phone number, whichever reading wins. A word that begins among those figures is still counted.
 - `most_parts` never lowers the count. An ad that's quoted with it and without it has the same print preview, the same print price and the same charge for bold words.
 
 **Phone numbers** ([classifieds/phone_rules.stet](classifieds/phone_rules.stet))
@@ -156,7 +156,7 @@ Spacing means whitespace, dashes, dots and round brackets. A run of figures is d
 - No number takes in the start of a price or a time, but for the two exceptions above. So one that follows whitespace begins a word.
 - Whatever is taken for a number has the digits of one, and no word holds two that were found.
 
-Nothing proves that any other run of figures is read as it's meant, and some aren't. A number can be split between words, parts or lines. A date or a time can be taken for a number, which joins two words into one that has the parts of both. So a misreading can raise the price as well as lower it.
+Nothing proves that any other run of figures is read as it's meant, and some aren't. A number can be split between words or lines. A date or a time can be taken for a number, which joins two words into one that has the parts of both. So a misreading can raise the price as well as lower it.
 
 **Print**
 - The lines billed are those in the preview, or the booked column's minimum if that's more, at that column's rate. No line is blank.

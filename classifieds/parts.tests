@@ -55,7 +55,13 @@ test "a phone number is one part however it's spaced" {
 test "figures that aren't a phone number have their parts" {
   expect parts_of("0803/123/4567 sizes 38-39-40-41-42") == [3, 1, 5]
   expect parts_of("38-39-40-0803-123-4567-24") == [5]
-  expect parts_of("Open-08.00-17.00 0803-123-4567") == [3, 1]
+  expect parts_of("Open-18.00-23.00 0803-123-4567") == [3, 1]
+  expect parts_of("Date:09-01-2027 9:00am") == [4, 2]
+}
+
+test "figures that could be a number are one part, even where a closing mobile wins" {
+  expect parts_of("Open-08.00-17.00 0803-123-4567") == [2, 1]
+  expect parts_of("Tel:0802-070-1234 2015") == [2]
 }
 
 test "a number that's misread with the figures before it is still one part" {

@@ -6,7 +6,7 @@ import unicode
 import ./characters { is_blank, is_invisible, is_visible }
 import ./phone_rules {
   begins_price_or_time, could_be_number, digits_in, end_of_digits, ends_run_before, follows_mobile,
-  holds_number, is_closing_mobile, is_dialable, is_end_of_run, is_kept_whole, is_mobile, is_number,
+  holds_number, is_closing_mobile, is_dialable, is_end_of_run, is_mobile, is_number,
   is_number_of_groups, is_unseen, may_begin_number, neighbor_before, number_start, precedes_number,
   reads_as_numbers, separates, stands_apart,
 }
@@ -145,46 +145,43 @@ pub fn possible_insides(chars: [Char]) -> List<Bool> {
   claim result.size == chars.size
   claim every at in 0..chars.size {
     if result[at] {
-      any start in 0..at {
-        any end in at + 1..=chars.size { holds_number(chars, start, end) }
+      any first in 0..chars.size {
+        any end in first..=chars.size {
+          could_be_number(chars, first, end) and number_start(chars, first) < at < end
+        }
       }
     }
   }
 
   claim every first in 0..chars.size {
     every end in first..=chars.size {
-      if is_kept_whole(chars, first, end) {
+      if could_be_number(chars, first, end) {
         every at in first + 1..end { result[at] }
       }
     }
   }
 
-  typed = with_prices_apart(chars, digit_groups(chars))
-  groups = with_mobiles_apart(chars, typed)
+  groups = with_prices_apart(chars, digit_groups(chars))
   insides = candidates_insides(chars, groups)
 
   prove every first in 0..groups.size {
     every last in first..groups.size {
       if spans_number(chars, groups, first, last) {
-        holds_number(chars, number_start(chars, groups[first].start), groups[last].end)
+        could_be_number(chars, groups[first].start, groups[last].end)
       }
     }
+  } by {
+    span_has_no_price(chars, groups, first, last)
   }
 
   prove every first in 0..chars.size {
     every end in first..=chars.size {
-      if is_kept_whole(chars, first, end) {
+      if could_be_number(chars, first, end) {
         every at in first + 1..end { insides[at] }
       }
     }
   } by {
-    if is_closing_mobile(chars, first, end) {
-      closing_mobile_could_be(chars, first, end)
-    } else {
-      lone_number_could_be(chars, first, end)
-    }
-
-    closing_number_is_whole_groups(chars, typed, first, end)
+    possible_number_is_span(chars, groups, first, end)
   }
 
   insides

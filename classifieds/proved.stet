@@ -155,6 +155,12 @@ pub proof fn a_phone_number_is_one_part(chars: List<Char>, first: Size, end: Siz
   claim parts_until(chars, numbers, in_number, end)
     == parts_until(chars, numbers, in_number, first + 1)
 
+  if is_closing_mobile(dialled(chars), first, end) {
+    phones.closing_mobile_could_be(dialled(chars), first, end)
+  } else {
+    phones.lone_number_could_be(dialled(chars), first, end)
+  }
+
   part_rules.one_part(chars, numbers, in_number, first, end)
 }
 

@@ -324,6 +324,26 @@ proof fn number_is_whole_groups(chars: [Char], groups: [Group], start: Int, end:
   }
 }
 
+proof fn possible_number_is_span(chars: [Char], groups: [Group], start: Int, end: Int) {
+  require are_groups(chars, groups, chars.size), has_whole_runs(chars, groups)
+  require could_be_number(chars, start, end)
+  claim any first in 0..groups.size {
+    any last in first..groups.size {
+      groups[first].start == start
+        and groups[last].end == end
+        and spans_number(chars, groups, first, last)
+    }
+  }
+
+  number_is_whole_groups(chars, groups, start, end)
+  if groups.find_where(group => group.start == start) is some(first)
+      and groups.find_where(group => group.end == end) is some(last) {
+    prove every inner in first + 1..=last { touches_previous(chars, groups, inner) }
+    prove every inner in first + 1..=last { start < groups[inner].start < end }
+    prove spans_number(chars, groups, first, last)
+  }
+}
+
 proof fn closing_number_is_whole_groups(chars: [Char], groups: [Group], start: Int, end: Int) {
   require are_groups(chars, groups, chars.size), has_whole_runs(chars, groups)
   require could_be_number(chars, start, end), is_end_of_run(chars, end)
@@ -337,18 +357,16 @@ proof fn closing_number_is_whole_groups(chars: [Char], groups: [Group], start: I
     }
   }
 
-  number_is_whole_groups(chars, groups, start, end)
+  possible_number_is_span(chars, groups, start, end)
   if groups.find_where(group => group.start == start) is some(first)
       and groups.find_where(group => group.end == end) is some(last) {
     neighbors_of_group(chars, groups, first)
     neighbors_of_group(chars, groups, last)
-    prove every inner in first + 1..=last { touches_previous(chars, groups, inner) }
-    prove every inner in first + 1..=last { start < groups[inner].start < end }
     prove spans_number(chars, groups, first, last)
   }
 }
 
-proof fn lone_number_could_be(chars: [Char], first: Int, end: Int) {
+pub proof fn lone_number_could_be(chars: [Char], first: Int, end: Int) {
   require is_number(chars, first, end), stands_apart(chars, first, end)
   claim could_be_number(chars, first, end)
 
@@ -364,7 +382,7 @@ proof fn run_ends_with_group(chars: [Char], end: Int) {
 }
 
 // A price or a time that began inside it would complete it, so the run wouldn't end there.
-proof fn closing_mobile_could_be(chars: [Char], first: Int, end: Int) {
+pub proof fn closing_mobile_could_be(chars: [Char], first: Int, end: Int) {
   require is_closing_mobile(chars, first, end)
   claim could_be_number(chars, first, end)
 
