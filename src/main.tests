@@ -606,3 +606,60 @@ test "a number costs no more for its dashes when its end is read with the next f
   expect online.words == 11 and online.bill.total == 775
   expect quote_text("Call/WhatsApp:234-1-090-4998 10.30am").online?.words == 1
 }
+
+// Writes the file "goat", for the site alone on 01-08 and 01-15.
+fn write_online_goat(featured: Bool) {
+  extras = classifieds.Extras { featured }
+  online = classifieds.OnlineBooking { dates: dates_in("01-08 01-15"), extras }
+  ad = Ad { text: "Goat for sale. Call 0803 123 4567", regions: ["Lagos"], online }
+  scenarios.write_file("goat", json.encode(ad))
+}
+
+// Starts with the featured goat booked on 01-08, in the file "order".
+fn with_featured_order(scene: fn()) {
+  with_tool(() => {
+    write_online_goat(featured: true)
+    _ = statement_of("goat --on 2027-01-08", to: "order")
+    scene()
+  })
+}
+
+test "an online run can be added on its own date, and is shown with its charges" with scenarios {
+  with_featured_order(() => {
+    booked = statement_of("goat --on 2027-01-08")
+    expect lists(booked, "Run 1 2027-01-08 added ₦2,250.00")
+    expect lists(booked, "Run 2 2027-01-15 added 15% off ₦1,912.50")
+    expect booked.contains("Runs 1, 2: 5 words") and lists(booked, "One run ₦2,250.00")
+    expect booked.ends_with("TO PAY ₦4,162.50\n")
+  })
+}
+
+test "an online run that's stopped on its own date stays paid for" with scenarios {
+  with_featured_order(() => {
+    stopped = stopped_on("01-08")
+    expect lists(stopped, "Run 1 2027-01-08 closed ₦2,250.00")
+    expect stopped.ends_with("REFUND ₦1,912.50\n")
+
+    _ = statement_of("goat --on 2027-01-06", to: "early")
+    expect stopped_on("01-07", order: "early").ends_with("REFUND ₦4,162.50\n")
+  })
+}
+
+test "an online run can't be made cheaper on its own date" with scenarios {
+  with_featured_order(() => {
+    write_online_goat(featured: false)
+    changed = changed_on("01-08")
+    expect lists(changed, "Run 1 2027-01-08 closed ₦2,250.00")
+    expect lists(changed, "Run 2 2027-01-15 changed 15% off ₦637.50")
+    expect changed.ends_with("REFUND ₦1,275.00\n")
+  })
+}
+
+test "the same ad on its run's own date finds that run closed" with scenarios {
+  with_featured_order(() => {
+    again = changed_on("01-08")
+    expect lists(again, "Run 1 2027-01-08 closed ₦2,250.00")
+    expect lists(again, "Run 2 2027-01-15 kept 15% off ₦1,912.50")
+    expect again.ends_with("NOTHING TO PAY\n")
+  })
+}
