@@ -72,6 +72,21 @@ pub proof fn closed_runs_stay_as_they_were(card: RateCard, order: Order, ad: Ad,
   }
 }
 
+// The site is never had for nothing. This doesn't depend on which runs are called closed.
+pub proof fn a_run_that_has_begun_stays(card: RateCard, order: Order, ad: Ad, today: Date) {
+  claim if change(card, order, ad, today) returns statement {
+    every at, run in order.online {
+      if run.date <= today { statement.order.online.get(at) == run }
+    }
+  }
+
+  claim if stop(card, order, today) returns statement {
+    every at, run in order.online {
+      if run.date <= today { statement.order.online.get(at) == run }
+    }
+  }
+}
+
 // That's on any later day, and by any card.
 pub proof fn the_same_ad_again_costs_nothing(
   card: RateCard,
