@@ -16,10 +16,11 @@
 9. My ad, change or stop is only refused for a fault that it has.
 10. Leaving out the space after a comma between two words of letters never changes my word count.
 11. However often I change my order, my payments less my refunds are exactly the prices of its runs, and no date is paid for twice on the site or in the sheet.
-12. A closed run is never added, altered or refunded, and sending the same ad again, if it's accepted, costs nothing.
+12. A closed run is never altered or refunded, no run is added after its last day, and sending the same ad again, if it's accepted, costs nothing.
 13. Rules 1 and 5 hold for every run of my order, and a first booking costs what its quote does.
 14. `most_parts` never lowers my count, and never changes a quote's print preview or print price. By a card without it, each of my words counts as one.
 15. A phone number never takes in the start of my price or time, unless its first group completes a Nigerian mobile number, or a phone number begins straight after its comma or colon.
+16. An online run that has begun is never altered or refunded.
 
 ## Other rules
 - A word is chargeable if it has a letter or a digit. An ad with no such word is refused.
@@ -56,14 +57,14 @@
 - No line is flagged if one line fewer would save nothing. Each flag gives the saving for one line, so they don't add up past the minimum.
 
 ## Other rules for orders
-- A run's last day is its date less the `notice_days` on the card that's given. It's open through that day, and closed afterwards, so a shorter notice opens a run again.
+- A run's last day is its date less the `notice_days` on the card that's given. It's open through that day, and closed afterwards, so a shorter notice opens a run again. But an online run that the order already has is closed from its own date on, even if it was added that day.
 - An ad that's exactly the last one sent changes no run, even one that has opened again. Any other change, or a stop, treats that run as open.
 - Closed runs stay, whether the ad lists them or not. The ad's open dates replace the open runs, so leaving out the site or the sheet cancels its open runs.
 - The site and the sheet each number their runs in date order, counting closed ones and not cancelled ones. A statement lists a cancelled run with the number and price that it had.
 - An open run is kept if its date, text, regions, extras and column are as before. It keeps its charges, word count, preview and length. It keeps its discount too, unless its number changes, and then it gets the given card's. Any other open run is priced anew by the given card.
 - Text is as before if only the way that its accents were typed differs. Regions are as before if they have the same names, in any order and however often. Other names for the same areas are a change.
 - The whole ad has to be one that the given card would quote, even its closed dates.
-- A closed date that isn't already a run there is refused. So is an online run that overlaps another, each taken at its own length, and a day before the last booking, change or stop, even one that cost nothing.
+- A date that's past its last day, and isn't already a run there, is refused. So is an online run that overlaps another, each taken at its own length, and a day before the last booking, change or stop, even one that cost nothing.
 - Cutting a line rewords the ad, so every open run would be priced anew, on the site too. A flag's saving allows for that, taking the words to be as many as before. So it counts the kept runs, and what they'd lose or gain by a change of rates or of `most_parts`. If that leaves no saving, nothing is flagged.
 - Open runs are shown together if they have the same charges, word count, preview, minimum and length.
 - A change that costs nothing records no payment.

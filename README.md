@@ -57,7 +57,7 @@ That prints:
     PAID BEFORE ₦28,666.25
     REFUND ₦6,413.75
 
-A run is open until its date less the card's `notice_days`, and after that it can't be changed or refunded. The ad's open dates replace the order's open runs, so list every one that's still wanted. A run that's as before keeps its charges, even if the card has changed.
+A run is open until its date less the card's `notice_days`, and after that it can't be added, changed or refunded. An online run that the order already has is also closed from its own date on, whatever the notice. With no notice, one can still be added on its own date. The ad's open dates replace the order's open runs, so list every one that's still wanted. A run that's as before keeps its charges, even if the card has changed.
 
 The command never writes to the order's file. Save the new order under another name, since the shell would empty the old one before it's read.
 
@@ -83,7 +83,7 @@ A rate card and an ad can be built in code or read from JSON, as [demo/card.json
 |-|-|
 | `coverage` | `areas` have fees. `regions` are named lists of one or more areas, and may overlap |
 | `run_days`, `issue_day` | How long an online run lasts, and the day that the sheet comes out |
-| `notice_days` | For the site and for the sheet, how many days before its date a run can last be booked, changed or stopped (0 by default) |
+| `notice_days` | For the site and for the sheet, how many days before its date a run can last be booked, changed or stopped (0 by default). An online run is never changed or stopped on its own date |
 | `per_word`, `minimum_words` | The site's rate, and the fewest words billed (0 by default) |
 | `most_parts` | Optional, and 1 or more. On the site, a word with more parts than this is [charged for each](#words-that-are-strung-together) |
 | `columns` | Each one's `width`, `per_line` rate and `minimum_lines` (1 by default) |
@@ -180,12 +180,12 @@ Nothing proves that any other run of figures is read as it's meant, and some are
 - In every order that's made or read, the payments less the refunds are exactly the prices of its runs, and each price is the run's charges less its discount. The runs are numbered in date order. No two in the sheet have the same date, and no two online overlap.
 - Every printed run bills exactly the lines in its preview, or its minimum if that's more. No run has two fees for one area.
 - What's to pay or refund is the new total less the old, and it's all that's added to the payments or refunds. A first booking costs what its quote does.
-- A run that's closed by the given card is never added, altered or refunded. A stop leaves no open run.
+- A run that's closed by the given card is never altered or refunded, and nor is an online run from its own date on, by any card. No run is added after its last day. A stop leaves no open run.
 - Sending the last ad again, if it's accepted, changes no run and costs nothing, on any day and by any card.
 - After any other ad, each of its dates has a run, and every open run is on one of its dates.
 - An open run that's as before keeps its charges, word count, preview and length, and its discount unless its number changes. Any other open run has the charges, word count, preview and length of the ad's quote, and the discount that its number has reached. "As before" means the same date, text, regions, extras and column. Recording and comparing the last four is only tested.
 - A change or a stop that's dated before the order's last booking, change or stop is always refused. A stop is refused for nothing else.
-- If the given card would quote an ad, booking it or changing to it is only refused for being backdated, for a closed date that isn't a run, for an overlap that it really has, or as too large. When it's too large is only tested. That quote covers all of the ad's dates, so a new card can refuse an ad for runs that are already booked.
+- If the given card would quote an ad, booking it or changing to it is only refused for being backdated, for a date that isn't a run and is past its last day, for an overlap that it really has, or as too large. When it's too large is only tested. That quote covers all of the ad's dates, so a new card can refuse an ad for runs that are already booked.
 
 These show that an order adds up, and not that it's genuine or the latest. An old copy, or one that was edited and still adds up, is accepted and can be refunded.
 

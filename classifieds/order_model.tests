@@ -72,16 +72,23 @@ data PlainRun {
 }
 
 // The site or the sheet.
-data Side { notice: Int, discounts: List<Discount>, wanted: List<PlainRun> }
+data Side { is_site: Bool, notice: Int, discounts: List<Discount>, wanted: List<PlainRun> }
 
 fn sides(rates: RateCard, ad: Ad?) -> (Side, Side) {
   var site = Side {
+    is_site: true,
     notice: rates.online.notice_days,
     discounts: rates.online.discounts,
     wanted: [],
   }
 
-  var sheet = Side { notice: rates.print.notice_days, discounts: rates.print.discounts, wanted: [] }
+  var sheet = Side {
+    is_site: false,
+    notice: rates.print.notice_days,
+    discounts: rates.print.discounts,
+    wanted: [],
+  }
+
   sent = ad else return (site, sheet)
   quoted = quote(rates, sent)
   wording = "{sent.text} {sent.regions.sorted()}"
@@ -107,7 +114,8 @@ fn sides(rates: RateCard, ad: Ad?) -> (Side, Side) {
 
 // Returns none if the change is refused.
 fn plain_change(had: [PlainRun], side: Side, today: Date, is_resent: Bool) -> List<PlainRun>? {
-  last_closed = today.plus_days(side.notice - 1) else panic("it's in 2027")
+  last_refused = today.plus_days(side.notice - 1) else panic("it's in 2027")
+  last_closed = if side.is_site and last_refused < today { today } else { last_refused }
   var runs =
     had.filter(run => run.date <= last_closed).map(run => PlainRun { ..run, status: "closed" })
   if is_resent {
@@ -116,9 +124,9 @@ fn plain_change(had: [PlainRun], side: Side, today: Date, is_resent: Bool) -> Li
 
   for run in side.wanted {
     earlier = had.first_where(other => other.date == run.date)
-    if run.date <= last_closed {
-      if earlier is none { return none }
-    } else if earlier is some(same) and same.wording == run.wording {
+    if earlier is none and run.date <= last_refused { return none }
+    if earlier is not none and run.date <= last_closed { continue }
+    if earlier is some(same) and same.wording == run.wording {
       runs.push(PlainRun { ..same, status: "kept" })
     } else {
       runs.push(PlainRun { ..run, status: if earlier is none { "added" } else { "changed" } })

@@ -68,6 +68,21 @@ test "a stop refunds the open runs, and leaves the closed ones as they were" {
   expect stopped.refunds == [Payment { day: on(day), amount: refund }]
 }
 
+test "with no notice, a run closes on its own date on the site, but not in the sheet" {
+  var prompt = card()
+  prompt.print.notice_days = 0
+  stopped = stop(prompt, booked(), on("01-08")).order
+  expect stopped.online == booked().online[..1] and stopped.print == []
+}
+
+test "an online run is added on its own date after a closed one, and is then closed too" {
+  order = book(card(), goat("01-08", ""), on("01-06")).order
+  renewed = change(card(), order, goat("01-15", ""), on("01-15")).order
+  expect prices(renewed.online) == [750, 637.50]
+  expect stop(card(), renewed, on("01-15")).order.online == renewed.online
+  expect change(card(), renewed, goat("01-16", ""), on("01-15")) fails :still_online(_, _)
+}
+
 test "a stopped order is renewed from the number that it had reached" {
   stopped = stop(card(), booked(), on("01-13")).order
   expect change(card(), stopped, goat(), on("01-13")).order.print == booked().print

@@ -62,13 +62,21 @@ pub proof fn just_the_difference_is_due(card: RateCard, order: Order, ad: Ad, to
 
 pub proof fn closed_runs_stay_as_they_were(card: RateCard, order: Order, ad: Ad, today: Date) {
   claim if change(card, order, ad, today) returns statement {
-    have_the_same_closed(order.online, statement.order.online, card.online.notice_days, today)
-      and have_the_same_closed(order.print, statement.order.print, card.print.notice_days, today)
+    have_the_same_closed(
+      order.online, statement.order.online, :online, card.online.notice_days, today,
+    )
+      and have_the_same_closed(
+        order.print, statement.order.print, :print, card.print.notice_days, today,
+      )
   }
 
   claim if stop(card, order, today) returns statement {
-    have_the_same_closed(order.online, statement.order.online, card.online.notice_days, today)
-      and have_the_same_closed(order.print, statement.order.print, card.print.notice_days, today)
+    have_the_same_closed(
+      order.online, statement.order.online, :online, card.online.notice_days, today,
+    )
+      and have_the_same_closed(
+        order.print, statement.order.print, :print, card.print.notice_days, today,
+      )
   }
 }
 
@@ -134,8 +142,12 @@ pub proof fn the_open_runs_are_the_ads(card: RateCard, order: Order, ad: Ad, tod
 
 pub proof fn a_stop_leaves_no_open_run(card: RateCard, order: Order, today: Date) {
   claim if stop(card, order, today) returns statement {
-    (every run in statement.order.online { is_closed(run.date, card.online.notice_days, today) })
-      and every run in statement.order.print { is_closed(run.date, card.print.notice_days, today) }
+    (every run in statement.order.online {
+      is_closed(:online, run.date, card.online.notice_days, today)
+    })
+      and every run in statement.order.print {
+        is_closed(:print, run.date, card.print.notice_days, today)
+      }
   }
 }
 

@@ -22,18 +22,28 @@ pub proof fn runs_are_apart(runs: [BookedRun]) {
   if runs.size > 1 { runs_are_apart(runs[..runs.size - 1]) }
 }
 
-// Whether each closed run of either list is in the other, at the same place and just the same.
+pub spec fn Terms.closes(self, date: Date) -> Bool {
+  is_closed(@outlet, date, @notice_days, @today)
+}
+
+// Whether `run` is one of those that were booked before, and is closed.
+pub spec fn is_left_closed(run: BookedRun, before: [BookedRun], terms: Terms) -> Bool {
+  terms.closes(run.date) and before.get(run.number - 1) == run
+}
+
+// Whether each closed run stays at the same place and just the same, and none is added too late.
 pub spec fn have_the_same_closed(
   before: [BookedRun],
   after: [BookedRun],
+  outlet: Outlet,
   notice_days: Int,
   today: Date,
 ) -> Bool {
   (every at, run in before {
-    if is_closed(run.date, notice_days, today) { after.get(at) == run }
+    if is_closed(outlet, run.date, notice_days, today) { after.get(at) == run }
   })
     and every at, run in after {
-      if is_closed(run.date, notice_days, today) { before.get(at) == run }
+      if is_past_notice(run.date, notice_days, today) { before.get(at) == run }
     }
 }
 
@@ -64,13 +74,12 @@ pub spec fn are_as_wanted(
   wanted: Wanted?,
   terms: Terms,
 ) -> Bool {
-  asked = wanted
-    else return every run in after { is_closed(run.date, terms.notice_days, terms.today) }
+  asked = wanted else return every run in after { is_left_closed(run, before, terms) }
   (every date in asked.dates {
     any run in after { run.date == date }
   })
     and every run in after {
-      is_closed(run.date, terms.notice_days, terms.today)
+      is_left_closed(run, before, terms)
         or (asked.dates.has(run.date)
           and is_kept_or_new(run, before, asked.placement, terms.discounts))
     }
@@ -86,14 +95,14 @@ pub spec fn finds_fault(
   asked = wanted else return false
   match refusal {
     :closed(_, date, _) => asked.dates.has(date)
-      and is_closed(date, terms.notice_days, terms.today)
+      and is_past_notice(date, terms.notice_days, terms.today)
       and every run in booked { run.date != date }
     :still_online(first, second) => asked.dates.has(second)
       and ((asked.dates.has(first)
           and schedule.overlap(first, second, asked.placement.layout.days()))
         or any run in booked {
           run.date == first
-            and (is_closed(first, terms.notice_days, terms.today)
+            and (terms.closes(first)
               or (asked.dates.has(first) and run.placement.wording == asked.placement.wording))
             and schedule.overlap(first, second, run.placement.layout.days())
         })

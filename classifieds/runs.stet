@@ -8,7 +8,7 @@ import ./bills { Discount, RunNumber, discount_earned }
 import ./money { Percent, Price }
 import ./placements { Placement }
 import ./refusal { Outlet, Refusal }
-import ./schedule { is_closed }
+import ./schedule { is_closed, is_past_notice }
 
 pub type BookedRun {
   pub readonly date: Date,
@@ -29,8 +29,16 @@ pub data Terms { outlet: Outlet, notice_days: Size, discounts: List<Discount>, t
 // What an ad asks of the site or the sheet, as it was quoted. The dates are in order.
 pub data Wanted { placement: Placement, dates: List<Date> }
 
+// Whether a run that the order already has is closed. An online one is from its own date on,
+// whatever the notice, since it has been showing.
 pub fn Terms.has_closed(self, date: Date) -> Bool {
-  schedule.has_closed(date, @notice_days, @today)
+  claim result == @closes(date)
+
+  @is_too_late_to_add(date) or (@outlet is :online and date <= @today)
+}
+
+fn Terms.is_too_late_to_add(self, date: Date) -> Bool {
+  schedule.has_passed_last_day(date, @notice_days, @today)
 }
 
 // Returns the run on `date`, of runs that are in date order.
@@ -62,7 +70,7 @@ pub fn revise(booked: [BookedRun], wanted: Wanted?, terms: Terms) -> List<Booked
   }
 
   claim if succeeds {
-    have_the_same_closed(booked, result, terms.notice_days, terms.today)
+    have_the_same_closed(booked, result, terms.outlet, terms.notice_days, terms.today)
   }
 
   claim if succeeds { are_as_wanted(result, booked, wanted, terms) }
@@ -87,29 +95,26 @@ pub fn revise(booked: [BookedRun], wanted: Wanted?, terms: Terms) -> List<Booked
     }
 
     invariant if revised.last() is some(last) {
-      is_closed(last.date, terms.notice_days, terms.today)
-        or (at > 0 and last.date == dates[at - 1])
+      is_left_closed(last, booked, terms) or (at > 0 and last.date == dates[at - 1])
     }
 
-    invariant have_the_same_closed(booked, revised, terms.notice_days, terms.today)
+    invariant have_the_same_closed(booked, revised, terms.outlet, terms.notice_days, terms.today)
     invariant every run in revised {
-      is_closed(run.date, terms.notice_days, terms.today)
+      is_left_closed(run, booked, terms)
         or (dates.has(run.date) and is_kept_or_new(run, booked, placement, terms.discounts))
     }
 
     before = run_on(booked, date)
-    if terms.has_closed(date) {
-      if before is not none { continue }
+    if before is not none and terms.has_closed(date) { continue }
+    if terms.is_too_late_to_add(date) {
       fail Refusal.closed(terms.outlet, date, schedule.last_day(date, terms.notice_days))
     }
 
     // The run before may be closed or kept, and so be longer than the card now says.
     if revised.last() is some(last) and last.is_showing_on(date) {
-      prove if is_closed(last.date, terms.notice_days, terms.today) {
-        booked.get(revised.size - 1) == last
-      }
+      prove if is_left_closed(last, booked, terms) { booked.get(revised.size - 1) == last }
 
-      prove if not is_closed(last.date, terms.notice_days, terms.today) {
+      prove if not is_left_closed(last, booked, terms) {
         dates.has(last.date) and is_kept_or_new(last, booked, placement, terms.discounts)
       }
 

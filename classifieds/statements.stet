@@ -90,8 +90,8 @@ fn Section.of(
 fn status_of(run: BookedRun, before: [BookedRun], terms: Terms) -> Status {
   proved require are_in_sequence(before)
 
-  if terms.has_closed(run.date) { return :closed }
   earlier = run_on(before, run.date) else return :added
+  if terms.has_closed(run.date) { return :closed }
   if earlier.placement.wording == run.placement.wording { :kept } else { :changed }
 }
 

@@ -73,12 +73,16 @@ expect_due() {
 write_long_ad goat 1000
 "$PROGRAM" card.json ad.json --on 2027-01-06 --json > order.json
 write_long_ad "fat goat" 1000
-expect_due "TO PAY ₦24,000.00" ad.json --on 2528-01-01 --order order.json
-expect_due "REFUND ₦24,000.00" --on 2528-01-01 --order order.json --stop
+expect_due "TO PAY ₦24,000.00" ad.json --on 2527-12-31 --order order.json
+expect_due "REFUND ₦24,000.00" --on 2527-12-31 --order order.json --stop
 
 # So is an order for a huge ad, which is one line longer when it's reworded.
 expect_total "" "call 0803 123 4567 " 100000 ₦1,200,000.00
 "$PROGRAM" card.json ad.json --on 2027-01-06 --json > order.json
 expect_total "" "call 0803 123 4567 " 100001 ₦1,200,012.00
-expect_due "TO PAY ₦12.00" ad.json --on 2027-01-08 --order order.json
-expect_due "REFUND ₦1,200,000.00" --on 2027-01-08 --order order.json --stop
+expect_due "TO PAY ₦12.00" ad.json --on 2027-01-07 --order order.json
+expect_due "REFUND ₦1,200,000.00" --on 2027-01-07 --order order.json --stop
+
+# On its own date, only the sheet is still open.
+expect_due "TO PAY ₦10.00" ad.json --on 2027-01-08 --order order.json
+expect_due "REFUND ₦1,000,000.00" --on 2027-01-08 --order order.json --stop
