@@ -663,3 +663,72 @@ test "the same ad on its run's own date finds that run closed" with scenarios {
     expect again.ends_with("NOTHING TO PAY\n")
   })
 }
+
+// Starts with the goat in the file "order", and with its number corrected in the file "goat".
+fn with_correction(scene: fn()) {
+  with_tool(() => {
+    write_goat("01-08", "01-08 01-15")
+    expect statement_of("goat --on 2027-01-06", to: "order").ends_with("TO PAY ₦5,215.00\n")
+    write_goat("01-08", "01-08 01-15", "Goat for sale. Call 0803 123 4568")
+    scene()
+  })
+}
+
+fn too_late(number: Int, day: Str) -> Text {
+  "TOO LATE: run {number}, of 2027-{day}, has closed and stays as it was."
+}
+
+fn headings_and_warnings(statement: Str) -> List<Text> {
+  statement.lines()
+    .filter(line => line is "ONLINE" | "PRINT" or line.contains("TOO LATE"))
+    .map(line => "{line}")
+}
+
+test "a correction that misses a sheet is accepted, with a warning under its runs" with scenarios {
+  with_correction(() => {
+    result = run_command("card goat --on 2027-01-07 --order order")
+    expect result.exit_code == 0 and result.stderr == ""
+    expect lists(result.stdout, "Run 1 2027-01-08 changed ₦750.00")
+    expect result.stdout.ends_with("NOTHING TO PAY\n") and result.stdout.count("TOO LATE") == 1
+    expect result.stdout.contains("""
+      PRINT
+
+      Run 1  2027-01-08  closed            ₦2,350.00
+      Run 2  2027-01-15  changed  10% off  ₦2,115.00
+
+      TOO LATE: run 1, of 2027-01-08, has closed and stays as it was.
+
+      Run 2: 2 lines (minimum 3)
+      """)
+  })
+}
+
+test "each missed run is told until it's over, and with --json on standard error" with scenarios {
+  (day, expected): (Str, List<Text>) = each(
+    ("01-06", ["ONLINE", "PRINT"]),
+    ("01-07", ["ONLINE", "PRINT", too_late(1, "01-08")]),
+    ("01-08", ["ONLINE", too_late(1, "01-08"), "PRINT", too_late(1, "01-08")]),
+    ("01-09", ["ONLINE", too_late(1, "01-08"), "PRINT"]),
+    ("01-14", ["ONLINE", too_late(1, "01-08"), "PRINT", too_late(2, "01-15")]),
+    ("01-15", ["ONLINE", "PRINT", too_late(2, "01-15")]),
+    ("01-16", ["ONLINE", "PRINT"]),
+  )
+  with_correction(() => {
+    expect headings_and_warnings(changed_on(day)) == expected
+
+    result = run_command("card goat --on 2027-{day} --order order --json")
+    warnings = expected.filter(line => line.starts_with("TOO LATE"))
+    expect result.stderr == warnings.map(line => "{line}\n").join("")
+    expect json.decode_strict<Order>(result.stdout).total == 5215
+  })
+}
+
+test "dropping an extra misses today's run, but the same ad or a stop doesn't" with scenarios {
+  with_featured_order(() => {
+    expect headings_and_warnings(changed_on("01-08")) == ["ONLINE"]
+    expect headings_and_warnings(stopped_on("01-08")) == ["ONLINE"]
+
+    write_online_goat(featured: false)
+    expect headings_and_warnings(changed_on("01-08")) == ["ONLINE", too_late(1, "01-08")]
+  })
+}
