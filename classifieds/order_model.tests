@@ -164,6 +164,18 @@ fn expect_listed(section: Section, had: [PlainRun], runs: [PlainRun]) {
     == runs.filter(run => run.status != "closed").map(run => (run.number, run.full_price))
 }
 
+fn expect_missed(section: Section, runs: [PlainRun], side: Side, today: Date) {
+  missed = runs.filter(run => {
+    last_showing = run.date.plus_days(run.days - 1) else panic("it's in 2027")
+    run.status == "closed"
+      and today <= last_showing
+      and side.wanted.any(asked => asked.date == run.date and asked.wording != run.wording)
+  })
+
+  expect section.missed.map(run => (Int(run.number), run.date))
+    == missed.map(run => (run.number, run.date))
+}
+
 fn apply(rates: RateCard, order: Order, ad: Ad?, today: Date) -> Statement? {
   sent = ad else return stop(rates, order, today)
   change(rates, order, sent, today) catch _ { none }
@@ -185,6 +197,21 @@ fn expect_true_saving(rates: RateCard, order: Order, ad: Ad, statement: Statemen
 }
 
 test "orders agree with the plain model" (first: Request, steps: List<Step>) {
+  expect_as_modelled(first, steps)
+}
+
+// Drawn steps seldom reword a run that has closed, so this does, on every other day of three weeks.
+test "an order that's reworded on any day agrees with the model" {
+  first = Request { wording: 2, online: [0, 1], shift: each(0, 1), print: [0, 1] }
+  weeks: Weeks = each([0, 1], [1, 2])
+  reworded = Request { ..first, wording: each(1, 3), online: weeks, print: weeks }
+  rates: Choice = each(0, 1, 2)
+  waiting = List.filled(each(0..11), Step { wait: 1, rates: 0, action: :resend })
+  change_it = Step { wait: 1, rates, action: :send(reworded) }
+  expect_as_modelled(first, waiting + [change_it, Step { wait: 0, rates: 0, action: :resend }])
+}
+
+fn expect_as_modelled(first: Request, steps: List<Step>) {
   var today = on("01-01"), last_sent: Ad? = none, ad = ad_for(first)
   var order = stop(card(), book(card(), goat(), today).order, today).order
   var online = List<PlainRun>(), print = List<PlainRun>(), paid = 0
@@ -215,6 +242,8 @@ test "orders agree with the plain model" (first: Request, steps: List<Step>) {
     statement = outcome else panic("the model accepts it")
     expect_listed(statement.online, online, site_runs)
     expect_listed(statement.print, print, sheet_runs)
+    expect_missed(statement.online, site_runs, site, today)
+    expect_missed(statement.print, sheet_runs, sheet, today)
     if sent is not none { expect_true_saving(rates, order, ad, statement) }
 
     paid += match statement.due {

@@ -1,7 +1,9 @@
 // The rules for orders in NOTES.md, proved of the statement that a caller gets.
 
 import time { Date }
-import ./classifieds { Ad, Order, Payment, RateCard, Statement, book, change, quote, stop }
+import ./classifieds {
+  Ad, BookedRun, Content, Order, Payment, RateCard, Statement, book, change, quote, stop,
+}
 import ./orders { online_terms, print_terms, wanted_in_print, wanted_online }
 import ./runs { are_as_wanted, finds_fault, have_the_same_closed }
 import ./schedule { is_closed }
@@ -92,6 +94,43 @@ pub proof fn a_run_that_has_begun_stays(card: RateCard, order: Order, ad: Ad, to
     every at, run in order.online {
       if run.date <= today { statement.order.online.get(at) == run }
     }
+  }
+}
+
+// Whether a run that's closed, and that the ad lists, still has to show some other content.
+spec fn is_missed_online(run: BookedRun, card: RateCard, ad: Ad, today: Date) -> Bool {
+  ad.online is some(booking)
+    and is_closed(:online, run.date, card.online.notice_days, today)
+    and booking.dates.has(run.date)
+    and run.placement.wording != Content.of(ad, booking.extras, none)
+    and run.placement.layout is :online(layout)
+    and today.day_number() <= run.date.day_number() + layout.run_days - 1
+}
+
+spec fn is_missed_in_print(run: BookedRun, card: RateCard, ad: Ad, today: Date) -> Bool {
+  ad.print is some(booking)
+    and is_closed(:print, run.date, card.print.notice_days, today)
+    and booking.dates.has(run.date)
+    and run.placement.wording != Content.of(ad, booking.extras, booking.column)
+    and today <= run.date
+}
+
+pub proof fn i_am_told_of_just_the_runs_that_i_miss(
+  card: RateCard,
+  order: Order,
+  ad: Ad,
+  today: Date,
+) {
+  claim if change(card, order, ad, today) returns statement {
+    statement.online.missed == order.online.filter(run => is_missed_online(run, card, ad, today))
+  }
+
+  claim if change(card, order, ad, today) returns statement {
+    statement.print.missed == order.print.filter(run => is_missed_in_print(run, card, ad, today))
+  }
+
+  claim if stop(card, order, today) returns statement {
+    statement.online.missed.is_empty() and statement.print.missed.is_empty()
   }
 }
 

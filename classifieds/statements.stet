@@ -14,7 +14,8 @@ pub data Statement { order: Order, online: Section, print: Section, paid_before:
 pub type Due = to_pay(Price) | refund(Price) | nothing
 
 // The site's runs or the sheet's, in date order, and the charges and previews of the open ones.
-pub data Section { entries: List<Entry>, groups: List<Group> }
+// `missed` has the closed runs that will still show something other than the ad asks for.
+pub data Section { entries: List<Entry>, groups: List<Group>, missed: List<BookedRun> = [] }
 
 // A cancelled run has the number and the price that it had before.
 pub data Entry { status: Status, date: Date, number: RunNumber, percent_off: Percent, price: Price }
