@@ -21,6 +21,7 @@
 14. `most_parts` never lowers my count, and never changes a quote's print preview or print price. By a card without it, each of my words counts as one.
 15. A phone number never takes in the start of my price or time, unless its first group completes a Nigerian mobile number, or a phone number begins straight after its comma or colon.
 16. An online run that has begun is never altered or refunded.
+17. I'm told of every run that my change misses, and of no other.
 
 ## Other rules
 - A word is chargeable if it has a letter or a digit. An ad with no such word is refused.
@@ -63,6 +64,7 @@
 - The site and the sheet each number their runs in date order, counting closed ones and not cancelled ones. A statement lists a cancelled run with the number and price that it had.
 - An open run is kept if its date, text, regions, extras and column are as before. It keeps its charges, word count, preview and length. It keeps its discount too, unless its number changes, and then it gets the given card's. Any other open run is priced anew by the given card.
 - Text is as before if only the way that its accents were typed differs. Regions are as before if they have the same names, in any order and however often. Other names for the same areas are a change.
+- A missed run is told each time that an ad misses it, even if it's the same ad again. A stop misses none, and nor does an ad that leaves the run's date out.
 - The whole ad has to be one that the given card would quote, even its closed dates.
 - A date that's past its last day, and isn't already a run there, is refused. So is an online run that overlaps another, each taken at its own length, and a day before the last booking, change or stop, even one that cost nothing.
 - Cutting a line rewords the ad, so every open run would be priced anew, on the site too. A flag's saving allows for that, taking the words to be as many as before. So it counts the kept runs, and what they'd lose or gain by a change of rates or of `most_parts`. If that leaves no saving, nothing is flagged.

@@ -59,6 +59,12 @@ That prints:
 
 A run is open until its date less the card's `notice_days`, and after that it can't be added, changed or refunded. An online run that the order already has is also closed from its own date on, whatever the notice. With no notice, one can still be added on its own date. The ad's open dates replace the order's open runs, so list every one that's still wanted. A run that's as before keeps its charges, even if the card has changed.
 
+A change that comes too late for a run is still accepted. Under the site's or the sheet's list of runs, the statement then has a line for each run that it misses, in date order:
+
+    TOO LATE: run 1, of 2027-01-08, has closed and stays as it was.
+
+A change misses a run that's closed, whose date the ad lists there, whose text, regions, extras or column differ from the ad's, and that isn't over. A sheet is over after its date, and an online run after its own last day of showing. With `--json` these lines go to standard error, the site's first.
+
 The command never writes to the order's file. Save the new order under another name, since the shell would empty the old one before it's read.
 
 ## The library
@@ -69,8 +75,8 @@ The package in classifieds/ has four calls, each of which may fail with a `Refus
 |-|-|
 | `classifieds.quote(card, ad)` | A `Quote` |
 | `classifieds.book(card, ad, today)` | A `Statement`, whose `order` is the one to keep and whose `due` is what's to pay or refund |
-| `classifieds.change(card, order, ad, today)` | The same |
-| `classifieds.stop(card, order, today)` | The same |
+| `classifieds.change(card, order, ad, today)` | The same. Its `online.missed` and `print.missed` are the runs that the change came too late for |
+| `classifieds.stop(card, order, today)` | The same, with no missed runs |
 
 An `Order` can be saved as JSON, and reading one that doesn't add up fails. [demo/goat.stet](demo/goat.stet) is a whole program to start from:
 
@@ -184,6 +190,7 @@ Nothing proves that any other run of figures is read as it's meant, and some are
 - Sending the last ad again, if it's accepted, changes no run and costs nothing, on any day and by any card.
 - After any other ad, each of its dates has a run, and every open run is on one of its dates.
 - An open run that's as before keeps its charges, word count, preview and length, and its discount unless its number changes. Any other open run has the charges, word count, preview and length of the ad's quote, and the discount that its number has reached. "As before" means the same date, text, regions, extras and column. Recording and comparing the last four is only tested.
+- A change's missed runs are exactly those that are described above, in date order, and a stop has none. Which text, regions, extras and column count as the same is only tested, and so is printing the lines.
 - A change or a stop that's dated before the order's last booking, change or stop is always refused. A stop is refused for nothing else.
 - If the given card would quote an ad, booking it or changing to it is only refused for being backdated, for a date that isn't a run and is past its last day, for an overlap that it really has, or as too large. When it's too large is only tested. That quote covers all of the ad's dates, so a new card can refuse an ad for runs that are already booked.
 

@@ -1,12 +1,11 @@
 // The rules for orders in NOTES.md, proved of the statement that a caller gets.
 
 import time { Date }
-import ./classifieds {
-  Ad, BookedRun, Content, Order, Payment, RateCard, Statement, book, change, quote, stop,
-}
+import ./classifieds { Ad, Order, Payment, RateCard, Statement, book, change, quote, stop }
 import ./orders { online_terms, print_terms, wanted_in_print, wanted_online }
 import ./runs { are_as_wanted, finds_fault, have_the_same_closed }
 import ./schedule { is_closed }
+import ./statements { is_missed_in_print, is_missed_online }
 
 // Every order that's made or read meets these first three.
 pub proof fn i_have_paid_for_just_my_runs(order: Order) {
@@ -95,24 +94,6 @@ pub proof fn a_run_that_has_begun_stays(card: RateCard, order: Order, ad: Ad, to
       if run.date <= today { statement.order.online.get(at) == run }
     }
   }
-}
-
-// Whether a run that's closed, and that the ad lists, still has to show some other content.
-spec fn is_missed_online(run: BookedRun, card: RateCard, ad: Ad, today: Date) -> Bool {
-  ad.online is some(booking)
-    and is_closed(:online, run.date, card.online.notice_days, today)
-    and booking.dates.has(run.date)
-    and run.placement.wording != Content.of(ad, booking.extras, none)
-    and run.placement.layout is :online(layout)
-    and today.day_number() <= run.date.day_number() + layout.run_days - 1
-}
-
-spec fn is_missed_in_print(run: BookedRun, card: RateCard, ad: Ad, today: Date) -> Bool {
-  ad.print is some(booking)
-    and is_closed(:print, run.date, card.print.notice_days, today)
-    and booking.dates.has(run.date)
-    and run.placement.wording != Content.of(ad, booking.extras, booking.column)
-    and today <= run.date
 }
 
 pub proof fn i_am_told_of_just_the_runs_that_i_miss(

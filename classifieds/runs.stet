@@ -6,7 +6,7 @@ import json { Json }
 import time { Date }
 import ./bills { Discount, RunNumber, discount_earned }
 import ./money { Percent, Price }
-import ./placements { Placement }
+import ./placements { Content, Placement }
 import ./refusal { Outlet, Refusal }
 import ./schedule { is_closed, is_past_notice }
 
@@ -111,7 +111,7 @@ pub fn revise(booked: [BookedRun], wanted: Wanted?, terms: Terms) -> List<Booked
     }
 
     // The run before may be closed or kept, and so be longer than the card now says.
-    if revised.last() is some(last) and last.is_showing_on(date) {
+    if revised.last() is some(last) and not last.is_over_by(date) {
       prove if is_left_closed(last, booked, terms) { booked.get(revised.size - 1) == last }
 
       prove if not is_left_closed(last, booked, terms) {
@@ -148,8 +148,19 @@ pub fn Terms.saving_at(self, booked: [BookedRun], run_price: Price) -> i128 {
   saving
 }
 
-fn BookedRun.is_showing_on(self, later: Date) -> Bool {
-  time.days_between(@date, later) < @placement.layout.days()
+// Returns the closed runs on `dates` that have something other than `content` still to show.
+pub fn Terms.missed(self, booked: [BookedRun], dates: [Date], content: Content) -> List<BookedRun> {
+  listed = Set.of(dates)
+  booked.filter(run => {
+    @has_closed(run.date)
+      and not run.is_over_by(@today)
+      and listed.has(run.date)
+      and run.placement.wording != content
+  })
+}
+
+fn BookedRun.is_over_by(self, day: Date) -> Bool {
+  time.days_between(@date, day) >= @placement.layout.days()
 }
 
 fn Terms.renumbered(self, run: BookedRun, number: RunNumber) -> BookedRun {

@@ -2,11 +2,12 @@
 
 import time { Date }
 import ./bills { RunNumber }
-import ./classifieds { Quote, RateCard }
+import ./classifieds { Ad, Quote, RateCard }
 import ./money { Percent, Price }
 import ./orders { Order, online_terms, print_terms }
-import ./placements { Placement }
+import ./placements { Content, Placement }
 import ./runs { BookedRun, Terms, are_in_sequence, run_on }
+import ./schedule { is_closed }
 import ./sheet { ShortLine }
 
 // `order` is the new order, for the caller to keep.
@@ -15,7 +16,7 @@ pub type Due = to_pay(Price) | refund(Price) | nothing
 
 // The site's runs or the sheet's, in date order, and the charges and previews of the open ones.
 // `missed` has the closed runs that will still show something other than the ad asks for.
-pub data Section { entries: List<Entry>, groups: List<Group>, missed: List<BookedRun> = [] }
+pub data Section { entries: List<Entry>, groups: List<Group>, missed: List<BookedRun> }
 
 // A cancelled run has the number and the price that it had before.
 pub data Entry { status: Status, date: Date, number: RunNumber, percent_off: Percent, price: Price }
@@ -23,6 +24,24 @@ pub type Status = closed | kept | changed | added | cancelled
 
 // The open runs that share a placement. Lines are only flagged if one of them was priced anew.
 pub data Group { numbers: List<RunNumber>, placement: Placement, short_lines: List<ShortLine> = [] }
+
+// Whether a run that's closed, and that the ad lists, still has to show some other content.
+pub spec fn is_missed_online(run: BookedRun, card: RateCard, ad: Ad, today: Date) -> Bool {
+  ad.online is some(booking)
+    and is_closed(:online, run.date, card.online.notice_days, today)
+    and booking.dates.has(run.date)
+    and run.placement.wording != Content.of(ad, booking.extras, none)
+    and run.placement.layout is :online(layout)
+    and today.day_number() <= run.date.day_number() + layout.run_days - 1
+}
+
+pub spec fn is_missed_in_print(run: BookedRun, card: RateCard, ad: Ad, today: Date) -> Bool {
+  ad.print is some(booking)
+    and is_closed(:print, run.date, card.print.notice_days, today)
+    and booking.dates.has(run.date)
+    and run.placement.wording != Content.of(ad, booking.extras, booking.column)
+    and today <= run.date
+}
 
 // `quoted` is the quote of the ad that's now wanted, or none for a stop.
 internal fn Statement.of(
@@ -32,10 +51,31 @@ internal fn Statement.of(
   quoted: Quote?,
 ) -> Statement {
   short_lines = if quoted is some(quote) { costly_lines(card, order, quote) } else { [] }
-  online = Section.of(before.online, order.online, online_terms(card, order.day), [])
-  print = Section.of(before.print, order.print, print_terms(card, order.day), short_lines)
+  var online = Section.of(before.online, order.online, online_terms(card, order.day), [])
+  var print = Section.of(before.print, order.print, print_terms(card, order.day), short_lines)
+  if order.ad is some(ad) {
+    online.missed = missed_online(card, before, ad, order.day)
+    print.missed = missed_in_print(card, before, ad, order.day)
+  }
+
   due = Due.between(before.total, order.total)
   Statement { order, online, print, paid_before: before.total, due }
+}
+
+fn missed_online(card: RateCard, order: Order, ad: Ad, today: Date) -> List<BookedRun> {
+  claim result == order.online.filter(run => is_missed_online(run, card, ad, today))
+
+  booking = ad.online else return []
+  content = Content.of(ad, booking.extras, none)
+  online_terms(card, today).missed(order.online, booking.dates, content)
+}
+
+fn missed_in_print(card: RateCard, order: Order, ad: Ad, today: Date) -> List<BookedRun> {
+  claim result == order.print.filter(run => is_missed_in_print(run, card, ad, today))
+
+  booking = ad.print else return []
+  content = Content.of(ad, booking.extras, booking.column)
+  print_terms(card, today).missed(order.print, booking.dates, content)
 }
 
 // Cutting a line rewords the ad, so no open run would be kept, in the sheet or on the site. The
@@ -67,6 +107,7 @@ fn Section.of(
   short_lines: [ShortLine],
 ) -> Section {
   proved require are_in_sequence(before) and are_in_sequence(after)
+  claim result.missed.is_empty()
 
   var entries = List<Entry>(), groups = List<Group>()
   for run in after {
@@ -85,7 +126,7 @@ fn Section.of(
   }
 
   entries.sort_by(entry => entry.date)
-  Section { entries, groups }
+  Section { entries, groups, missed: [] }
 }
 
 fn status_of(run: BookedRun, before: [BookedRun], terms: Terms) -> Status {

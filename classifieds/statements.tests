@@ -1,4 +1,4 @@
-import ./classifieds { Ad, book, change, stop }
+import ./classifieds { Ad, Extras, PrintBooking, book, change, stop }
 import ./samples { card, dearer, goat, on }
 
 fn booked(ad: Ad = goat()) -> Order { book(card(), ad, on("01-06")).order }
@@ -40,6 +40,47 @@ test "a stop leaves no open runs to show" {
   expect listed(statement.online) == "1 closed 750.00, 2 cancelled 637.50"
   expect statement.online.groups == [] and statement.print.groups == []
   expect stop(card(), statement.order, on("01-13")).due == :nothing
+}
+
+fn missed(statement: Statement) -> (List<RunNumber>, List<RunNumber>) {
+  (statement.online.missed.map(run => run.number), statement.print.missed.map(run => run.number))
+}
+
+test "a closed run is missed if its text, regions, extras or column differ" {
+  print = goat().print else panic("it's booked")
+  (ad, online): (Ad, List<RunNumber>) = each(
+    (Ad { ..goat(), text: "Fat goat" }, [1]),
+    (Ad { ..goat(), regions: ["Ogun"] }, [1]),
+    (Ad { ..goat(), print: PrintBooking { ..print, extras: Extras { photos: 1 } } }, []),
+    (Ad { ..goat(), print: PrintBooking { ..print, column: "double" } }, []),
+  )
+  statement = change(card(), booked(), ad, on("01-14"))
+  expect missed(statement) == (online, [2]) and statement.print.missed == [booked().print[1]]
+
+  // It's told again for as long as it's true, but not once the ad is put back.
+  expect missed(change(card(), statement.order, ad, on("01-14"))) == missed(statement)
+  expect missed(change(card(), statement.order, goat(), on("01-14"))) == ([], [])
+}
+
+test "it isn't missed if it would be kept, or the ad doesn't list it there" {
+  order = booked(Ad { ..goat(), text: "caf\u{e9}", regions: ["Lagos", "Ogun"] })
+  ad = each(
+    Ad { ..goat(), text: "cafe\u{301}", regions: ["Ogun", "Lagos", "Ogun"] },
+    goat("01-15", "01-08 01-22"),
+    goat("", "01-22"),
+    goat("01-15", ""),
+  )
+  expect missed(change(dearer(), order, ad, on("01-14"))) == ([], [])
+}
+
+test "missed runs are in date order, and each lasts as long as it was booked for" {
+  var rates = card()
+  rates.online.run_days = 1
+  rates.online.notice_days = 30
+  rates.print.notice_days = 30
+  ad = Ad { ..goat("01-15 01-08 01-15", "01-29 01-15 01-08 01-22"), text: "Fat goat" }
+  expect missed(change(rates, booked(), ad, on("01-14"))) == ([1, 2], [2, 3, 4])
+  expect missed(change(rates, booked(), ad, on("01-15"))) == ([2], [2, 3, 4])
 }
 
 // The second of its four lines is short.

@@ -33,6 +33,9 @@ Options is cli.Cli {
   as_json as "--json"
 }
 
+// The warnings go to standard error, so that they aren't saved with an order.
+data Output { text: Text, warnings: List<Text> = [] }
+
 data Failure { exit_code: u8, message: Text }
 
 // Reads standard input if there's no file.
@@ -57,22 +60,26 @@ fn statement_for(card: RateCard, today: Date, options: Options) -> Statement {
   classifieds.change(card, order, load<Ad>("the ad", options.ad), today)
 }
 
-fn output_for(options: Options) -> Text {
+fn output_for(options: Options) -> Output {
   card = load<RateCard>("the rate card", options.card)
   if options.today is some(today) {
     statement = statement_for(card, today, options)
-    return if options.as_json { pretty_json(statement.order) } else { report.statement(statement) }
+    if not options.as_json { return Output { text: report.statement(statement) } }
+    missed = statement.online.missed + statement.print.missed
+    return Output { text: pretty_json(statement.order), warnings: missed.map(report.too_late) }
   }
 
   quote = classifieds.quote(card, load<Ad>("the ad", options.ad))
-  if options.as_json { pretty_json(quote) } else { report.text(quote) }
+  Output { text: if options.as_json { pretty_json(quote) } else { report.text(quote) } }
 }
 
 fn run(options: Options) {
   output = output_for(options) catch Refusal(e) { fail Failure { exit_code: 1, message: "{e}" } }
-  io.with_stdout(add => add(output)) catch e {
+  io.with_stdout(add => add(output.text)) catch e {
     fail Failure { exit_code: 3, message: "the output is incomplete: {e}" }
   }
+
+  for warning in output.warnings { io.print_error(warning) }
 }
 
 fn main() -> u8 {

@@ -1,8 +1,8 @@
 // Lays a quote or a statement out for a person to read.
 
 import classifieds {
-  Bill, Charge, Charges, Days, Entry, Group, Line, OnlineQuote, Percent, Price, PrintQuote, Quote,
-  Section, ShortLine, Statement,
+  Bill, BookedRun, Charge, Charges, Days, Entry, Group, Line, OnlineQuote, Percent, Price,
+  PrintQuote, Quote, Section, ShortLine, Statement,
 }
 import unicode
 
@@ -30,7 +30,16 @@ fn order_section(title: Str, section: Section) -> List<Text> {
   if section.entries.is_empty() { return [] }
   rows = section.entries.map(entry_row)
   listing = unicode.format_table(rows, [:left, :left, :left, :right, :right])
-  ["{title}\n\n{listing}"] + section.groups.map(group_details)
+  var parts: List<Text> = ["{title}\n\n{listing}"]
+  if not section.missed.is_empty() {
+    parts.push(section.missed.map(run => "{too_late(run)}\n").join(""))
+  }
+
+  parts + section.groups.map(group_details)
+}
+
+pub fn too_late(run: BookedRun) -> Text {
+  "TOO LATE: run {run.number}, of {run.date}, has closed and stays as it was."
 }
 
 fn entry_row(entry: Entry) -> List<Text> {

@@ -76,7 +76,14 @@ write_long_ad "fat goat" 1000
 expect_due "TO PAY ₦24,000.00" ad.json --on 2527-12-31 --order order.json
 expect_due "REFUND ₦24,000.00" --on 2527-12-31 --order order.json --stop
 
-# So is an order for a huge ad, which is one line longer when it's reworded.
+# With a notice of 1,000 years they're all closed, so the half that aren't over are missed.
+sed 's/"run_days": 7/&, "notice_days": 365000/' card.json > strict.json
+"$PROGRAM" strict.json ad.json --on 2527-12-31 --order order.json --json > out 2> err
+first="TOO LATE: run 24001, of 2528-01-01, has closed and stays as it was."
+[ "$(head -n 1 err)" = "$first" ] && [ "$(grep -c '^TOO LATE' err)" = 24000 ] ||
+  { echo "expected 24,000 missed runs: $(head -n 1 err)"; exit 1; }
+
+# An order for a huge ad is booked, reworded to be one line longer, and stopped.
 expect_total "" "call 0803 123 4567 " 100000 ₦1,200,000.00
 "$PROGRAM" card.json ad.json --on 2027-01-06 --json > order.json
 expect_total "" "call 0803 123 4567 " 100001 ₦1,200,012.00
