@@ -8,7 +8,7 @@
 1. I pay for exactly the printed lines in my preview, or for the column's minimum if I have fewer.
 2. None of my text is dropped, added to or reordered in print, and nor are its spaces and line breaks, but for the tidying below.
 3. No line of my ad is wider than its column.
-4. My phone number is one word however I space it, and a mobile number that ends a run of figures is never split between words, unless the whole run reads as phone numbers. A number lies within one run, so rule 15 comes first.
+4. My phone number is one word however I space it, and a mobile number that ends a run of figures is never split between words, unless the whole run reads as phone numbers. A number lies within one run, and a run ends before a price or a time, as rule 15 says.
 5. I pay once for each area that I reach, however my regions overlap, and for no other. I never pay for an ad that reaches none.
 6. My total is the sum of the charges that I'm shown, and a discount never makes a run dearer or its price negative.
 7. In a quote, or a run that's priced anew, a line is flagged if, and only if, it's short, ends a paragraph and is really billed. The saving shown is true.

@@ -159,7 +159,7 @@ These hold for every rate card and ad, whenever the library returns a quote or a
 Spacing means whitespace, dashes, dots and round brackets. A run of figures is digits with only spacing between them, up to any price or time that ends it.
 - A phone number is one word and one part however it's spaced, though it may share them with text that it touches. This is proved for a number that's a whole run of figures, unless it begins with the zeros of a time such as 18:00.
 - A Nigerian mobile number that ends a longer run is never split between words or parts, unless the whole run can be read as phone numbers.
-- No number takes in the start of a price or a time, but for the two exceptions above. So one that follows whitespace begins a word.
+- No number takes in the start of a price or a time, but for the two exceptions above. Outside those, a price or a time that follows whitespace begins a word.
 - Whatever is taken for a number has the digits of one, and no word holds two that were found.
 
 Nothing proves that any other run of figures is read as it's meant, and some aren't. A number can be split between words or lines. A date or a time can be taken for a number, which joins two words into one that has the parts of both. So a misreading can raise the price as well as lower it.
