@@ -1,5 +1,5 @@
 // These tests run the real main on a simulated machine.
-import time
+import classifieds/samples { goat, on }
 import server/scenarios { CommandResult, run_command }
 
 const card_json: Str = embed "../demo/card.json"
@@ -76,7 +76,7 @@ test "a minimum is stated beside the lines that it's billed in place of" with sc
 
 // Books one run of `text` in Lagos, on the site and in the single column of the demo's card.
 fn quote_text(text: Str, bold_words: Size = 0) -> classifieds.Quote {
-  dates = [time.Date { year: 2027, month: 1, day: 8 }]
+  dates = [on("01-08")]
   ad = Ad {
     text,
     regions: ["Lagos"],
@@ -154,29 +154,7 @@ test "bold type ends with the comma of the last bold word" {
   expect print.bill.total == 2400
 }
 
-// Writes the file "goat". Each of `online` and `print` lists dates in 2027, or is empty if it isn't
-// booked.
-fn write_goat(
-  online: Str = "01-08 01-15",
-  print: Str = "01-08 01-15 01-22 01-29",
-  text: Str = "Goat for sale. Call 0803 123 4567",
-  regions: List<Text> = ["Lagos"],
-) {
-  var ad = Ad { text, regions }
-  if online != "" {
-    ad.online = classifieds.OnlineBooking { dates: dates_in(online) }
-  }
-
-  if print != "" {
-    ad.print = classifieds.PrintBooking { column: "single", dates: dates_in(print) }
-  }
-
-  scenarios.write_file("goat", json.encode(ad))
-}
-
-fn dates_in(days: Str) -> List<Date> {
-  days.words().map(day => Date.read("2027-{day}") else panic("no such day"))
-}
+fn write_goat(ad: Ad) { scenarios.write_file("goat", json.encode(ad)) }
 
 // Runs a command for its statement, and again to save the new order in the file `to`.
 fn statement_of(arguments: Str, to: Str = "new") -> Text {
@@ -187,11 +165,11 @@ fn statement_of(arguments: Str, to: Str = "new") -> Text {
   shown.stdout
 }
 
-// Starts with the goat booked on 01-06, in the file "order".
-fn with_order(scene: fn()) {
+// Starts with `ad` in the file "goat", and its booking on `day` in the file "order".
+fn with_order(ad: Ad = goat(), day: Str = "01-06", scene: fn()) {
   with_tool(() => {
-    write_goat()
-    _ = statement_of("goat --on 2027-01-06", to: "order")
+    write_goat(ad)
+    _ = statement_of("goat --on 2027-{day}", to: "order")
     scene()
   })
 }
@@ -299,13 +277,13 @@ test "a stop refunds the runs that are still open" with scenarios {
 
 test "a sheet is dropped, and put back" with scenarios {
   with_order(() => {
-    write_goat(print: "01-08 01-15 01-29")
+    write_goat(goat(print: "01-08 01-15 01-29"))
     dropped = changed_on("01-14")
     expect lists(dropped, "Run 3 2027-01-22 cancelled 10% off ₦2,115.00")
     expect lists(dropped, "Run 3 2027-01-29 kept 10% off ₦2,115.00")
     expect ending(dropped) == "TOTAL ₦7,967.50, PAID BEFORE ₦9,730.00, REFUND ₦1,762.50"
 
-    write_goat()
+    write_goat(goat())
     expect ending(changed_on("01-14", order: "new"))
       == "TOTAL ₦9,730.00, PAID BEFORE ₦7,967.50, TO PAY ₦1,762.50"
   })
@@ -313,7 +291,11 @@ test "a sheet is dropped, and put back" with scenarios {
 
 test "an ad is reworded, and then stopped" with scenarios {
   with_order(() => {
-    write_goat(text: "Goat for sale.\nVery fat.\nFree delivery.\nCall 0803 123 4567")
+    write_goat(Ad {
+      ..goat(),
+      text: "Goat for sale.\nVery fat.\nFree delivery.\nCall 0803 123 4567",
+    })
+
     reworded = changed_on("01-14")
     expect lists(reworded, "Run 2 2027-01-15 changed 15% off ₦637.50")
     expect lists(reworded, "Run 2 2027-01-15 closed 10% off ₦2,115.00")
@@ -335,7 +317,7 @@ test "an ad is reworded, and then stopped" with scenarios {
 
 test "a renewal carries on the numbers of the closed runs" with scenarios {
   with_order(() => {
-    write_goat("02-01", "02-05")
+    write_goat(goat("02-01", "02-05"))
     renewed = changed_on("02-01")
     expect renewed.count("closed") == 6
     expect lists(renewed, "Run 3 2027-02-01 added 15% off ₦637.50")
@@ -354,7 +336,7 @@ test "the demo's ad is renewed for two weeks as runs 3 and 4" with scenarios {
 
 test "a wider region adds only the fees of its new areas" with scenarios {
   with_order(() => {
-    write_goat(regions: ["Lagos", "Greater Lagos"])
+    write_goat(Ad { ..goat(), regions: ["Lagos", "Greater Lagos"] })
     wider = changed_on("01-14")
     expect lists(wider, "Run 2 2027-01-15 changed 15% off ₦765.00")
     expect lists(wider, "Run 3 2027-01-22 changed 10% off ₦2,385.00")
@@ -366,7 +348,7 @@ test "a wider region adds only the fees of its new areas" with scenarios {
 
 test "leaving out the sheet cancels its open runs" with scenarios {
   with_order(() => {
-    write_goat(print: "")
+    write_goat(goat(print: ""))
     online_only = changed_on("01-14")
     expect lists(online_only, "Run 2 2027-01-15 kept 15% off ₦637.50")
     expect online_only.ends_with("REFUND ₦3,877.50\n")
@@ -381,7 +363,7 @@ test "a dearer card prices only the runs that are new" with scenarios {
   )
   with_order(() => {
     scenarios.write_file("card", card_json.replace("450", "500"))
-    write_goat(print: print)
+    write_goat(goat(print: print))
     statement = changed_on("01-14")
     expect lists(statement, row) and lists(statement, "Lines 3 × ₦450.00 ₦1,350.00")
     expect statement.ends_with("\n{due}\n")
@@ -397,7 +379,7 @@ test "a change that's refused exits with 1, and says why" with scenarios {
     ),
   )
   with_order(() => {
-    write_goat(online)
+    write_goat(goat(online))
     expect run_command("card goat --on 2027-01-10 --order order")
       == CommandResult { exit_code: 1, stderr: "adquote: {reason}\n" }
   })
@@ -425,7 +407,7 @@ test "an order whose price was edited can't be read" with scenarios {
 test "a damaged order is changed or refused, with no panic" (position: u16, byte: u8) {
   card = json.decode_strict<RateCard>(card_json)
   ad = json.decode_strict<Ad>(ad_json)
-  today = Date { year: 2027, month: 1, day: 6 }
+  today = on("01-06")
   var bytes = json.encode(classifieds.book(card, ad, today).order).into_bytes()
   bytes[Int(position) % bytes.size] = byte
   order = json.decode_strict<Order>(bytes) catch _ { return }
@@ -435,18 +417,20 @@ test "a damaged order is changed or refused, with no panic" (position: u16, byte
 
 const fridge = "Selling.my.fridge.and.freezer.both.very.clean.come.and.see.them.in.Ikeja"
 
+fn fridge_ad(online: Str) -> Ad { Ad { ..goat(online, print: ""), text: fridge } }
+
 fn card_without_most_parts() -> Text { card_json.replace(`"most_parts": 4,`, "") }
 
 test "words that are strung together cost what they do with spaces" with scenarios {
   with_tool(() => {
-    write_goat("01-08", "", fridge)
+    write_goat(fridge_ad("01-08"))
     shown = run_command("card goat").stdout
     expect shown.starts_with("ONLINE: 14 words (minimum 10)") and shown.ends_with("TOTAL ₦850.00\n")
 
     quote = json.decode_strict<classifieds.Quote>(run_command("card goat --json").stdout)
     expect quote.online?.words == 14 and quote.words == 1
 
-    write_goat("01-08", "", fridge.replace(".", " "))
+    write_goat(Ad { ..fridge_ad("01-08"), text: fridge.replace(".", " ") })
     expect run_command("card goat").stdout == shown
   })
 }
@@ -454,7 +438,7 @@ test "words that are strung together cost what they do with spaces" with scenari
 test "they're one word by a card without most_parts" with scenarios {
   with_tool(() => {
     scenarios.write_file("card", card_without_most_parts())
-    write_goat("01-08", "", fridge)
+    write_goat(fridge_ad("01-08"))
     shown = run_command("card goat").stdout
     expect shown.starts_with("ONLINE: 1 word (minimum 10)") and shown.ends_with("TOTAL ₦750.00\n")
   })
@@ -482,7 +466,7 @@ test "only a word with more than most_parts parts is counted by its parts" {
 }
 
 test "a strung word is one bold word, and is printed as before" {
-  dates = dates_in("01-08")
+  dates = [on("01-08")]
   ad = Ad {
     text: fridge,
     regions: ["Lagos"],
@@ -511,13 +495,13 @@ test "most_parts has to be a whole number of 1 or more" with scenarios {
 test "closed and kept runs keep their counts when the card gains most_parts" with scenarios {
   with_tool(() => {
     scenarios.write_file("card", card_without_most_parts())
-    write_goat("01-08 01-15", "", fridge)
+    write_goat(fridge_ad("01-08 01-15"))
     expect statement_of("goat --on 2027-01-06", to: "order").ends_with("TO PAY ₦1,387.50\n")
 
     scenarios.write_file("card", card_json)
     expect changed_on("01-10").ends_with("NOTHING TO PAY\n")
 
-    write_goat("01-08 01-15 01-22", "", fridge)
+    write_goat(fridge_ad("01-08 01-15 01-22"))
     renewed = changed_on("01-10")
     expect lists(renewed, "Run 1 2027-01-08 closed ₦750.00")
     expect lists(renewed, "Run 2 2027-01-15 kept 15% off ₦637.50")
@@ -552,9 +536,7 @@ const old_order = `
 test "an order from before most_parts opens, and its run is kept" {
   card = json.decode_strict<RateCard>(card_json)
   order = json.decode_strict<Order>(old_order.replace("FRIDGE", fridge))
-  online = classifieds.OnlineBooking { dates: dates_in("01-15 01-22") }
-  renewed =
-    classifieds.change(card, order, Ad { text: fridge, regions: ["Lagos"], online }, order.day)
+  renewed = classifieds.change(card, order, fridge_ad("01-15 01-22"), order.day)
   expect renewed.order.online[0] == order.online[0] and renewed.due == :to_pay(722.50)
 }
 
@@ -607,25 +589,15 @@ test "a number costs no more for its dashes when its end is read with the next f
   expect quote_text("Call/WhatsApp:234-1-090-4998 10.30am").online?.words == 1
 }
 
-// Writes the file "goat", for the site alone on 01-08 and 01-15.
-fn write_online_goat(featured: Bool) {
-  extras = classifieds.Extras { featured }
-  online = classifieds.OnlineBooking { dates: dates_in("01-08 01-15"), extras }
-  ad = Ad { text: "Goat for sale. Call 0803 123 4567", regions: ["Lagos"], online }
-  scenarios.write_file("goat", json.encode(ad))
-}
-
-// Starts with the featured goat booked on 01-08, in the file "order".
-fn with_featured_order(scene: fn()) {
-  with_tool(() => {
-    write_online_goat(featured: true)
-    _ = statement_of("goat --on 2027-01-08", to: "order")
-    scene()
-  })
+// This is for the site alone, on 01-08 and 01-15.
+fn featured_goat() -> Ad {
+  var ad = goat(print: "")
+  if edit ad.online is some(booking) { booking.extras.featured = true }
+  ad
 }
 
 test "an online run can be added on its own date, and is shown with its charges" with scenarios {
-  with_featured_order(() => {
+  with_order(featured_goat(), "01-08", () => {
     booked = statement_of("goat --on 2027-01-08")
     expect lists(booked, "Run 1 2027-01-08 added ₦2,250.00")
     expect lists(booked, "Run 2 2027-01-15 added 15% off ₦1,912.50")
@@ -635,7 +607,7 @@ test "an online run can be added on its own date, and is shown with its charges"
 }
 
 test "an online run that's stopped on its own date stays paid for" with scenarios {
-  with_featured_order(() => {
+  with_order(featured_goat(), "01-08", () => {
     stopped = stopped_on("01-08")
     expect lists(stopped, "Run 1 2027-01-08 closed ₦2,250.00")
     expect stopped.ends_with("REFUND ₦1,912.50\n")
@@ -646,8 +618,8 @@ test "an online run that's stopped on its own date stays paid for" with scenario
 }
 
 test "an online run can't be made cheaper on its own date" with scenarios {
-  with_featured_order(() => {
-    write_online_goat(featured: false)
+  with_order(featured_goat(), "01-08", () => {
+    write_goat(goat(print: ""))
     changed = changed_on("01-08")
     expect lists(changed, "Run 1 2027-01-08 closed ₦2,250.00")
     expect lists(changed, "Run 2 2027-01-15 changed 15% off ₦637.50")
@@ -656,7 +628,7 @@ test "an online run can't be made cheaper on its own date" with scenarios {
 }
 
 test "the same ad on its run's own date finds that run closed" with scenarios {
-  with_featured_order(() => {
+  with_order(featured_goat(), "01-08", () => {
     again = changed_on("01-08")
     expect lists(again, "Run 1 2027-01-08 closed ₦2,250.00")
     expect lists(again, "Run 2 2027-01-15 kept 15% off ₦1,912.50")
@@ -664,15 +636,7 @@ test "the same ad on its run's own date finds that run closed" with scenarios {
   })
 }
 
-// Starts with the goat in the file "order", and with its number corrected in the file "goat".
-fn with_correction(scene: fn()) {
-  with_tool(() => {
-    write_goat("01-08", "01-08 01-15")
-    expect statement_of("goat --on 2027-01-06", to: "order").ends_with("TO PAY ₦5,215.00\n")
-    write_goat("01-08", "01-08 01-15", "Goat for sale. Call 0803 123 4568")
-    scene()
-  })
-}
+fn with_number_corrected(ad: Ad) -> Ad { Ad { ..ad, text: ad.text.replace("4567", "4568") } }
 
 fn too_late(number: Int, day: Str) -> Text {
   "TOO LATE: run {number}, of 2027-{day}, has closed and stays as it was."
@@ -685,7 +649,11 @@ fn headings_and_warnings(statement: Str) -> List<Text> {
 }
 
 test "a correction that misses a sheet is accepted, with a warning under its runs" with scenarios {
-  with_correction(() => {
+  ad = goat("01-08", "01-08 01-15")
+  with_order(ad, () => {
+    expect statement_of("goat --on 2027-01-06").ends_with("TO PAY ₦5,215.00\n")
+
+    write_goat(with_number_corrected(ad))
     result = run_command("card goat --on 2027-01-07 --order order")
     expect result.exit_code == 0 and result.stderr == ""
     expect lists(result.stdout, "Run 1 2027-01-08 changed ₦750.00")
@@ -713,7 +681,9 @@ test "each missed run is told until it's over, and with --json on standard error
     ("01-15", ["ONLINE", "PRINT", too_late(2, "01-15")]),
     ("01-16", ["ONLINE", "PRINT"]),
   )
-  with_correction(() => {
+  ad = goat("01-08", "01-08 01-15")
+  with_order(ad, () => {
+    write_goat(with_number_corrected(ad))
     expect headings_and_warnings(changed_on(day)) == expected
 
     result = run_command("card goat --on 2027-{day} --order order --json")
@@ -724,11 +694,11 @@ test "each missed run is told until it's over, and with --json on standard error
 }
 
 test "dropping an extra misses today's run, but the same ad or a stop doesn't" with scenarios {
-  with_featured_order(() => {
+  with_order(featured_goat(), "01-08", () => {
     expect headings_and_warnings(changed_on("01-08")) == ["ONLINE"]
     expect headings_and_warnings(stopped_on("01-08")) == ["ONLINE"]
 
-    write_online_goat(featured: false)
+    write_goat(goat(print: ""))
     expect headings_and_warnings(changed_on("01-08")) == ["ONLINE", too_late(1, "01-08")]
   })
 }
