@@ -1,10 +1,7 @@
 // These tests run the real main on a simulated machine.
-import classifieds/samples { goat, on }
+import classifieds/samples { goat }
 import server/scenarios { CommandResult, run_command }
-
-const card_json: Str = embed "../demo/card.json"
-const ad_json: Str = embed "../demo/ad.json"
-const demo_quote: Str = embed "../demo/quote.txt"
+import ./demo { ad_json, card_json, card_without_most_parts, demo_quote, fridge, fridge_ad }
 
 fn with_tool(scene: fn()) {
   scenarios.run(main, autostart: false, files: [("card", card_json), ("ad", ad_json)], scene)
@@ -51,14 +48,6 @@ test "input that can't be read exits with 2, and says where" with scenarios {
   })
 }
 
-test "a damaged card or ad is quoted or refused, with no panic" (position: u16, byte: u8) {
-  var bytes = concat([card_json, ad_json])
-  bytes[Int(position) % bytes.size] = byte
-  card = json.decode_strict<RateCard>(bytes[..card_json.size]) catch _ { return }
-  ad = json.decode_strict<Ad>(bytes[card_json.size..]) catch _ { return }
-  _ = classifieds.quote(card, ad) catch _ { return }
-}
-
 test "the demo's quote is laid out in full" with scenarios {
   with_tool(() => {
     expect run_command("card ad") == CommandResult { stdout: demo_quote }
@@ -72,86 +61,6 @@ test "a minimum is stated beside the lines that it's billed in place of" with sc
     shown = run_command("card", input: ad).stdout
     expect shown.starts_with("PRINT: 1 line (minimum 3)\n\n1 | Ẹran\n\nLines       3 × ₦450.00")
   })
-}
-
-// Books one run of `text` in Lagos, on the site and in the single column of the demo's card.
-fn quote_text(text: Str, bold_words: Size = 0) -> classifieds.Quote {
-  dates = [on("01-08")]
-  ad = Ad {
-    text,
-    regions: ["Lagos"],
-    online: classifieds.OnlineBooking { dates },
-    print: classifieds.PrintBooking {
-      column: "single",
-      dates,
-      extras: classifieds.Extras { bold_words },
-    },
-  }
-
-  classifieds.quote(json.decode_strict<RateCard>(card_json), ad)
-}
-
-fn words_and_lines(text: Str) -> (Int, List<Text>) {
-  quote = quote_text(text)
-  print = quote.print else panic("it's booked")
-  (quote.words, print.preview.map(line => line.text))
-}
-
-test "a mobile number is printed whole after opening hours" {
-  number = each("0803 123 4567", "234 803 123 4567")
-  expect words_and_lines("Open 08.00 - 17.00 {number}") == (4, ["Open 08.00 - 17.00", "{number}"])
-}
-
-test "two mobile numbers are printed whole after opening hours" {
-  expect words_and_lines("Open 07.00 - 19.00 0803 123 4567 0905 765 4321")
-    == (5, ["Open 07.00 - 19.00", "0803 123 4567 0905 765 4321"])
-}
-
-test "a mobile number after a date is a word of its own" {
-  expect words_and_lines("Closes 07-01-2027 080-3123-4567")
-    == (3, ["Closes 07-01-2027", "080-3123-4567"])
-}
-
-test "no mobile number is taken from figures that read as other numbers, or don't end with one" {
-  expect quote_text("Call +91 080 1234 5678").words == 2
-  expect quote_text("Call 0803 123 4567 0091 080 1234 5678").words == 3
-  expect quote_text("Auction 09-01-2027 9am").words == 2
-  expect quote_text("Call 0803 / 123 / 4567").words == 4
-}
-
-test "a list with no spaces is counted and wrapped at its commas" {
-  text = "Selling fridge,freezer,cooker,generator,television,wardrobe,bed,fan,table,chairs cheap"
-  lines: List<Text> = [
-    "Selling fridge,freezer,cooker,",
-    "generator,television,wardrobe,",
-    "bed,fan,table,chairs cheap",
-  ]
-  expect words_and_lines(text) == (12, lines)
-
-  quote = quote_text(text)
-  expect quote.online?.bill.total == 800 and quote.print?.bill.total == 2350
-  expect quote.total == 3150
-}
-
-test "a comma that ends a word is printed as it was typed" {
-  (text, words) = each(
-    ("₦1,500,000,negotiable", 2),
-    ("flat,3 rooms,₦900,000", 4),
-    ("Ade,0803 123 4567", 2),
-    ("cheap,,,call", 2),
-    ("\"Cheap,\" he said", 3),
-    ("Selling.my.fridge", 1),
-  )
-  expect words_and_lines(text) == (words, ["{text}"])
-}
-
-test "bold type ends with the comma of the last bold word" {
-  quote = quote_text("Fridge,freezer,cooker", bold_words: 1)
-  print = quote.print else panic("it's booked")
-  expect quote.words == 3
-  expect print.preview.map(line => (line.text, line.bold_chars, line.width))
-    == [("Fridge,freezer,cooker", 7, 9950)]
-  expect print.bill.total == 2400
 }
 
 fn write_goat(ad: Ad) { scenarios.write_file("goat", json.encode(ad)) }
@@ -404,23 +313,6 @@ test "an order whose price was edited can't be read" with scenarios {
   })
 }
 
-test "a damaged order is changed or refused, with no panic" (position: u16, byte: u8) {
-  card = json.decode_strict<RateCard>(card_json)
-  ad = json.decode_strict<Ad>(ad_json)
-  today = on("01-06")
-  var bytes = json.encode(classifieds.book(card, ad, today).order).into_bytes()
-  bytes[Int(position) % bytes.size] = byte
-  order = json.decode_strict<Order>(bytes) catch _ { return }
-  _ = report.statement(classifieds.change(card, order, ad, today) catch _ { return })
-  _ = report.statement(classifieds.stop(card, order, today))
-}
-
-const fridge = "Selling.my.fridge.and.freezer.both.very.clean.come.and.see.them.in.Ikeja"
-
-fn fridge_ad(online: Str) -> Ad { Ad { ..goat(online, print: ""), text: fridge } }
-
-fn card_without_most_parts() -> Text { card_json.replace(`"most_parts": 4,`, "") }
-
 test "words that are strung together cost what they do with spaces" with scenarios {
   with_tool(() => {
     write_goat(fridge_ad("01-08"))
@@ -442,45 +334,6 @@ test "they're one word by a card without most_parts" with scenarios {
     shown = run_command("card goat").stdout
     expect shown.starts_with("ONLINE: 1 word (minimum 10)") and shown.ends_with("TOTAL ₦750.00\n")
   })
-}
-
-test "only a word with more than most_parts parts is counted by its parts" {
-  (text, words) = each(
-    ("3-bedroom flat, A/C, see www.shop.com.ng", 5),
-    ("3-bedroom flat, A/C, see www.shop.com.ng/flats", 9),
-    ("bed/fan_table--chairs...TV! *-*-*-*-*-*", 5),
-    ("bed.fan.table,chairs.rug.TV", 2),
-    ("Ade's.car.₦1,500,000.50.only", 1),
-    ("Ade's.red.car.₦1,500,000.50.only", 5),
-    ("Ọ̀yọ́-Ìbàdàn-Ẹ̀pẹ́-Ìkẹjà", 1),
-    ("Ọ̀yọ́-Ìbà\u{200b}dàn-Ẹ̀pẹ́-Ìkẹjà", 1),
-    ("Ọ̀yọ́-Ìbàdàn-Ẹ̀pẹ́-Ìkẹjà-Kano", 5),
-    ("Ọ̀yọ́-Ìbà\u{200b}dàn-Ẹ̀pẹ́-Ìkẹjà-Kano", 5),
-    ("ade.bello@shop.com.ng", 5),
-    ("+234 (0) 803 123 4567", 1),
-    ("Call.Ade.0803-123-4567", 1),
-    ("Fat.goat.call.Ade.0803-123-4567", 5),
-  )
-  online = quote_text(text).online else panic("it's booked")
-  expect online.words == words and online.bill.total == 750
-}
-
-test "a strung word is one bold word, and is printed as before" {
-  dates = [on("01-08")]
-  ad = Ad {
-    text: fridge,
-    regions: ["Lagos"],
-    online: classifieds.OnlineBooking { dates, extras: classifieds.Extras { bold_words: 3 } },
-    print: classifieds.PrintBooking { column: "single", dates },
-  }
-
-  quote = classifieds.quote(json.decode_strict<RateCard>(card_json), ad)
-  bill = quote.online?.bill else panic("it's booked")
-  expect bill.charges.text.quantity == 14 and bill.charges.bold.quantity == 1 and bill.total == 860
-  expect quote.print?.preview.size == 3 and quote.print?.bill.total == 2350
-
-  before = classifieds.quote(json.decode_strict<RateCard>(card_without_most_parts()), ad)
-  expect quote.print == before.print
 }
 
 test "most_parts has to be a whole number of 1 or more" with scenarios {
@@ -512,81 +365,6 @@ test "closed and kept runs keep their counts when the card gains most_parts" wit
       expect run.placement.layout is :online(online) and online.words == [1, 1, 14][at]
     }
   })
-}
-
-// The release before most_parts wrote this.
-const old_order = `
-  {"day": "2027-01-06",
-  "ad": {"text": "FRIDGE", "regions": ["Lagos"], "online": {"dates": ["2027-01-15"],
-    "extras": {"bold_words": 0, "photos": 0, "featured": false}}},
-  "online": [{"date": "2027-01-15", "number": 1, "percent_off": 0, "price": 750.00, "placement": {
-    "wording": {"text": "FRIDGE", "regions": ["Lagos"],
-      "extras": {"bold_words": 0, "photos": 0, "featured": false}},
-    "layout": {"online": {"words": 1, "minimum_words": 10, "run_days": 7}},
-    "charges": {"text": {"quantity": 10, "rate": 25.00, "amount": 250.00},
-      "bold": {"quantity": 0, "rate": 10.00, "amount": 0.00},
-      "photos": {"quantity": 0, "rate": 150.00, "amount": 0.00},
-      "featured": {"quantity": 0, "rate": 1500.00, "amount": 0.00},
-      "areas": [{"area": "Lagos", "amount": 500.00}]},
-    "run_price": 750.00}}],
-  "print": [], "total": 750.00, "payments": [{"day": "2027-01-06", "amount": 750.00}],
-  "refunds": []}
-  `
-
-test "an order from before most_parts opens, and its run is kept" {
-  card = json.decode_strict<RateCard>(card_json)
-  order = json.decode_strict<Order>(old_order.replace("FRIDGE", fridge))
-  renewed = classifieds.change(card, order, fridge_ad("01-15 01-22"), order.day)
-  expect renewed.order.online[0] == order.online[0] and renewed.due == :to_pay(722.50)
-}
-
-test "a price or a time is printed whole after a phone number or a date" {
-  (first, second, words) = each(
-    ("Call +971 50 123 4567.", "2,500,000/annum", 13),
-    ("Call 0700 732 6850.", "2,500,000/annum", 13),
-    ("Viewing:09-01-2027", "9:00am-5:00pm", 12),
-  )
-  opening = "TO LET: 2-bedroom flat in Ikeja\nBorehole and prepaid meter"
-  quote = quote_text("{opening}\n{first} {second}")
-  print = quote.print else panic("it's booked")
-  expect print.preview.map(line => line.text).join("\n") == "{opening}\n{first}\n{second}"
-  expect quote.words == words and print.bill.total == 2800
-}
-
-test "a mobile number before a price ends its run, and is taken whole" {
-  expect words_and_lines("Open 08.00 - 17.00 0803 123 4567 2,500,000")
-    == (5, ["Open 08.00 - 17.00", "0803 123 4567 2,500,000"])
-}
-
-test "a price is a word of its own, but a number's last digits don't begin one" {
-  (text, words) = each(
-    ("Auction 09-01-2027 2,500,000", 3),
-    ("Call 0803 1234 567,100% genuine", 3),
-    ("Call 0201 2345 678,080 3123 4567", 3),
-    ("Auction 09-01-2027 9am", 2),
-  )
-  quote = quote_text(text)
-  expect quote.words == words and quote.online?.words == words
-}
-
-const ten_words = "Auction of clean used office chairs and tables in Ikeja"
-
-test "a time isn't strung together with the date or the number before it" {
-  last_words = each(
-    "Date:09-01-2027 9:00am-5:00pm",
-    "Date:16-01-2027 9:00am-5:00pm",
-    "Date:09-01-2027\n9:00am-5:00pm",
-    "Tel:+971501234567 9:00am-5:00pm",
-  )
-  online = quote_text("{ten_words} {last_words}").online else panic("it's booked")
-  expect online.words == 12 and online.bill.total == 800
-}
-
-test "a number costs no more for its dashes when its end is read with the next figure" {
-  text = "{ten_words} Call/WhatsApp:+234-802-070-1234 2015"
-  online = quote_text(text).online else panic("it's booked")
-  expect online.words == 11 and online.bill.total == 775
-  expect quote_text("Call/WhatsApp:234-1-090-4998 10.30am").online?.words == 1
 }
 
 // This is for the site alone, on 01-08 and 01-15.
