@@ -17,7 +17,7 @@ test "tone marks and invisible characters take no room" {
   expect ruler().width(each('\u{301}', '\u{200b}', '\u{202a}')) == 0
 }
 
-test "any other character is refused" {
+test "a character that the font gives no width is refused" {
   expect ruler().width('🔥') fails :no_width('🔥')
   expect ruler().width('≠') fails :no_width('≠')
   expect "{Refusal.no_width('🔥')}" == "the sheet can't print 🔥 (U+1F525)"

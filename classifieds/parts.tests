@@ -11,7 +11,7 @@ test "each chargeable word has its own parts" {
   expect parts_of("(4x4) - ade@example.com") == [1, 3]
 }
 
-test "any other sign ends a part" {
+test "a sign that isn't a comma, a full stop or an apostrophe ends a part" {
   sign = each("-", "/", "_", "…", "₦", "‘", "`", "．", "，", "²", "🐐", "\u{1f3fe}", "\u{1}")
   expect parts_of("{sign}a{sign}b{sign}1{sign}2{sign}") == [4]
 }

@@ -25,7 +25,7 @@ test "a number is found in each of its usual forms" {
   expect found("Call {number} today.") == ["{number}"]
 }
 
-test "other figures aren't numbers" {
+test "figures without a phone number's digits and spacing aren't taken for one" {
   text = each(
     "",
     "₦1 500 000 000",
@@ -62,7 +62,7 @@ test "a number from Ghana, Britain or North America ends where it should" {
   expect found("{number}\n3 bedrooms") == ["{number}"]
 }
 
-test "a number from any other country is found by its plus sign" {
+test "a number from a country with no known length is found by its plus sign" {
   expect found("Dubai: +971 50 123 4567") == ["+971 50 123 4567"]
 }
 
@@ -88,7 +88,7 @@ test "no mobile number is set apart in a run that reads as numbers with no digit
   expect found("08.00 - 17.00 234 0803 123 4567") == ["08.00 - 17.00 234", "0803 123 4567"]
 }
 
-test "the figures before that number are read by the same rule" {
+test "the figures before a mobile number that's set apart are read as a run of their own" {
   expect found("0091 080 1234 5678 080-3123-4567") == ["0091 080 1234 5678", "080-3123-4567"]
   expect found("2 0201 234 5678 0803 123 4567") == ["0201 234 5678", "0803 123 4567"]
   expect found("+971 50 123 4567 080-3123-4567") == ["+971 50 123 4567", "080-3123-4567"]
@@ -99,7 +99,7 @@ test "a run ends before a price or a time" {
   expect found("+971 50 123 4567 {figure}") == ["+971 50 123 4567"]
 }
 
-test "it doesn't end before any other figure" {
+test "a run doesn't end before a figure that's neither a price nor a time" {
   (first, rest) = each(
     ("2500", ",000"),
     ("2", ",50"),
@@ -133,7 +133,7 @@ test "a mobile number keeps its last group, though a price or a time could begin
   expect found("0201 2345 678,100%").is_empty()
 }
 
-test "any number keeps its last group if another begins after the comma or colon" {
+test "any number keeps its last group if another begins after a price's comma or a time's colon" {
   expect found("0201 2345 678,080 3123 4567") == ["0201 2345 678", "080 3123 4567"]
   expect found("0201 234 56 78:01 234 5678") == ["0201 234 56 78", "01 234 5678"]
   expect found("0201 2345 678,020 12345 678,080 3123 4567").size == 3

@@ -62,7 +62,7 @@ test "a closed run is missed if its text, regions, extras or column differ" {
   expect missed(change(card(), statement.order, goat(), on("01-14"))) == ([], [])
 }
 
-test "it isn't missed if it would be kept, or the ad doesn't list it there" {
+test "a closed run isn't missed if it would be kept, or the ad doesn't list it there" {
   order = booked(Ad { ..goat(), text: "caf\u{e9}", regions: ["Lagos", "Ogun"] })
   ad = each(
     Ad { ..goat(), text: "cafe\u{301}", regions: ["Ogun", "Lagos", "Ogun"] },

@@ -112,7 +112,7 @@ test "a comma between two digits doesn't end a word" {
   expect words("{digit},,{digit}") == 2
 }
 
-test "no other sign ends a word, and nor does a comma before one" {
+test "no sign but a comma ends a word, and nor does a comma before such a sign" {
   sign = each(".", "/", ";", ":", "-", "&", "，", ",(", ",$", ",\"", ",+")
   expect words("fridge{sign}freezer") == 1
 }
