@@ -113,9 +113,21 @@ test "a mobile number before a price ends its run, and is taken whole" {
 test "a price is a word of its own, but a number's last digits don't begin one" {
   (text, words) = each(
     ("Auction 09-01-2027 2,500,000", 3),
+    ("Auction 09-01-2027 ₦250,000", 3),
     ("Call 0803 1234 567,100% genuine", 3),
     ("Call 0201 2345 678,080 3123 4567", 3),
     ("Auction 09-01-2027 9am", 2),
+  )
+  quote = quote_text(text)
+  expect quote.words == words and quote.online?.words == words
+}
+
+// README.md gives these limits.
+test "a price takes a landline's last group, and a possible number after a colon tears a time" {
+  (text, words) = each(
+    ("Call 0201 2345 678,100% genuine", 5),
+    ("Call 0201 2345 678, 100% genuine", 4),
+    ("09-01-2027 9:05 0803 123 4567", 2),
   )
   quote = quote_text(text)
   expect quote.words == words and quote.online?.words == words

@@ -1,6 +1,7 @@
 // These tests run the real main on a simulated machine. Those of its orders are in orders.tests
 // and deadlines.tests.
 
+import classifieds/samples { goat }
 import server/scenarios { CommandResult, run_command }
 import ./commands { with_order }
 import ./demo { ad_json, card_json, card_without_most_parts, demo_quote, fridge, fridge_ad }
@@ -30,6 +31,47 @@ test "an ad is quoted from a file or from standard input" with scenarios {
 test "the demo's quote is laid out in full" with scenarios {
   with_tool(() => {
     expect run_command("card ad") == CommandResult { stdout: demo_quote }
+  })
+}
+
+test "a quote in the double column bills each line and each area once" with scenarios {
+  var ad = goat(online: "", print: "01-08 01-15")
+  ad.text = "Goat for sale.\nVery fat.\nCall 0803 123 4567"
+  ad.regions = ["South West", "Big Cities"]
+  if edit ad.print is some(booking) { booking.column = "double" }
+
+  with_tool(() => {
+    write_goat(ad)
+    expect run_command("card goat").stdout == """
+      PRINT: 3 lines (minimum 2)
+
+      1 | Goat for sale.
+      2 | Very fat.
+      3 | Call 0803 123 4567
+
+      Line 1 is short but costs a full line. One line fewer saves ₦1,615.00.
+      Line 2 is short but costs a full line. One line fewer saves ₦1,615.00.
+      Line 3 is short but costs a full line. One line fewer saves ₦1,615.00.
+
+      Lines       3 × ₦850.00   ₦2,550.00
+      Lagos                     ₦1,000.00
+      Ogun                        ₦300.00
+      Oyo                         ₦400.00
+      Osun                        ₦200.00
+      Ondo                        ₦200.00
+      Ekiti                       ₦200.00
+      Abuja                       ₦800.00
+      Kano                        ₦500.00
+      Rivers                      ₦600.00
+      One run                   ₦6,750.00
+
+      2027-01-08                ₦6,750.00
+      2027-01-15      10% off   ₦6,075.00
+      All runs                 ₦12,825.00
+
+      TOTAL ₦12,825.00
+
+      """
   })
 }
 
@@ -78,6 +120,21 @@ test "an ad that's refused exits with 1, and says why" with scenarios {
       exit_code: 1,
       stderr: "adquote: there's no sheet on 2027-01-16: it comes out every Friday\n",
     }
+  })
+}
+
+test "an incomplete ad exits with 1, and says what it lacks" with scenarios {
+  online = goat("01-08", print: "")
+  undated = classifieds.OnlineBooking { dates: [] }
+  (ad, reason) = each(
+    (Ad { ..online, online: none }, "book the ad online, in print or both"),
+    (Ad { ..online, text: "***" }, "the ad has no words"),
+    (Ad { ..online, regions: [] }, "choose at least one region"),
+    (Ad { ..online, online: undated }, "a booking needs at least one date"),
+  )
+  with_tool(() => {
+    write_goat(ad)
+    expect run_command("card goat") == CommandResult { exit_code: 1, stderr: "adquote: {reason}\n" }
   })
 }
 

@@ -166,6 +166,40 @@ test "a dearer card prices only the runs that are new" with scenarios {
   })
 }
 
+test "other names for the same areas, or an added space, price open runs anew" with scenarios {
+  first = Ad { ..goat(online: "", print: "01-15 01-22"), regions: ["Greater Lagos"] }
+  second = each(Ad { ..first, regions: ["Lagos", "Ogun"] }, Ad { ..first, text: "{first.text} " })
+  with_order(first, () => {
+    scenarios.write_file("card", card_json.replace("450", "500"))
+    write_goat(second)
+    changed = changed_on("01-07")
+    expect lists(changed, "Run 1 2027-01-15 changed ₦2,800.00")
+    expect lists(changed, "Run 2 2027-01-22 changed 10% off ₦2,520.00")
+    expect ending(changed) == "TOTAL ₦5,320.00, PAID BEFORE ₦5,035.00, TO PAY ₦285.00"
+  })
+}
+
+test "a longer run_days refuses booked dates that would overlap, but lengthens no run"
+    with scenarios {
+  with_order(goat(print: ""), () => {
+    scenarios.write_file("card", card_json.replace(`"run_days": 7`, `"run_days": 14`))
+    write_goat(goat("01-08 01-15 02-05", print: ""))
+    expect run_command("card goat --on 2027-01-10 --order order") == CommandResult {
+      exit_code: 1,
+      stderr: "adquote: the online run from 2027-01-08 is still showing on 2027-01-15\n",
+    }
+
+    write_goat(goat("01-15 02-05", print: ""))
+    renewed = changed_on("01-10")
+    expect lists(renewed, "Run 1 2027-01-08 closed ₦750.00")
+    expect lists(renewed, "Run 2 2027-01-15 kept 15% off ₦637.50")
+    expect lists(renewed, "Run 3 2027-02-05 added 15% off ₦637.50")
+    expect lists(renewed, "Run 2: 5 words (minimum 10), 7 days a run")
+    expect lists(renewed, "Run 3: 5 words (minimum 10), 14 days a run")
+    expect renewed.ends_with("TO PAY ₦637.50\n")
+  })
+}
+
 test "closed and kept runs keep their counts when the card gains most_parts" with scenarios {
   with_tool(() => {
     scenarios.write_file("card", card_without_most_parts())

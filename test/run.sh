@@ -50,6 +50,15 @@ code=0
 echo '{"text": "goat", "regions": ["Lagos"]}' | "$PROGRAM" card.json 2> err || code=$?
 [ "$code" = 1 ] || { echo "expected a refusal, but got $code: $(cat err)"; exit 1; }
 
+# A quote is written to a full disk, on a system that has this stand-in for one.
+if [ -c /dev/full ]; then
+  expect_total "" "call 0803 123 4567 " 1 ₦12.00
+  code=0
+  "$PROGRAM" card.json ad.json > /dev/full 2> err || code=$?
+  [ "$code" = 3 ] && grep -q 'the output is incomplete' err ||
+    { echo "expected lost output, but got $code: $(cat err)"; exit 1; }
+fi
+
 # Writes an ad that runs online every 7 days of the first 28 of each month, for $2 years from 2028.
 write_long_ad() {
   awk -v text="$1" -v years="$2" 'BEGIN {
