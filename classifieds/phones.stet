@@ -4,6 +4,7 @@ part proofs/phones
 
 import unicode
 import ./characters { is_blank, is_invisible, is_visible }
+import ./dialling { is_mobile_number, is_phone_number, max_digits }
 import ./phone_rules {
   begins_price_or_time, could_be_number, digits_in, end_of_digits, ends_run_before, follows_mobile,
   holds_number, is_closing_mobile, is_dialable, is_end_of_run, is_mobile, is_number,
@@ -11,9 +12,6 @@ import ./phone_rules {
   reads_as_numbers, separates, stands_apart,
 }
 import ./text_rules { takes_space }
-
-// No phone number is longer, by the international standard E.164, but "00" may be dialled first.
-const max_digits = 15 + 2
 
 // The characters of one number, from its first digit or its plus sign to its last digit. An opening
 // bracket that touches it is part of it too.
@@ -587,49 +585,4 @@ fn with_bracket(chars: [Char], start: Size) -> Size {
 // Besides spaces, a number that's pasted from a phone's contacts often has invisible characters.
 fn is_separator(char: Char) -> Bool {
   not is_visible(char) or char is '.' | '(' | ')' or unicode.category(char) is :dash_punctuation
-}
-
-fn is_phone_number(digits: Str, has_plus: Bool) -> Bool {
-  claim if digits.size <= 17 and not (has_plus and digits.starts_with("0")) {
-    result == is_dialable(digits, has_plus)
-  }
-
-  if has_plus or digits.starts_with("234") { return is_international(digits) }
-  if digits.strip_prefix("00") is some(rest) { return is_international(rest) }
-  digits.strip_prefix("0") is some(rest) and is_nigerian(rest)
-}
-
-fn is_mobile_number(digits: Str) -> Bool {
-  claim result == is_mobile(digits)
-
-  ["0", "234", "2340", "00234", "002340"].any(code => {
-    digits.strip_prefix(code) is some(rest) and rest.size == 10 and starts_as_mobile(rest)
-  })
-}
-
-fn starts_as_mobile(digits: Str) -> Bool {
-  ["70", "71", "80", "81", "90", "91"].any(prefix => digits.starts_with(prefix))
-}
-
-// `digits` begins with a country code. Where a country's length isn't known, a short figure after
-// the number may be taken as part of it, which errs on the advertiser's side.
-fn is_international(digits: Str) -> Bool {
-  if digits.strip_prefix("234") is some(rest) { return is_nigerian(rest.trim_prefix("0")) }
-  if digits.strip_prefix("233") is some(rest) { return rest.trim_prefix("0").size == 9 }
-  if digits.strip_prefix("44") is some(rest) { return rest.trim_prefix("0").size is 9 | 10 }
-  if digits.strip_prefix("1") is some(rest) { return rest.size == 10 }
-  8 <= digits.size <= 15 and not digits.starts_with("0")
-}
-
-// `digits` is what follows the 0 or the +234.
-fn is_nigerian(digits: Str) -> Bool {
-  match digits.size {
-    // A landline as it was written until 2024, such as 01 234 5678.
-    8 => not digits.starts_with("0")
-    // A mobile, or a landline such as 0201 234 5678.
-    10 => starts_as_mobile(digits) or digits.starts_with("20")
-    // A company's number that spells its name, such as 0700 2255 6226.
-    11..=13 => digits.starts_with("700") or digits.starts_with("800")
-    else => false
-  }
 }
