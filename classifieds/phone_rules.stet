@@ -26,6 +26,8 @@ pub spec fn number_start(chars: [Char], first: Int) -> Int {
   if start > 0 and chars[start - 1] == '(' { start - 1 } else { start }
 }
 
+// Like `is_number`, but `start` is where a Phone starts: at any plus sign or opening bracket, and
+// only otherwise at the first digit.
 pub spec fn holds_number(chars: [Char], start: Int, end: Int) -> Bool {
   0 <= start < end <= chars.size and any first in start..end {
     is_number(chars, first, end) and start == number_start(chars, first)
@@ -89,6 +91,10 @@ pub spec fn may_begin_number(chars: [Char], first: Int) -> Bool {
 }
 
 // Whether `chars[first..end]` could be read as a phone number, whichever reading wins.
+//
+// This calls `ends_run_before`, which calls `precedes_number`, which calls this again. No call
+// moves back in the text, but `decreases` has to fall even at one that isn't known to move on. So
+// each character that's left counts for 3, one for each function, and they add 2, 1 and 0 in turn.
 pub spec fn could_be_number(chars: [Char], first: Int, end: Int) -> Bool {
   decreases 3 * (chars.size - first)
 
@@ -96,6 +102,9 @@ pub spec fn could_be_number(chars: [Char], first: Int, end: Int) -> Bool {
     and every at in first + 1..end { not ends_run_before(chars, at) }
 }
 
+// `is_number` doesn't look at the digits on either side. This also rules out a piece of a longer
+// figure, and a start at the 00 of 17.00 or 17:00. Unlike `could_be_number`, it lets the number
+// take in the start of a price or a time.
 pub spec fn is_number_of_groups(chars: [Char], first: Int, end: Int) -> Bool {
   is_number(chars, first, end)
     and may_begin_number(chars, first)

@@ -59,8 +59,8 @@ pub fn find(chars: [Char]) -> List<Phone> {
     }
   }
 
-  typed = with_prices_apart(chars, digit_groups(chars))
-  groups = with_mobiles_apart(chars, typed)
+  cut_at_prices = with_prices_apart(chars, digit_groups(chars))
+  groups = with_mobiles_apart(chars, cut_at_prices)
   phones = read_groups(chars, groups)
 
   prove every first in 0..chars.size {
@@ -73,7 +73,7 @@ pub fn find(chars: [Char]) -> List<Phone> {
     }
   } by {
     lone_number_could_be(chars, first, end)
-    closing_number_is_whole_groups(chars, typed, first, end)
+    closing_number_is_whole_groups(chars, cut_at_prices, first, end)
   }
 
   prove every first in 0..chars.size {
@@ -84,10 +84,10 @@ pub fn find(chars: [Char]) -> List<Phone> {
     }
   } by {
     closing_mobile_could_be(chars, first, end)
-    closing_number_is_whole_groups(chars, typed, first, end)
-    if typed.find_where(group => group.start == first) is some(opening)
-        and typed.find_where(group => group.end == end) is some(last) {
-      prove spans_mobile(chars, typed, opening, last) and ends_run(typed, last)
+    closing_number_is_whole_groups(chars, cut_at_prices, first, end)
+    if cut_at_prices.find_where(group => group.start == first) is some(opening)
+        and cut_at_prices.find_where(group => group.end == end) is some(last) {
+      prove spans_mobile(chars, cut_at_prices, opening, last) and ends_run(cut_at_prices, last)
       prove any start in 0..=opening { is_lone_number(chars, groups, start, last) }
     }
   }
@@ -101,7 +101,7 @@ pub fn find(chars: [Char]) -> List<Phone> {
       }
     }
   } by {
-    span_has_no_price(chars, typed, first, last)
+    span_has_no_price(chars, cut_at_prices, first, last)
   }
 
   phones

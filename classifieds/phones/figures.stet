@@ -12,11 +12,11 @@ data Group {
 }
 
 fn digit_groups(chars: [Char]) -> List<Group> {
-  claim are_groups(chars, result, chars.size) and are_uncut(chars, result)
+  claim are_groups(chars, result, chars.size) and are_joined_across_spacing(chars, result)
 
   var groups = List<Group>()
   for at, char in chars {
-    invariant are_groups(chars, groups, at) and are_uncut(chars, groups)
+    invariant are_groups(chars, groups, at) and are_joined_across_spacing(chars, groups)
 
     if not char.is_digit() { continue }
     if at > 0 and chars[at - 1].is_digit() {
@@ -40,8 +40,8 @@ fn is_separator(char: Char) -> Bool {
 // number that ends with the 2. This works back from the end, since whether a number begins after
 // one comma depends on where its own run ends.
 fn with_prices_apart(chars: [Char], uncut: [Group]) -> List<Group> {
-  proved require are_groups(chars, uncut, chars.size), are_uncut(chars, uncut)
-  claim are_groups(chars, result, chars.size) and has_whole_runs(chars, result)
+  proved require are_groups(chars, uncut, chars.size), are_joined_across_spacing(chars, uncut)
+  claim are_groups(chars, result, chars.size) and are_cut_at_prices(chars, result)
 
   var groups = copy uncut
   for first, group in reverse uncut {

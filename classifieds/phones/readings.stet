@@ -19,31 +19,31 @@ data Ending {
 // that number a run of its own. Otherwise "08.00 - 17.00 0803 123 4567" would be read as a
 // company's 0800 number and seven stray digits. What's left of the run is then treated in the same
 // way.
-fn with_mobiles_apart(chars: [Char], typed: [Group]) -> List<Group> {
-  proved require are_groups(chars, typed, chars.size), has_whole_runs(chars, typed)
-  claim are_groups(chars, result, chars.size) and are_cut_from(result, typed)
-  claim every first in 0..typed.size {
-    every last in first..typed.size {
-      if is_lone_number(chars, typed, first, last) { is_lone_number(chars, result, first, last) }
+fn with_mobiles_apart(chars: [Char], original: [Group]) -> List<Group> {
+  proved require are_groups(chars, original, chars.size), are_cut_at_prices(chars, original)
+  claim are_groups(chars, result, chars.size) and are_cut_from(result, original)
+  claim every first in 0..original.size {
+    every last in first..original.size {
+      if is_lone_number(chars, original, first, last) { is_lone_number(chars, result, first, last) }
     }
   }
 
-  claim every first in 0..typed.size {
-    every last in first..typed.size {
-      if spans_mobile(chars, typed, first, last)
-          and ends_run(typed, last)
-          and not reads_as_numbers(chars, typed[last].end) {
+  claim every first in 0..original.size {
+    every last in first..original.size {
+      if spans_mobile(chars, original, first, last)
+          and ends_run(original, last)
+          and not reads_as_numbers(chars, original[last].end) {
         any start in 0..=first { is_lone_number(chars, result, start, last) }
       }
     }
   }
 
-  endings = read_endings(chars, typed)
-  var groups = copy typed
+  endings = read_endings(chars, original)
+  var groups = copy original
   for last, ending in reverse endings {
-    invariant are_cut_from(groups, typed)
+    invariant are_cut_from(groups, original)
     invariant every at, group in groups {
-      group.is_joined == (typed[at].is_joined and not is_cut(groups, endings, at, last))
+      group.is_joined == (original[at].is_joined and not is_cut(groups, endings, at, last))
     }
 
     is_last = last + 1 == groups.size or not groups[last + 1].is_joined
@@ -53,12 +53,12 @@ fn with_mobiles_apart(chars: [Char], typed: [Group]) -> List<Group> {
   }
 
   prove every last, ending in endings {
-    if ends_run(typed, last) and ending.leftover.has_digits and ending.mobile is some(first) {
+    if ends_run(original, last) and ending.leftover.has_digits and ending.mobile is some(first) {
       is_lone_number(chars, groups, first, last)
     }
   } by {
     if ending.mobile is some(start) and start < last {
-      mobile_is_not_cut(chars, typed, groups, endings, last, start + 1)
+      mobile_is_not_cut(chars, original, groups, endings, last, start + 1)
     }
   }
 
@@ -68,7 +68,7 @@ fn with_mobiles_apart(chars: [Char], typed: [Group]) -> List<Group> {
 // Returns an Ending for each group. One pass finds them all, since reading a run again for each
 // number that's taken from it would be slow on a long list of them.
 fn read_endings(chars: [Char], groups: [Group]) -> List<Ending> {
-  proved require are_groups(chars, groups, chars.size), has_whole_runs(chars, groups)
+  proved require are_groups(chars, groups, chars.size), are_cut_at_prices(chars, groups)
   claim result.size == groups.size
   claim every last, ending in result { ending.is_true(chars, groups, last, groups.size) }
   claim every last, ending in result {

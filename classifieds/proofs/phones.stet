@@ -26,25 +26,25 @@ spec fn touches_previous(chars: [Char], groups: [Group], next: Int) -> Bool {
 }
 
 // Whether all groups that separators alone lie between are joined, even before a price or a time.
-spec fn are_uncut(chars: [Char], groups: [Group]) -> Bool {
+spec fn are_joined_across_spacing(chars: [Char], groups: [Group]) -> Bool {
   every next, group in groups { group.is_joined == touches_previous(chars, groups, next) }
 }
 
 // Whether each run of figures in the text is one run of `groups`, as it is until a mobile number is
 // set apart.
-spec fn has_whole_runs(chars: [Char], groups: [Group]) -> Bool {
+spec fn are_cut_at_prices(chars: [Char], groups: [Group]) -> Bool {
   every next, group in groups {
     group.is_joined
       == (touches_previous(chars, groups, next) and not ends_run_before(chars, group.start))
   }
 }
 
-// Whether `groups` are the `typed` ones, but that some runs may have been cut in two.
-spec fn are_cut_from(groups: [Group], typed: [Group]) -> Bool {
-  groups.size == typed.size and every at, group in groups {
-    group.start == typed[at].start
-      and group.end == typed[at].end
-      and (typed[at].is_joined or not group.is_joined)
+// Whether `groups` are the `original` ones, but that some runs may have been cut in two.
+spec fn are_cut_from(groups: [Group], original: [Group]) -> Bool {
+  groups.size == original.size and every at, group in groups {
+    group.start == original[at].start
+      and group.end == original[at].end
+      and (original[at].is_joined or not group.is_joined)
   }
 }
 
@@ -245,7 +245,7 @@ proof fn span_size(chars: [Char], groups: [Group], first: Int, last: Int) {
 
 // A group's neighbors in the text are digits wherever its run goes on.
 proof fn neighbors_of_group(chars: [Char], groups: [Group], index: Int) {
-  require are_groups(chars, groups, chars.size), has_whole_runs(chars, groups)
+  require are_groups(chars, groups, chars.size), are_cut_at_prices(chars, groups)
   require 0 <= index < groups.size
 
   spec before = chars[..groups[index].start].find_last_where(char => not separates(char))
@@ -260,16 +260,16 @@ proof fn neighbors_of_group(chars: [Char], groups: [Group], index: Int) {
 // No cut falls inside a mobile number that ends a run, since only a run's end can lead to one.
 proof fn mobile_is_not_cut(
   chars: [Char],
-  typed: [Group],
+  original: [Group],
   groups: [Group],
   endings: [Ending],
   last: Int,
   inner: Int,
 ) {
-  require are_cut_from(groups, typed), endings.size == typed.size, ends_run(typed, last)
-  require every at, ending in endings { ending.is_true(chars, typed, at, typed.size) }
+  require are_cut_from(groups, original), endings.size == original.size, ends_run(original, last)
+  require every at, ending in endings { ending.is_true(chars, original, at, original.size) }
   require every at, group in groups {
-    group.is_joined == (typed[at].is_joined and not is_cut(groups, endings, at, 0))
+    group.is_joined == (original[at].is_joined and not is_cut(groups, endings, at, 0))
   }
 
   require endings[last].mobile is some(first) and first < inner <= last
@@ -277,13 +277,13 @@ proof fn mobile_is_not_cut(
   claim every at in inner..=last { groups[at].is_joined }
 
   if inner < last {
-    mobile_is_not_cut(chars, typed, groups, endings, last, inner + 1)
+    mobile_is_not_cut(chars, original, groups, endings, last, inner + 1)
   }
 }
 
 // A number that follows a run of numbers, or begins a run, leaves no digit over.
 proof fn number_extends_reading(chars: [Char], groups: [Group], first: Int, last: Int) {
-  require are_groups(chars, groups, chars.size), has_whole_runs(chars, groups)
+  require are_groups(chars, groups, chars.size), are_cut_at_prices(chars, groups)
   require spans_number(chars, groups, first, last)
   claim if not groups[first].is_joined or reads_as_numbers(chars, groups[first - 1].end) {
     reads_as_numbers(chars, groups[last].end)
@@ -325,7 +325,7 @@ proof fn number_is_whole_groups(chars: [Char], groups: [Group], start: Int, end:
 }
 
 proof fn possible_number_is_span(chars: [Char], groups: [Group], start: Int, end: Int) {
-  require are_groups(chars, groups, chars.size), has_whole_runs(chars, groups)
+  require are_groups(chars, groups, chars.size), are_cut_at_prices(chars, groups)
   require could_be_number(chars, start, end)
   claim any first in 0..groups.size {
     any last in first..groups.size {
@@ -345,7 +345,7 @@ proof fn possible_number_is_span(chars: [Char], groups: [Group], start: Int, end
 }
 
 proof fn closing_number_is_whole_groups(chars: [Char], groups: [Group], start: Int, end: Int) {
-  require are_groups(chars, groups, chars.size), has_whole_runs(chars, groups)
+  require are_groups(chars, groups, chars.size), are_cut_at_prices(chars, groups)
   require could_be_number(chars, start, end), is_end_of_run(chars, end)
   claim any first in 0..groups.size {
     any last in first..groups.size {
@@ -439,7 +439,7 @@ proof fn span_is_one_run(chars: [Char], groups: [Group], first: Int, last: Int) 
 
 // No run ends inside a number that's read from the groups, or at its plus sign or bracket.
 proof fn span_has_no_price(chars: [Char], groups: [Group], first: Int, last: Int) {
-  require are_groups(chars, groups, chars.size), has_whole_runs(chars, groups)
+  require are_groups(chars, groups, chars.size), are_cut_at_prices(chars, groups)
   require spans_number(chars, groups, first, last)
   claim could_be_number(chars, groups[first].start, groups[last].end)
   claim every at in number_start(chars, groups[first].start)..groups[last].end {
@@ -477,7 +477,7 @@ proof fn sign_is_between_groups(chars: [Char], groups: [Group], first: Int, next
 }
 
 proof fn mobile_before_sign(chars: [Char], groups: [Group], sign: Int, next: Int) {
-  require are_groups(chars, groups, chars.size), are_uncut(chars, groups)
+  require are_groups(chars, groups, chars.size), are_joined_across_spacing(chars, groups)
   require is_between(chars, groups, sign, next)
   claim follows_mobile(chars, sign)
     == any first in 0..next { spans_mobile(chars, groups, first, next - 1) }
