@@ -3,8 +3,7 @@
 import time { Date }
 import ./classifieds { Ad, Order, Payment, RateCard, Statement, book, change, quote, stop }
 import ./orders { online_terms, print_terms, wanted_in_print, wanted_online }
-import ./runs { are_as_wanted, finds_fault, have_the_same_closed }
-import ./schedule { is_closed }
+import ./runs { Terms, are_as_wanted, finds_fault, respects_deadlines }
 import ./statements { is_missed_in_print, is_missed_online }
 
 // Every order that's made or read meets these first three.
@@ -61,23 +60,33 @@ pub proof fn just_the_difference_is_due(card: RateCard, order: Order, ad: Ad, to
   claim if stop(card, order, today) returns statement { settles(statement, order, today) }
 }
 
+// The claims below get their Terms from the same two functions as the code, so this checks those.
+pub proof fn the_terms_are_the_cards(card: RateCard, today: Date) {
+  claim online_terms(card, today) == Terms {
+    outlet: :online,
+    notice_days: card.online.notice_days,
+    discounts: card.online.discounts,
+    today,
+  }
+
+  claim print_terms(card, today) == Terms {
+    outlet: :print,
+    notice_days: card.print.notice_days,
+    discounts: card.print.discounts,
+    today,
+  }
+}
+
+// This also says that no run is added after its last day.
 pub proof fn closed_runs_stay_as_they_were(card: RateCard, order: Order, ad: Ad, today: Date) {
   claim if change(card, order, ad, today) returns statement {
-    have_the_same_closed(
-      order.online, statement.order.online, :online, card.online.notice_days, today,
-    )
-      and have_the_same_closed(
-        order.print, statement.order.print, :print, card.print.notice_days, today,
-      )
+    respects_deadlines(order.online, statement.order.online, online_terms(card, today))
+      and respects_deadlines(order.print, statement.order.print, print_terms(card, today))
   }
 
   claim if stop(card, order, today) returns statement {
-    have_the_same_closed(
-      order.online, statement.order.online, :online, card.online.notice_days, today,
-    )
-      and have_the_same_closed(
-        order.print, statement.order.print, :print, card.print.notice_days, today,
-      )
+    respects_deadlines(order.online, statement.order.online, online_terms(card, today))
+      and respects_deadlines(order.print, statement.order.print, print_terms(card, today))
   }
 }
 
@@ -162,11 +171,9 @@ pub proof fn the_open_runs_are_the_ads(card: RateCard, order: Order, ad: Ad, tod
 
 pub proof fn a_stop_leaves_no_open_run(card: RateCard, order: Order, today: Date) {
   claim if stop(card, order, today) returns statement {
-    (every run in statement.order.online {
-      is_closed(:online, run.date, card.online.notice_days, today)
-    })
+    (every run in statement.order.online { online_terms(card, today).is_closed_by_rule(run.date) })
       and every run in statement.order.print {
-        is_closed(:print, run.date, card.print.notice_days, today)
+        print_terms(card, today).is_closed_by_rule(run.date)
       }
   }
 }

@@ -22,28 +22,29 @@ pub proof fn runs_are_apart(runs: [BookedRun]) {
   if runs.size > 1 { runs_are_apart(runs[..runs.size - 1]) }
 }
 
-pub spec fn Terms.closes(self, date: Date) -> Bool {
-  is_closed(@outlet, date, @notice_days, @today)
+// Whether it's too late to add a run on `date`. `Terms.is_past_last_day` is proved to agree.
+pub spec fn Terms.is_past_last_day_by_rule(self, date: Date) -> Bool {
+  @today.day_number() > date.day_number() - @notice_days
+}
+
+// Whether it's too late to change or stop a run on `date`. `Terms.is_closed` is proved to agree.
+pub spec fn Terms.is_closed_by_rule(self, date: Date) -> Bool {
+  @is_past_last_day_by_rule(date)
+    or (@outlet is :online and @today.day_number() >= date.day_number())
 }
 
 // Whether `run` is one of those that were booked before, and is closed.
 pub spec fn is_left_closed(run: BookedRun, before: [BookedRun], terms: Terms) -> Bool {
-  terms.closes(run.date) and before.get(run.number - 1) == run
+  terms.is_closed_by_rule(run.date) and before.get(run.number - 1) == run
 }
 
 // Whether each closed run stays at the same place and just the same, and none is added too late.
-pub spec fn have_the_same_closed(
-  before: [BookedRun],
-  after: [BookedRun],
-  outlet: Outlet,
-  notice_days: Int,
-  today: Date,
-) -> Bool {
+pub spec fn respects_deadlines(before: [BookedRun], after: [BookedRun], terms: Terms) -> Bool {
   (every at, run in before {
-    if is_closed(outlet, run.date, notice_days, today) { after.get(at) == run }
+    if terms.is_closed_by_rule(run.date) { after.get(at) == run }
   })
     and every at, run in after {
-      if is_past_notice(run.date, notice_days, today) { before.get(at) == run }
+      if terms.is_past_last_day_by_rule(run.date) { before.get(at) == run }
     }
 }
 
@@ -95,14 +96,14 @@ pub spec fn finds_fault(
   asked = wanted else return false
   match refusal {
     :closed(_, date, _) => asked.dates.has(date)
-      and is_past_notice(date, terms.notice_days, terms.today)
+      and terms.is_past_last_day_by_rule(date)
       and every run in booked { run.date != date }
     :still_online(first, second) => asked.dates.has(second)
       and ((asked.dates.has(first)
           and schedule.overlap(first, second, asked.placement.layout.days()))
         or any run in booked {
           run.date == first
-            and (terms.closes(first)
+            and (terms.is_closed_by_rule(first)
               or (asked.dates.has(first) and run.placement.wording == asked.placement.wording))
             and schedule.overlap(first, second, run.placement.layout.days())
         })

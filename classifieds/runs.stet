@@ -8,7 +8,7 @@ import ./bills { Discount, RunNumber, discount_earned }
 import ./money { Percent, Price }
 import ./placements { Content, Placement }
 import ./refusal { Outlet, Refusal }
-import ./schedule { is_closed, is_past_notice }
+import ./schedule
 
 pub type BookedRun {
   pub readonly date: Date,
@@ -29,16 +29,23 @@ pub data Terms { outlet: Outlet, notice_days: Size, discounts: List<Discount>, t
 // What an ad asks of the site or the sheet, as it was quoted. The dates are in order.
 pub data Wanted { placement: Placement, dates: List<Date> }
 
-// Whether a run that the order already has is closed. An online one is from its own date on,
-// whatever the notice, since it has been showing.
-pub fn Terms.has_closed(self, date: Date) -> Bool {
-  claim result == @closes(date)
+// This is none if the notice is so long that the day would be before the year 0.
+fn Terms.last_day(self, date: Date) -> Date? { date.plus_days(-@notice_days) }
 
-  @is_too_late_to_add(date) or (@outlet is :online and date <= @today)
+// A run has two deadlines. This one is for adding it, which can be done through its last day.
+fn Terms.is_past_last_day(self, date: Date) -> Bool {
+  claim result == @is_past_last_day_by_rule(date)
+
+  last = @last_day(date) else return true
+  @today > last
 }
 
-fn Terms.is_too_late_to_add(self, date: Date) -> Bool {
-  schedule.has_passed_last_day(date, @notice_days, @today)
+// This one is for changing or stopping a run that the order already has. An online run is closed
+// from its own date on, whatever the notice, since it has been showing.
+pub fn Terms.is_closed(self, date: Date) -> Bool {
+  claim result == @is_closed_by_rule(date)
+
+  @is_past_last_day(date) or (@outlet is :online and date <= @today)
 }
 
 // Returns the run on `date`, of runs that are in date order.
@@ -69,10 +76,7 @@ pub fn revise(booked: [BookedRun], wanted: Wanted?, terms: Terms) -> List<Booked
     }
   }
 
-  claim if succeeds {
-    have_the_same_closed(booked, result, terms.outlet, terms.notice_days, terms.today)
-  }
-
+  claim if succeeds { respects_deadlines(booked, result, terms) }
   claim if succeeds { are_as_wanted(result, booked, wanted, terms) }
   claim if fails refusal { finds_fault(booked, wanted, terms, refusal) }
   claim if succeeds and wanted is none {
@@ -87,7 +91,7 @@ pub fn revise(booked: [BookedRun], wanted: Wanted?, terms: Terms) -> List<Booked
   }
 
   proof runs_are_apart(booked)
-  var revised = copy booked[..booked.partition_point(run => terms.has_closed(run.date))]
+  var revised = copy booked[..booked.partition_point(run => terms.is_closed(run.date))]
   Wanted { placement, dates } = wanted else return revised
   for at, date in dates {
     invariant every done in dates[..at] {
@@ -98,16 +102,16 @@ pub fn revise(booked: [BookedRun], wanted: Wanted?, terms: Terms) -> List<Booked
       is_left_closed(last, booked, terms) or (at > 0 and last.date == dates[at - 1])
     }
 
-    invariant have_the_same_closed(booked, revised, terms.outlet, terms.notice_days, terms.today)
+    invariant respects_deadlines(booked, revised, terms)
     invariant every run in revised {
       is_left_closed(run, booked, terms)
         or (dates.has(run.date) and is_kept_or_new(run, booked, placement, terms.discounts))
     }
 
     before = run_on(booked, date)
-    if before is not none and terms.has_closed(date) { continue }
-    if terms.is_too_late_to_add(date) {
-      fail Refusal.closed(terms.outlet, date, schedule.last_day(date, terms.notice_days))
+    if before is not none and terms.is_closed(date) { continue }
+    if terms.is_past_last_day(date) {
+      fail Refusal.closed(terms.outlet, date, terms.last_day(date))
     }
 
     // The run before may be closed or kept, and so be longer than the card now says.
@@ -140,7 +144,7 @@ pub fn revise(booked: [BookedRun], wanted: Wanted?, terms: Terms) -> List<Booked
 pub fn Terms.saving_at(self, booked: [BookedRun], run_price: Price) -> i128 {
   var saving: i128 = 0
   for run in booked {
-    if @has_closed(run.date) { continue }
+    if @is_closed(run.date) { continue }
     price = money.reduced(run_price, bills.best_discount(@discounts, run.number))
     saving += run.price.units - price.units
   }
@@ -152,7 +156,7 @@ pub fn Terms.saving_at(self, booked: [BookedRun], run_price: Price) -> i128 {
 pub fn Terms.missed(self, booked: [BookedRun], dates: [Date], content: Content) -> List<BookedRun> {
   listed = Set.of(dates)
   booked.filter(run => {
-    @has_closed(run.date)
+    @is_closed(run.date)
       and not run.is_over_by(@today)
       and listed.has(run.date)
       and run.placement.wording != content

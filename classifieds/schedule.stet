@@ -2,7 +2,7 @@
 
 import json { Json }
 import time { Date }
-import ./refusal { Outlet, Refusal }
+import ./refusal { Refusal }
 
 pub table Weekday | title: Str {
   monday          | "Monday"
@@ -40,17 +40,6 @@ pub spec fn falls_on(date: Date, day: Weekday) -> Bool {
 // Whether a run that starts on `first` is still showing when a later one starts on `second`.
 pub spec fn overlap(first: Date, second: Date, run_days: Days) -> Bool {
   first.day_number() < second.day_number() < first.day_number() + run_days
-}
-
-// Whether it's too late to add a run on `date`.
-pub spec fn is_past_notice(date: Date, notice_days: Int, today: Date) -> Bool {
-  today.day_number() > date.day_number() - notice_days
-}
-
-// Whether it's too late to change or stop a run that an order already has.
-pub spec fn is_closed(outlet: Outlet, date: Date, notice_days: Int, today: Date) -> Bool {
-  is_past_notice(date, notice_days, today)
-    or (outlet is :online and today.day_number() >= date.day_number())
 }
 
 // A date with no issue is refused, since moving it could print an ad after its event.
@@ -97,17 +86,6 @@ pub fn online_runs(dates: [Date], run_days: Days) -> List<Date> {
   }
 
   runs
-}
-
-// This is none if the notice is so long that the day would be before the year 0.
-pub fn last_day(date: Date, notice_days: Size) -> Date? { date.plus_days(-notice_days) }
-
-// A run can be added through its last day, and not afterwards.
-pub fn has_passed_last_day(date: Date, notice_days: Size, today: Date) -> Bool {
-  claim result == is_past_notice(date, notice_days, today)
-
-  last = last_day(date, notice_days) else return true
-  today > last
 }
 
 fn distinct_dates(dates: [Date]) -> List<Date> {

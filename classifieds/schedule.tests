@@ -25,19 +25,3 @@ test "a booking needs a date" {
   expect print_runs([], :friday) fails :no_dates
   expect online_runs([], 7) fails :no_dates
 }
-
-test "a run can be added through its last day, and not afterwards" {
-  [sixth, seventh, eighth, ninth] = january([6, 7, 8, 9]) else panic("there are four")
-  expect last_day(eighth, 2) == sixth
-  expect not has_passed_last_day(eighth, 2, sixth) and has_passed_last_day(eighth, 2, seventh)
-  expect not has_passed_last_day(eighth, 0, eighth) and has_passed_last_day(eighth, 0, ninth)
-}
-
-test "any notice rules out just the runs that are less than that far ahead" (
-  date: Date,
-  notice_days: Size,
-  today: Date,
-) {
-  expect has_passed_last_day(date, notice_days, today)
-    == (time.days_between(today, date) < notice_days)
-}

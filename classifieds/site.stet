@@ -16,7 +16,9 @@ pub data Rates {
   most_parts: MostParts? = none,  // a word with more parts than this is charged for each
   extras: ExtraRates,
   discounts: List<Discount> = [],
-  notice_days: Size = 0,  // how long before its date a run can last be booked, changed or stopped
+  // How long before its date a run can last be booked, changed or stopped. Even with 0, a run
+  // can't be changed or stopped on its own date, though it can still be booked.
+  notice_days: Size = 0,
 }
 
 // Each date is the first day of a run.

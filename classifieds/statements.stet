@@ -7,7 +7,6 @@ import ./money { Percent, Price }
 import ./orders { Order, online_terms, print_terms }
 import ./placements { Content, Placement }
 import ./runs { BookedRun, Terms, are_in_sequence, run_on }
-import ./schedule { is_closed }
 import ./sheet { ShortLine }
 
 // `order` is the new order, for the caller to keep.
@@ -28,7 +27,7 @@ pub data Group { numbers: List<RunNumber>, placement: Placement, short_lines: Li
 // Whether a run that's closed, and that the ad lists, still has to show some other content.
 pub spec fn is_missed_online(run: BookedRun, card: RateCard, ad: Ad, today: Date) -> Bool {
   ad.online is some(booking)
-    and is_closed(:online, run.date, card.online.notice_days, today)
+    and online_terms(card, today).is_closed_by_rule(run.date)
     and booking.dates.has(run.date)
     and run.placement.wording != Content.of(ad, booking.extras, none)
     and run.placement.layout is :online(layout)
@@ -37,7 +36,7 @@ pub spec fn is_missed_online(run: BookedRun, card: RateCard, ad: Ad, today: Date
 
 pub spec fn is_missed_in_print(run: BookedRun, card: RateCard, ad: Ad, today: Date) -> Bool {
   ad.print is some(booking)
-    and is_closed(:print, run.date, card.print.notice_days, today)
+    and print_terms(card, today).is_closed_by_rule(run.date)
     and booking.dates.has(run.date)
     and run.placement.wording != Content.of(ad, booking.extras, booking.column)
     and today <= run.date
@@ -133,7 +132,7 @@ fn status_of(run: BookedRun, before: [BookedRun], terms: Terms) -> Status {
   proved require are_in_sequence(before)
 
   earlier = run_on(before, run.date) else return :added
-  if terms.has_closed(run.date) { return :closed }
+  if terms.is_closed(run.date) { return :closed }
   if earlier.placement.wording == run.placement.wording { :kept } else { :changed }
 }
 
