@@ -14,7 +14,7 @@ import ./bills
 import ./faults
 import ./fonts
 import ./money
-import ./orders
+import ./orders { Request }
 import ./parts
 import ./placements
 import ./refusal
@@ -89,13 +89,13 @@ pub fn book(card: RateCard, ad: Ad, today: Date) -> Statement fails Refusal {
 
 // Rewords, renews or shortens an order. `ad` is what's now wanted.
 pub fn change(card: RateCard, order: Order, ad: Ad, today: Date) -> Statement fails Refusal {
-  quoted = quote(card, ad)
-  Statement.of(card, order, order.changed(card, ad, quoted, today), quoted)
+  request = Request.of(ad, quote(card, ad))
+  Statement.of(card, order, order.changed(card, ad, request, today), request)
 }
 
 // Cancels all of an order's open runs. It can still be renewed by `change`.
 pub fn stop(card: RateCard, order: Order, today: Date) -> Statement fails Refusal {
-  Statement.of(card, order, order.stopped(card, today), none)
+  Statement.of(card, order, order.stopped(card, today), Request {})
 }
 
 // The parts of a RateCard.

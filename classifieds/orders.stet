@@ -36,6 +36,25 @@ pub type Order {
 pub Order is Json { is_saved = true }
 pub Order is Equal
 
+// An ad's quote, and what it asks of the site and of the sheet. A stop has none of them.
+internal data Request { quoted: Quote? = none, online: Wanted? = none, print: Wanted? = none }
+
+internal fn Request.of(ad: Ad, take quoted: Quote) -> Request {
+  proved require is_bookable(quoted)
+
+  Request { online: wanted_online(ad, quoted), print: wanted_in_print(ad, quoted), quoted }
+}
+
+// Whether this is what `Request.of` makes of `ad` and a quote.
+internal spec fn Request.is_for(self, ad: Ad) -> Bool {
+  quoted = @quoted else return false
+  is_bookable(quoted)
+    and wanted_online(ad, quoted) returns _
+    and wanted_in_print(ad, quoted) returns _
+    and @online == wanted_online(ad, quoted)
+    and @print == wanted_in_print(ad, quoted)
+}
+
 // Whether each of a quote's bills can be made into runs.
 pub spec fn is_bookable(quoted: Quote) -> Bool {
   (if quoted.online is some(online) {
@@ -67,12 +86,15 @@ internal fn Order.empty(day: Date) -> Order {
   Order { day, ad: none, online: [], print: [], total: 0, payments: [], refunds: [] }
 }
 
-// `quoted` is the ad's quote by this card.
-internal fn Order.changed(self, card: RateCard, ad: Ad, quoted: Quote, today: Date) -> Order {
-  proved require is_bookable(quoted)
-  spec is_first =
-    @ad is none and @online.is_empty() and @print.is_empty() and is_quote_of(quoted, card, ad)
-  claim if succeeds and is_first { result.total == quoted.total }
+// `request` is made from the ad, and its quote by this card.
+internal fn Order.changed(self, card: RateCard, ad: Ad, request: Request, today: Date) -> Order {
+  proved require request.is_for(ad)
+  spec is_first = @ad is none
+    and @online.is_empty()
+    and @print.is_empty()
+    and request.quoted is some(quoted)
+    and is_quote_of(quoted, card, ad)
+  claim if succeeds and is_first { result.total == request.quoted?.total }
 
   @check_day(today)
 
@@ -80,13 +102,13 @@ internal fn Order.changed(self, card: RateCard, ad: Ad, quoted: Quote, today: Da
   // the same ad has to cost nothing even then.
   if @ad == ad { return @settled(today, ad, @online, @print) }
 
-  online = runs.revise(@online, wanted_online(ad, quoted), online_terms(card, today))
-  print = runs.revise(@print, wanted_in_print(ad, quoted), print_terms(card, today))
-  prove if is_first and quoted.online?.bill is some(bill) {
+  online = runs.revise(@online, request.online, online_terms(card, today))
+  print = runs.revise(@print, request.print, print_terms(card, today))
+  prove if is_first and request.quoted?.online?.bill is some(bill) {
     online.map(run => run.price.units) == bill.runs.map(run => run.price.units)
   }
 
-  prove if is_first and quoted.print?.bill is some(bill) {
+  prove if is_first and request.quoted?.print?.bill is some(bill) {
     print.map(run => run.price.units) == bill.runs.map(run => run.price.units)
   }
 
@@ -144,6 +166,8 @@ internal fn wanted_online(ad: Ad, quoted: Quote) -> Wanted? {
       and wanted.placement.layout.days() == online.run_days
       and wanted.placement.layout is :online(layout)
       and layout.words == online.words
+      and ad.online is some(booking)
+      and wanted.placement.wording == Content.of(ad, booking.extras, none)
   }
 
   booking = try ad.online
@@ -161,6 +185,8 @@ internal fn wanted_in_print(ad: Ad, quoted: Quote) -> Wanted? {
       and wanted.placement.layout is :print(layout)
       and layout.preview == print.preview
       and layout.minimum_lines == print.column.minimum_lines
+      and ad.print is some(booking)
+      and wanted.placement.wording == Content.of(ad, booking.extras, booking.column)
   }
 
   booking = try ad.print

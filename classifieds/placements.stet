@@ -18,6 +18,8 @@ pub data OnlineLayout { words: Size, minimum_words: Size, run_days: Days }
 pub data PrintLayout { preview: List<Line>, minimum_lines: MinimumLines }
 
 pub type Placement {
+  // This is the whole Content, and not a `Wording`, which is a text that's been read as words. The
+  // name can't change, since callers and saved orders use it.
   pub readonly wording: Content,
   pub readonly layout: Layout,
   pub readonly charges: Charges,
@@ -58,20 +60,20 @@ internal fn Content.of(ad: Ad, extras: Extras, column: Text?) -> Content {
   }
 }
 
-internal fn Placement.online(take wording: Content, quoted: site.Quote) -> Placement {
+internal fn Placement.online(take content: Content, quoted: site.Quote) -> Placement {
   proved require quoted.bill.charges.has_each_area_once()
   proved require quoted.bill.is_for(max(quoted.words, quoted.minimum_words))
 
   site.Quote { words, minimum_words, run_days, bill } = quoted
   layout = Layout.online(OnlineLayout { words, minimum_words, run_days })
-  Placement { wording, layout, charges: bill.charges, run_price: bill.run_price }
+  Placement { wording: content, layout, charges: bill.charges, run_price: bill.run_price }
 }
 
-internal fn Placement.print(take wording: Content, quoted: sheet.Quote) -> Placement {
+internal fn Placement.print(take content: Content, quoted: sheet.Quote) -> Placement {
   proved require quoted.bill.charges.has_each_area_once()
   proved require quoted.bill.is_for(max(quoted.preview.size, quoted.column.minimum_lines))
 
   sheet.Quote { column, preview, bill, .. } = quoted
   layout = Layout.print(PrintLayout { preview, minimum_lines: column.minimum_lines })
-  Placement { wording, layout, charges: bill.charges, run_price: bill.run_price }
+  Placement { wording: content, layout, charges: bill.charges, run_price: bill.run_price }
 }

@@ -1,9 +1,12 @@
 // The rules for orders in NOTES.md, proved of the statement that a caller gets.
 
 import time { Date }
-import ./classifieds { Ad, Order, Payment, RateCard, Statement, book, change, quote, stop }
+import ./classifieds {
+  Ad, BookedRun, Order, Payment, RateCard, Statement, book, change, quote, stop,
+}
 import ./orders { online_terms, print_terms, wanted_in_print, wanted_online }
-import ./runs { Terms, are_as_wanted, finds_fault, respects_deadlines }
+import ./proved
+import ./runs { Terms, are_as_wanted, finds_fault, is_missed, respects_deadlines }
 import ./statements { is_missed_in_print, is_missed_online }
 
 // Every order that's made or read meets these first three.
@@ -122,6 +125,34 @@ pub proof fn i_am_told_of_just_the_runs_that_i_miss(
   claim if stop(card, order, today) returns statement {
     statement.online.missed.is_empty() and statement.print.missed.is_empty()
   }
+
+  // The code goes by the quote's dates, and the rule by the ad's.
+  proved.each_date_is_billed_once(card, ad)
+  if change(card, order, ad, today) returns _ and quote(card, ad) returns quoted {
+    online = wanted_online(ad, quoted)
+    print = wanted_in_print(ad, quoted)
+    filters_agree(
+      order.online,
+      run => is_missed(run, online, online_terms(card, today)),
+      run => is_missed_online(run, card, ad, today),
+    )
+    filters_agree(
+      order.print,
+      run => is_missed(run, print, print_terms(card, today)),
+      run => is_missed_in_print(run, card, ad, today),
+    )
+  }
+}
+
+proof fn filters_agree(
+  booked: [BookedRun],
+  one: pure fn(BookedRun) -> Bool,
+  other: pure fn(BookedRun) -> Bool,
+) {
+  require every run in booked { one(run) == other(run) }
+  claim booked.filter(one) == booked.filter(other)
+
+  if booked.size > 0 { filters_agree(booked[..booked.size - 1], one, other) }
 }
 
 // That's on any later day, and by any card.

@@ -86,6 +86,15 @@ pub spec fn are_as_wanted(
     }
 }
 
+// Whether a closed run is on a date that's wanted, and has other content still to show.
+pub spec fn is_missed(run: BookedRun, wanted: Wanted?, terms: Terms) -> Bool {
+  wanted is some(asked)
+    and asked.dates.has(run.date)
+    and terms.is_closed_by_rule(run.date)
+    and run.placement.wording != asked.placement.wording
+    and terms.today.day_number() < run.date.day_number() + run.placement.layout.days()
+}
+
 // Whether a refusal names a fault in the dates that are wanted, given the runs that are booked.
 pub spec fn finds_fault(
   booked: [BookedRun],

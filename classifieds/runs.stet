@@ -152,14 +152,17 @@ pub fn Terms.saving_at(self, booked: [BookedRun], run_price: Price) -> i128 {
   saving
 }
 
-// Returns the closed runs on `dates` that have something other than `content` still to show.
-pub fn Terms.missed(self, booked: [BookedRun], dates: [Date], content: Content) -> List<BookedRun> {
+// Returns the closed runs, on the dates that are wanted, that have other content still to show.
+pub fn missed(booked: [BookedRun], wanted: Wanted?, terms: Terms) -> List<BookedRun> {
+  claim result == booked.filter(run => is_missed(run, wanted, terms))
+
+  Wanted { placement, dates } = wanted else return []
   listed = Set.of(dates)
   booked.filter(run => {
-    @is_closed(run.date)
-      and not run.is_over_by(@today)
+    terms.is_closed(run.date)
+      and not run.is_over_by(terms.today)
       and listed.has(run.date)
-      and run.placement.wording != content
+      and run.placement.wording != placement.wording
   })
 }
 

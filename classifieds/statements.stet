@@ -4,9 +4,9 @@ import time { Date }
 import ./bills { RunNumber }
 import ./classifieds { Ad, Quote, RateCard }
 import ./money { Percent, Price }
-import ./orders { Order, online_terms, print_terms }
+import ./orders { Order, Request, online_terms, print_terms }
 import ./placements { Content, Placement }
-import ./runs { BookedRun, Terms, are_in_sequence, run_on }
+import ./runs { BookedRun, Terms, Wanted, are_in_sequence, run_on }
 import ./sheet { ShortLine }
 
 // `order` is the new order, for the caller to keep.
@@ -42,39 +42,18 @@ pub spec fn is_missed_in_print(run: BookedRun, card: RateCard, ad: Ad, today: Da
     and today <= run.date
 }
 
-// `quoted` is the quote of the ad that's now wanted, or none for a stop.
 internal fn Statement.of(
   card: RateCard,
   before: Order,
   take order: Order,
-  quoted: Quote?,
+  request: Request,
 ) -> Statement {
-  short_lines = if quoted is some(quote) { costly_lines(card, order, quote) } else { [] }
-  var online = Section.of(before.online, order.online, online_terms(card, order.day), [])
-  var print = Section.of(before.print, order.print, print_terms(card, order.day), short_lines)
-  if order.ad is some(ad) {
-    online.missed = missed_online(card, before, ad, order.day)
-    print.missed = missed_in_print(card, before, ad, order.day)
-  }
-
+  today = order.day
+  flags = if request.quoted is some(quoted) { costly_lines(card, order, quoted) } else { [] }
+  online = Section.of(before.online, order.online, request.online, online_terms(card, today), [])
+  print = Section.of(before.print, order.print, request.print, print_terms(card, today), flags)
   due = Due.between(before.total, order.total)
   Statement { order, online, print, paid_before: before.total, due }
-}
-
-fn missed_online(card: RateCard, order: Order, ad: Ad, today: Date) -> List<BookedRun> {
-  claim result == order.online.filter(run => is_missed_online(run, card, ad, today))
-
-  booking = ad.online else return []
-  content = Content.of(ad, booking.extras, none)
-  online_terms(card, today).missed(order.online, booking.dates, content)
-}
-
-fn missed_in_print(card: RateCard, order: Order, ad: Ad, today: Date) -> List<BookedRun> {
-  claim result == order.print.filter(run => is_missed_in_print(run, card, ad, today))
-
-  booking = ad.print else return []
-  content = Content.of(ad, booking.extras, booking.column)
-  print_terms(card, today).missed(order.print, booking.dates, content)
 }
 
 // Cutting a line rewords the ad, so no open run would be kept, in the sheet or on the site. The
@@ -102,11 +81,12 @@ fn Due.between(paid: Price, total: Price) -> Due {
 fn Section.of(
   before: [BookedRun],
   after: [BookedRun],
+  wanted: Wanted?,
   terms: Terms,
   short_lines: [ShortLine],
 ) -> Section {
   proved require are_in_sequence(before) and are_in_sequence(after)
-  claim result.missed.is_empty()
+  claim result.missed == before.filter(run => runs.is_missed(run, wanted, terms))
 
   var entries = List<Entry>(), groups = List<Group>()
   for run in after {
@@ -125,7 +105,7 @@ fn Section.of(
   }
 
   entries.sort_by(entry => entry.date)
-  Section { entries, groups, missed: [] }
+  Section { entries, groups, missed: runs.missed(before, wanted, terms) }
 }
 
 fn status_of(run: BookedRun, before: [BookedRun], terms: Terms) -> Status {
