@@ -1,18 +1,15 @@
+import ./samples { fridays }
+
 const rates = ExtraRates { bold_word: 10, photo: 200, featured: 3000 }
 
-fn weekly(count: Size) -> List<Date> {
-  first = Date { year: 2027, month: 1, day: 8 }
-  List.filled_by(count, week => first.plus_days(7 * week) else panic("too many weeks"))
-}
-
 fn plain_bill(price: Price, runs: Size, discounts: [Discount]) -> Bill {
-  Bill.of(Charges.of(Charge.of(1, price), 1, Extras {}, rates, []), weekly(runs), discounts)
+  Bill.of(Charges.of(Charge.of(1, price), 1, Extras {}, rates, []), fridays(runs), discounts)
 }
 
 test "a run costs its text, its extras and its areas" {
   extras = Extras { bold_words: 2, photos: 3, featured: true }
   charges = Charges.of(Charge.of(5, 1), 5, extras, rates, [AreaFee { area: "Oyo", amount: 0.50 }])
-  bill = Bill.of(charges, weekly(2), [])
+  bill = Bill.of(charges, fridays(2), [])
   expect bill.run_price == 3625.50 and bill.total == 7251
 }
 

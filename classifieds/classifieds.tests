@@ -1,4 +1,5 @@
 import time { Date }
+import ./samples { fridays }
 
 // Every character is 1 wide, or 2 in bold, so a line holds 20.
 fn card() -> RateCard {
@@ -30,11 +31,6 @@ fn card() -> RateCard {
       discounts: [Discount { from_run: 2, percent: 10 }],
     },
   }
-}
-
-fn fridays(count: Size) -> List<Date> {
-  first = Date { year: 2027, month: 1, day: 8 }
-  List.filled_by(count, week => first.plus_days(7 * week) else panic("too many weeks"))
 }
 
 fn ad(text: Str, runs: Size = 1, extras: Extras = Extras {}) -> Ad {

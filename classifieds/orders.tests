@@ -1,7 +1,5 @@
 import ./classifieds { Discount, Extras, PrintBooking, book, change, stop }
-import ./samples { card, dearer, goat, on }
-
-fn booked() -> Order { book(card(), goat(), on("01-06")).order }
+import ./samples { booked, card, dearer, goat, on }
 
 fn prices(booked_runs: [BookedRun]) -> List<Price> { booked_runs.map(run => run.price) }
 

@@ -1,9 +1,9 @@
-// A rate card and a small ad, for the tests of orders. All dates are in 2027.
+// A rate card, some dates, a small ad and its order, for tests to share.
 
 import time { Date }
 import ./classifieds {
-  Ad, Column, Coverage, Discount, ExtraRates, Fees, Font, Fonts, OnlineBooking, OnlineRates,
-  PrintBooking, PrintRates, RateCard,
+  Ad, Column, Coverage, Discount, ExtraRates, Fees, Font, Fonts, OnlineBooking, OnlineRates, Order,
+  PrintBooking, PrintRates, RateCard, book,
 }
 
 // This has the demo's rates. Every character is 1 wide, so a line of the single column holds 30.
@@ -46,8 +46,14 @@ pub fn dearer() -> RateCard {
   raised
 }
 
-// Takes a month and a day, such as "01-08".
+// Takes a month and a day of 2027, such as "01-08".
 pub fn on(day: Str) -> Date { Date.read("2027-{day}") else panic("no such day") }
+
+// The first is 01-08.
+pub fn fridays(count: Size) -> List<Date> {
+  first = Date { year: 2027, month: 1, day: 8 }
+  List.filled_by(count, week => first.plus_days(7 * week) else panic("too many weeks"))
+}
 
 // Each of `online` and `print` lists its dates, or is empty if it isn't booked.
 pub fn goat(online: Str = "01-08 01-15", print: Str = "01-08 01-15 01-22 01-29") -> Ad {
@@ -59,3 +65,5 @@ pub fn goat(online: Str = "01-08 01-15", print: Str = "01-08 01-15 01-22 01-29")
 
   ad
 }
+
+pub fn booked(ad: Ad = goat()) -> Order { book(card(), ad, on("01-06")).order }

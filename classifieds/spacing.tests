@@ -5,7 +5,7 @@ import unicode
 import ./fonts { Font }
 import ./parts
 import ./typeset { Fonts }
-import ./wording { Wording }
+import ./wording { Wording, words }
 
 table Spacing | typed: Str     | printed: Str {
   nothing     | ""             | ""
@@ -15,6 +15,7 @@ table Spacing | typed: Str     | printed: Str {
   line_break  | "\r\n"         | "\n"
   blank_line  | " \n\u{2029} " | "\n"
   no_break    | "\u{a0}"       | " "
+  thin        | "\u{2009}"     | " "
   zero_width  | "\u{200b}"     | ""
   hyphen      | "-"            | "-"
   spaced_dash | " – "          | " – "
@@ -101,7 +102,6 @@ const zeros: List<Char> = List
   .filter(char => unicode.digit_value(char) == 0)
 
 fn pick(texts: [Text], choice: u8) -> Str { texts[choice % texts.size] }
-fn words(text: Str) -> Int { Wording.of(text).word_count() }
 fn all_parts(text: Str) -> Int { parts.word_count(Wording.of(text), 1) }
 
 // Every character is 1 wide.
@@ -109,6 +109,18 @@ fn lines(text: Str, width: Size) -> List<Text> {
   font = Font { space: 1, widths: Map.of_pairs([(text, 1)]) }
   typeset.wrap(Wording.of(text), 0, Fonts { regular: font, bold: font }, width)
     .map(line => line.text)
+}
+
+test "a phone number is one word however it's spaced" (
+  prefix: Prefix,
+  digits: [Digit; 7],
+  spacings: [Spacing; 15],
+) {
+  number = "{prefix.text}{digits.map(digit => "{digit}").join("")}"
+  spaced = List.filled_by(number.size, at => "{number[at..=at]}{spacings[at].typed}").join("")
+  expect words(spaced) == 1
+  expect parts.in_each_word(Wording.of(spaced)) == [1]
+  expect words("Flat 2, call {spaced} before 6pm") == 6
 }
 
 test "a number counts as a single letter would" (number: Number) {

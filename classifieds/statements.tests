@@ -1,7 +1,5 @@
 import ./classifieds { Ad, Extras, PrintBooking, book, change, stop }
-import ./samples { card, dearer, goat, on }
-
-fn booked(ad: Ad = goat()) -> Order { book(card(), ad, on("01-06")).order }
+import ./samples { booked, card, dearer, goat, on }
 
 fn listed(section: Section) -> Text {
   section.entries.map(entry => "{entry.number} {entry.status.name} {entry.price}").join(", ")

@@ -1,6 +1,6 @@
 import ./parts
 
-fn words(text: Str) -> Int { Wording.of(text).word_count() }
+pub fn words(text: Str) -> Int { Wording.of(text).word_count() }
 
 test "words are what stands between spaces" {
   expect words("") == 0
@@ -21,45 +21,6 @@ test "a number that touches other text shares its word" {
 test "two numbers are two words, even with no space between them" {
   between = each("/", ",", "-", " ", " / ", "\n")
   expect words("0803 123 4567{between}0902 765 4321") == 2
-}
-
-table Spacing | text: Str {
-  nothing     | ""
-  space       | " "
-  spaces      | "   "
-  tab         | "\t"
-  line_break  | "\r\n"
-  no_break    | "\u{a0}"
-  thin        | "\u{2009}"
-  hyphen      | "-"
-  spaced_dash | " – "
-  dot         | ". "
-}
-
-table Prefix    | text: Str {
-  mobile        | "0803"
-  newer_mobile  | "0912"
-  international | "+234703"
-  no_plus       | "234813"
-  with_zero     | "+2340803"
-  landline      | "0201"
-  old_landline  | "01"
-  company       | "07002"
-  london        | "+44207"
-}
-
-type Digit = Int where 0 <= it <= 9
-
-test "a phone number is one word however it's spaced" (
-  prefix: Prefix,
-  digits: [Digit; 7],
-  spacings: [Spacing; 15],
-) {
-  number = "{prefix.text}{digits.map(digit => "{digit}").join("")}"
-  spaced = List.filled_by(number.size, at => "{number[at..=at]}{spacings[at].text}").join("")
-  expect words(spaced) == 1
-  expect parts.in_each_word(Wording.of(spaced)) == [1]
-  expect words("Flat 2, call {spaced} before 6pm") == 6
 }
 
 test "every way to put spaces in a number gives the same count, between other figures" {
