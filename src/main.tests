@@ -6,6 +6,8 @@ import server/scenarios { CommandResult, run_command }
 import ./commands { with_order }
 import ./demo { ad_json, card_json, card_without_most_parts, demo_quote, fridge, fridge_ad }
 
+const readme: Str = embed "../README.md"
+
 // Starts with the demo's card and ad in the files "card" and "ad".
 pub fn with_tool(scene: fn()) {
   scenarios.run(main, autostart: false, files: [("card", card_json), ("ad", ad_json)], scene)
@@ -32,6 +34,11 @@ test "the demo's quote is laid out in full" with scenarios {
   with_tool(() => {
     expect run_command("card ad") == CommandResult { stdout: demo_quote }
   })
+}
+
+test "README.md shows the demo's ad and its quote as they are" {
+  unindented = readme.lines().map(line => line.trim_prefix("    ")).join("\n")
+  expect unindented.contains(ad_json) and unindented.contains(demo_quote)
 }
 
 test "a quote in the double column bills each line and each area once" with scenarios {
