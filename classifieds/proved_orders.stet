@@ -5,9 +5,9 @@ import ./classifieds {
   Ad, BookedRun, Order, Payment, RateCard, Statement, book, change, quote, stop,
 }
 import ./orders { online_terms, print_terms, wanted_in_print, wanted_online }
+import ./placements { Content }
 import ./proved
 import ./runs { Terms, are_as_wanted, finds_fault, is_missed, respects_deadlines }
-import ./statements { is_missed_in_print, is_missed_online }
 
 // Every order that's made or read meets these first three.
 pub proof fn i_have_paid_for_just_my_runs(order: Order) {
@@ -106,6 +106,24 @@ pub proof fn a_run_that_has_begun_stays(card: RateCard, order: Order, ad: Ad, to
       if run.date <= today { statement.order.online.get(at) == run }
     }
   }
+}
+
+// Whether a run that's closed, and that the ad lists, still has to show some other content.
+spec fn is_missed_online(run: BookedRun, card: RateCard, ad: Ad, today: Date) -> Bool {
+  ad.online is some(booking)
+    and online_terms(card, today).is_closed_by_rule(run.date)
+    and booking.dates.has(run.date)
+    and run.placement.wording != Content.of(ad, booking.extras, none)
+    and run.placement.layout is :online(layout)
+    and today.day_number() <= run.date.day_number() + layout.run_days - 1
+}
+
+spec fn is_missed_in_print(run: BookedRun, card: RateCard, ad: Ad, today: Date) -> Bool {
+  ad.print is some(booking)
+    and print_terms(card, today).is_closed_by_rule(run.date)
+    and booking.dates.has(run.date)
+    and run.placement.wording != Content.of(ad, booking.extras, booking.column)
+    and today <= run.date
 }
 
 pub proof fn i_am_told_of_just_the_runs_that_i_miss(

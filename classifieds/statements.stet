@@ -2,10 +2,10 @@
 
 import time { Date }
 import ./bills { RunNumber }
-import ./classifieds { Ad, Quote, RateCard }
+import ./classifieds { Quote, RateCard }
 import ./money { Percent, Price }
 import ./orders { Order, Request, online_terms, print_terms }
-import ./placements { Content, Placement }
+import ./placements { Placement }
 import ./runs { BookedRun, Terms, Wanted, are_in_sequence, run_on }
 import ./sheet { ShortLine }
 
@@ -23,24 +23,6 @@ pub type Status = closed | kept | changed | added | cancelled
 
 // The open runs that share a placement. Lines are only flagged if one of them was priced anew.
 pub data Group { numbers: List<RunNumber>, placement: Placement, short_lines: List<ShortLine> = [] }
-
-// Whether a run that's closed, and that the ad lists, still has to show some other content.
-pub spec fn is_missed_online(run: BookedRun, card: RateCard, ad: Ad, today: Date) -> Bool {
-  ad.online is some(booking)
-    and online_terms(card, today).is_closed_by_rule(run.date)
-    and booking.dates.has(run.date)
-    and run.placement.wording != Content.of(ad, booking.extras, none)
-    and run.placement.layout is :online(layout)
-    and today.day_number() <= run.date.day_number() + layout.run_days - 1
-}
-
-pub spec fn is_missed_in_print(run: BookedRun, card: RateCard, ad: Ad, today: Date) -> Bool {
-  ad.print is some(booking)
-    and print_terms(card, today).is_closed_by_rule(run.date)
-    and booking.dates.has(run.date)
-    and run.placement.wording != Content.of(ad, booking.extras, booking.column)
-    and today <= run.date
-}
 
 internal fn Statement.of(
   card: RateCard,
