@@ -260,7 +260,7 @@ The rest of this page gives the details, one subject at a time. The claims thems
 
 ### Counting words
 
-- Words and parts begin and end just as [described above](#how-words-are-counted), given what's taken for a phone number. So a letter after a comma begins a counted word, with or without a space. Invisible characters beside a comma make no difference.
+- Words and parts begin and end just as [described above](#how-words-are-counted), given what's taken for a phone number, except that a second number always begins another word. So a letter after a comma begins a counted word, with or without a space. Invisible characters beside a comma make no difference.
 - The site counts a word with more than `most_parts` parts once for each part, and any other word once.
 - `most_parts` never lowers the count. If an ad is quoted both with it and without it, the print preview, the print price and the charge for bold words are the same.
 
@@ -311,7 +311,7 @@ The rest of this page gives the details, one subject at a time. The claims thems
 - A first booking costs what its quote does. After that, what's to pay or refund is the new total less the old, and nothing else is added to the payments or refunds.
 - A run that's closed by the given card is never altered or refunded, and nor is an online run that has begun, by any card. No run is added after its last day, and a stop leaves no open run.
 - Sending the last ad again, if it's accepted, changes no run and costs nothing, on any day and by any card. After any other ad, each of its dates has a run, and every open run is on one of its dates.
-- A kept run keeps its charges, word count, preview and length. It keeps its discount too, unless its number changes, and then it gets the given card's. Any other open run is priced as in the ad's quote, with the discount that its number has reached.
+- A kept run keeps its charges, word count, preview and length. It keeps its discount too, unless its number changes, and then it gets the given card's. Any other open run has the charges, word count, preview and length of the ad's quote, and the discount that its number has reached.
 - A change's missed runs are exactly those [described above](#deadlines), in date order, and a stop has none.
 
 **Only tested:** Whether a run is kept or missed depends on recording and comparing its text, regions, extras and column, and that isn't proved. Nor is it proved that a saved order reads back as it was. A statement's list of runs, its groups and its flags are tried against a plain model, and its savings against really cutting the line.
